@@ -1,0 +1,37 @@
+// The pace of the course.
+
+pub const top_level = 7
+
+pub type Level = Int where 1 <= it <= top_level
+
+pub data Standard {
+  title: Text,
+  // The largest average miss that passes, in millimeters.
+  tolerance: Int,
+  // The least space between the scribbles that fill the wall, in millimeters.
+  spacing: Int,
+  // How many colors the scribbles have. With fewer, they're harder to tell apart.
+  cans: Int,
+  // Whether the patch is outlined on the whole wall. If not, there's only the lift to go by.
+  shows_frame: Bool,
+}
+
+pub table standard_at(level: Level) -> Standard {
+  1 => Standard { title: "Brush washer", tolerance: 90, spacing: 40, cans: 3, shows_frame: true }
+  2 => Standard { title: "Ladder holder", tolerance: 70, spacing: 55, cans: 3, shows_frame: true }
+  3 => Standard { title: "Apprentice", tolerance: 55, spacing: 70, cans: 2, shows_frame: true }
+  4 => Standard { title: "Improver", tolerance: 50, spacing: 90, cans: 2, shows_frame: false }
+  5 => Standard { title: "Wall dog", tolerance: 40, spacing: 110, cans: 1, shows_frame: false }
+  6 => Standard { title: "Lead hand", tolerance: 35, spacing: 135, cans: 1, shows_frame: false }
+  7 => Standard { title: "Muralist", tolerance: 30, spacing: 160, cans: 1, shows_frame: false }
+}
+
+pub fn passes(average_miss: Int, level: Level) -> Bool {
+  average_miss <= standard_at(level).tolerance
+}
+
+pub proof fn each_level_is_stricter(lower: Level, higher: Level) {
+  claim if lower < higher { standard_at(higher).tolerance < standard_at(lower).tolerance }
+}
+
+expect passes(90, 1) and not passes(91, 1)
