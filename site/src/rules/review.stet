@@ -1,0 +1,121 @@
+// Looks for a pattern in a finished wall's misses. Lengths are in millimeters.
+import ./geometry { Direction, Offset, Point }
+import ./glyphs { Glyph }
+import ./wall { Scribble, Wall, empty_distance }
+
+// A mark was measured from a twin if it's this close to where the twin would have put it.
+const twin_slack = 130
+
+// Below these, a pattern isn't worth a wall of practice.
+const least_drift = 25
+const least_lost_miss = 80
+
+// A drift can't be told from fewer marks than this.
+const least_witnesses = 6
+
+pub type Weakness = drift(Direction) | twins | gaps
+
+pub type Finding =
+  | drift(lean: Offset)
+  | twins(count: Int, example: Glyph)
+  | gaps(empty_miss: Int, usual_miss: Int)
+
+pub table weakness_of(finding: Finding) -> Weakness {
+  :drift(lean) => :drift(lean.direction())
+  :twins(_, _) => :twins
+  :gaps(_, _)  => :gaps
+}
+
+// The scribble beside a point, and the look-alike that was taken for it.
+pub data MixUp { meant: Scribble, used: Scribble }
+
+pub type Cause = mixed_up(MixUp) | in_gap | plain
+
+pub data Miss { offset: Offset, cause: Cause }
+
+// There's a miss for each point. The finding that cost the most distance is first.
+pub data Review { misses: List<Miss>, findings: List<Finding> }
+
+pub fn review_marks(wall: Wall, marks: [Point]) -> Review {
+  require marks.size == wall.points.size
+
+  var misses = List.filled_by(marks.size, i => miss_of(wall, wall.points[i], marks[i]))
+  var costed = List<(Finding, Int)>()
+
+  drift = find_drift(misses)
+  if drift is some(lean) {
+    // A drift can carry a mark to a twin by chance.
+    for edit miss in misses {
+      if miss.cause is :mixed_up(_) and miss.offset.minus(lean).length() <= twin_slack {
+        miss.cause = :plain
+      }
+    }
+
+    costed.push((:drift(lean), lean.length() * misses.count(miss => agrees(miss.offset, lean))))
+  }
+
+  if find_twins(misses) is some(found) { costed.push(found) }
+  if find_gaps(misses, drift else Offset {}) is some(found) { costed.push(found) }
+
+  costed.sort_by(found => -found.1)
+  Review { misses, findings: costed.map(found => found.0) }
+}
+
+fn miss_of(wall: Wall, point: Point, mark: Point) -> Miss {
+  offset = point.offset_to(mark)
+  if wall.is_empty_at(point) { return Miss { offset, cause: :in_gap } }
+
+  for meant in wall.scribbles {
+    if meant.distance_to(point) >= empty_distance { continue }
+    for used in wall.scribbles {
+      if used.glyph != meant.glyph or used.center == meant.center { continue }
+      if offset.minus(meant.center.offset_to(used.center)).length() <= twin_slack {
+        return Miss { offset, cause: :mixed_up(MixUp { meant, used }) }
+      }
+    }
+  }
+
+  Miss { offset, cause: :plain }
+}
+
+// This goes by the marks that have no other excuse, and by their median, so that a few wild ones
+// can neither fake a drift nor hide one.
+fn find_drift(misses: [Miss]) -> Offset? {
+  offsets = misses.filter(miss => miss.cause is :plain).map(miss => miss.offset)
+  if offsets.size < least_witnesses { return none }
+
+  lean = Offset { x: median(offsets.map(it => it.x)), y: median(offsets.map(it => it.y)) }
+  agreeing = offsets.count(offset => agrees(offset, lean))
+  if lean.length() >= least_drift and 3 * agreeing >= 2 * offsets.size { lean } else { none }
+}
+
+// Whether two offsets point within 60 degrees of each other.
+fn agrees(a: Offset, b: Offset) -> Bool { 2 * (a.x * b.x + a.y * b.y) > a.length() * b.length() }
+
+// This and the next return a finding, with the distance that it cost.
+fn find_twins(misses: [Miss]) -> (Finding, Int)? {
+  mixed = misses.filter(miss => miss.cause is :mixed_up(_))
+  :mixed_up(first) = (try mixed.first()).cause else return none
+  (:twins(mixed.size, first.meant.glyph), mixed.sum(miss => miss.offset.length()))
+}
+
+fn find_gaps(misses: [Miss], drift: Offset) -> (Finding, Int)? {
+  in_gaps = lengths_without(drift, misses, :in_gap)
+  empty_miss = try mean(in_gaps)
+  usual_miss = try mean(lengths_without(drift, misses, :plain))
+  if empty_miss < max(least_lost_miss, 2 * usual_miss) { return none }
+  (:gaps(empty_miss, usual_miss), (empty_miss - usual_miss) * in_gaps.size)
+}
+
+fn lengths_without(drift: Offset, misses: [Miss], cause: Cause) -> List<Int> {
+  misses.filter(miss => miss.cause == cause).map(miss => miss.offset.minus(drift).length())
+}
+
+fn mean(lengths: [Int]) -> Int? { (lengths.sum() + lengths.size / 2).checked_div(lengths.size) }
+
+fn median(numbers: [Int]) -> Int {
+  require numbers.size > 0
+
+  sorted = numbers.sorted()
+  (sorted[(sorted.size - 1) / 2] + sorted[sorted.size / 2]) / 2
+}

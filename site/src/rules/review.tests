@@ -1,0 +1,57 @@
+import random
+import ./sample { is_gap, marks_off_by, sample_wall }
+
+fn findings_with(error: fn(Int) -> (Int, Int)) -> List<Finding> {
+  review_marks(sample_wall(), marks_off_by(sample_wall(), error)).findings
+}
+
+test "exact marks, or a lean that's too small to matter, show no habit" {
+  expect findings_with(_ => (0, 0)) == []
+  expect findings_with(_ => (24, 0)) == []
+}
+
+test "marks that lean one way are a drift, even beside a wild one" {
+  expect findings_with(_ => (25, 0)) == [:drift(Offset { x: 25 })]
+  found = findings_with(i => if i == 4 { (700, -700) } else { (-40, 45) })
+  expect found == [:drift(Offset { x: -40, y: 45 })]
+  expect weakness_of(found[0]) == :drift(:down_left)
+}
+
+test "a bare majority on one side isn't a drift" {
+  expect findings_with(i => if i < 10 { (60, 0) } else { (-60, 0) }) == []
+}
+
+test "a mark beside the twin is a mix-up, and one that's as far off elsewhere isn't" {
+  expect findings_with(i => if i == 3 { (640, -30) } else { (0, 0) }) == [:twins(1, :zigzag)]
+  expect findings_with(i => if i == 3 { (0, 600) } else { (0, 0) }) == []
+}
+
+test "a drift that happens to reach a twin is only a drift" {
+  expect findings_with(i => (490, 0)) == [:drift(Offset { x: 490 })]
+}
+
+test "misses in empty stretches count only if the other marks are much better" {
+  expect findings_with(i => if is_gap(i) { (0, 150) } else { (20, 0) }) == [:gaps(150, 20)]
+  expect findings_with(i => (0, if i % 2 == 0 { 150 } else { -150 })) == []
+}
+
+test "three habits at once are told apart, with the costliest first" {
+  found = findings_with(i => match i {
+    0 | 3 => (640, 0)
+    2 | 8 | 14 => (40, -100)
+    else => (40, 0)
+  })
+
+  expect found == [:twins(2, :spiral), :drift(Offset { x: 40 }), :gaps(100, 0)]
+}
+
+test "a hand that only wobbles is seldom told that it has a habit" {
+  wobble = each(15.0, 40.0, 80.0)
+  var rng = random.new(1), false_alarms = 0
+  for _ in 0..300 {
+    errors = List.filled_by(36, _ => (rng.normal() * wobble).to_int_clamped(-400, 400))
+    if findings_with(i => (errors[i], errors[18 + i])) != [] { false_alarms += 1 }
+  }
+
+  expect false_alarms <= 30
+}
