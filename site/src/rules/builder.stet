@@ -1,16 +1,18 @@
 // Builds a wall. The same arguments always give the same one.
 import random { Rng }
 import ./designs { Design }
+import ./drills { spray_drill }
 import ./geometry { Offset, Patch, Point, reach, wall_height, wall_width }
 import ./levels { Level, standard_at }
 import ./mural { Motif }
+import ./review { Weakness }
 import ./sprayer { Sprayer }
 import ./wall { Wall, points_per_patch }
 
 // Points are kept this far inside their patch, unless they're too spread out for that.
 const wanted_margin = 330
 
-pub fn build_wall(seed: Int, design: Design, level: Level) -> Wall {
+pub fn build_wall(seed: Int, design: Design, level: Level, drill: Weakness?) -> Wall {
   var rng = random.new(seed)
   motif = Motif { design, is_mirrored: rng.chance(0.5) }
   shift = Offset { x: rng.between(-250, 250), y: rng.between(-120, 120) }
@@ -18,6 +20,7 @@ pub fn build_wall(seed: Int, design: Design, level: Level) -> Wall {
   patches = points.chunks(points_per_patch).map(group => patch_around(group, edit rng))
 
   var sprayer = Sprayer { rng, standard: standard_at(level) }
+  spray_drill(edit sprayer, drill, points, patches)
   sprayer.fill()
   Wall { motif, points, patches, scribbles: sprayer.scribbles }
 }

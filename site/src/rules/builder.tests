@@ -2,8 +2,9 @@ test "every point is well within reach, and no scribbles overlap" (
   seed: u32,
   design: Design,
   level: Level,
+  drill: Weakness?,
 ) {
-  wall = build_wall(seed, design, level)
+  wall = build_wall(seed, design, level, drill)
   for i, point in wall.points { expect wall.patches[i / 3].has(point, margin: 140) }
 
   expect wall.scribbles.size >= 50
@@ -12,5 +13,5 @@ test "every point is well within reach, and no scribbles overlap" (
   }
 }
 
-expect build_wall(1, :fox, 1) == build_wall(1, :fox, 1)
-expect build_wall(1, :fox, 1).scribbles != build_wall(2, :fox, 1).scribbles
+expect build_wall(1, :fox, 1, none) == build_wall(1, :fox, 1, none)
+expect build_wall(1, :fox, 1, none).scribbles != build_wall(2, :fox, 1, none).scribbles

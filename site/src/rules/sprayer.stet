@@ -3,16 +3,25 @@ import random { Rng }
 import ./geometry { Point, wall_height, wall_width }
 import ./glyphs { Glyph }
 import ./levels { Standard }
-import ./wall { Radius, Scribble }
+import ./wall { Radius, Scribble, empty_distance }
+
+const clearing_radius = empty_distance + 60
 
 // Each size of scribble, and how many places to try for it. The smaller fill in between the larger.
 const fillings: List<(Radius, Int)> = [(215, 40), (185, 120), (155, 400), (125, 1200)]
 
-pub data Sprayer { rng: Rng, standard: Standard, scribbles: List<Scribble> = [] }
+// No scribble goes near any of the `clearings`.
+pub data Sprayer {
+  rng: Rng,
+  standard: Standard,
+  clearings: List<Point> = [],
+  scribbles: List<Scribble> = [],
+}
 
 pub fn Sprayer.has_room(self, center: Point, radius: Radius, spacing: Int) -> Bool {
   radius < center.x < wall_width - radius
     and radius < center.y < wall_height - radius
+    and @clearings.all(point => are_apart(center, point, radius + clearing_radius))
     and @scribbles.all(other => are_apart(center, other.center, radius + spacing + other.radius))
 }
 

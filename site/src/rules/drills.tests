@@ -1,0 +1,79 @@
+import random
+import ./builder { build_wall }
+import ./designs { Design }
+import ./levels { Level }
+import ./review { review_marks, weakness_of }
+import ./wall { Wall }
+
+// Where a point's mark would go if it were measured from a look-alike in the same patch.
+fn decoy_of(wall: Wall, index: Int) -> Point? {
+  point = wall.points[index]
+  for near in wall.scribbles.filter(it => it.distance_to(point) < 100) {
+    for other in wall.scribbles {
+      if other == near or other != (Scribble { ..near, center: other.center }) { continue }
+      decoy = point.moved(near.center.offset_to(other.center)) else continue
+      if wall.patches[index / 3].has(decoy) { return decoy }
+    }
+  }
+
+  none
+}
+
+fn twin_count(wall: Wall) -> Int {
+  List.filled_by(18, i => decoy_of(wall, i)).count(decoy => decoy is not none)
+}
+
+fn gap_count(wall: Wall) -> Int { wall.points.count(point => wall.is_empty_at(point)) }
+
+fn bracket_count(wall: Wall, way: Direction) -> Int {
+  wall.points.count(point => {
+    offsets = wall.scribbles.map(it => point.offset_to(it.center)).filter(it => it.length() < 250)
+    offsets.any(it => it.direction() == way and offsets.has(Offset {}.minus(it)))
+  })
+}
+
+test "any wall can show up a mix-up or an empty stretch" (
+  seed: u32,
+  design: Design,
+  level: Level,
+  drill: Weakness?,
+) {
+  wall = build_wall(seed, design, level, drill)
+  expect twin_count(wall) >= 1 and gap_count(wall) >= 3
+}
+
+test "a drill has more of its own difficulty than a mixed wall" (
+  seed: u32,
+  design: Design,
+  level: Level,
+  way: Direction,
+) {
+  mixed = build_wall(seed, design, level, none)
+  expect gap_count(build_wall(seed, design, level, :gaps)) >= 9 and gap_count(mixed) <= 4
+  expect twin_count(build_wall(seed, design, level, :twins)) >= 10 and twin_count(mixed) < 10
+  expect bracket_count(build_wall(seed, design, level, :drift(way)), way) >= 9
+  expect bracket_count(mixed, way) == 0
+}
+
+test "a learner who has one habit and a slight wobble is told of just that habit" (
+  seed: u32,
+  design: Design,
+  level: Level,
+  habit: Weakness,
+) {
+  wall = build_wall(seed, design, level, each(none, some(habit)))
+  var rng = random.new(seed), marks = List<Point>()
+  for i, point in wall.points {
+    aim = match habit {
+      :drift(way) => point.moved(way.times(60))
+      :twins => some(decoy_of(wall, i) else point)
+      :gaps =>
+        point.moved(Direction.all[i % 8].times(if wall.is_empty_at(point) { 130 } else { 0 }))
+    }
+
+    wobble = Offset { x: rng.between(-12, 12), y: rng.between(-12, 12) }
+    marks.push(aim?.moved(wobble) else panic("a mark is off the wall"))
+  }
+
+  expect review_marks(wall, marks).findings.map(weakness_of) == [habit]
+}
