@@ -1,0 +1,152 @@
+// A learner's whole progress. Other files can read it, but can change it only by `Practice.apply`,
+// so the claims there hold whatever the page does.
+import json { Json }
+import ./builder { build_wall }
+import ./designs { Design }
+import ./geometry { Point }
+import ./levels { Level, passes, standard_at, top_level }
+import ./logbook { Entry, next_drill }
+import ./review { Weakness, review_marks, weakness_of }
+import ./score { average_miss }
+import ./wall { PatchIndex, Wall, patch_count, point_count, points_per_patch }
+
+// The logbook drops its oldest walls beyond this, so that it stays quick to save.
+pub const logbook_limit = 24
+
+// A wall goes from `first_try` to `first_look`, and then back and forth between the other two.
+pub table Stage | is_stepped_back: Bool {
+  first_try     | false
+  first_look    | true
+  retry         | false
+  later_look    | true
+}
+
+pub type Step =
+  | mark(index: Int, point: Point)
+  | undo
+  | go_to(PatchIndex)
+  | step_back
+  | retry
+  | next_wall(seed: Int)
+
+pub type Practice {
+  pub readonly level: Level = 1,
+  pub readonly logbook: List<Entry> = [],
+
+  // The wall, and what it was built for. It keeps its own level after she has gone up from it.
+  pub readonly wall: Wall,
+  pub readonly wall_number: Int = 1,
+  pub readonly wall_level: Level = 1,
+  pub readonly drill: Weakness? = none,
+
+  pub readonly stage: Stage = :first_try,
+  pub readonly patch: PatchIndex = 0,
+  pub readonly marks: List<Point> = [],
+}
+  claim @marks.size <= point_count
+  claim if @stage.is_stepped_back { @marks.size == point_count }
+  claim @patch * points_per_patch <= @marks.size
+
+pub Practice is Json
+
+pub fn Practice.new(seed: Int) -> Practice {
+  Practice { wall: build_wall(seed, design_for(1), 1, none) }
+}
+
+fn design_for(wall_number: Int) -> Design {
+  Design.all[(wall_number - 1).floor_mod(Design.all.size)]
+}
+
+pub fn Practice.is_in_patch(self, index: Int) -> Bool {
+  @patch * points_per_patch <= index < (@patch + 1) * points_per_patch
+}
+
+// The index of the point to place now, or none if this patch has all its marks.
+pub fn Practice.next_point(self) -> Int? {
+  if @is_in_patch(@marks.size) { @marks.size } else { none }
+}
+
+pub fn Practice.can_mark(self, index: Int, point: Point) -> Bool {
+  not @stage.is_stepped_back
+    and @is_in_patch(index)
+    and index <= @marks.size
+    and @wall.patches[@patch].has(point)
+}
+
+pub fn Practice.can_undo(self) -> Bool { not @stage.is_stepped_back and not @marks.is_empty() }
+
+pub fn Practice.can_go_to(self, patch: Int) -> Bool {
+  0 <= patch < patch_count and patch * points_per_patch <= @marks.size
+}
+
+pub fn Practice.can_step_back(self) -> Bool {
+  not @stage.is_stepped_back and @marks.size == point_count
+}
+
+// A step that isn't possible now does nothing.
+pub fn Practice.apply(edit self, step: Step) {
+  spec is_first_reveal =
+    step is :step_back and old @stage == :first_try and old @marks.size == point_count
+
+  // The level goes up by one for a first try that's within tolerance, and nothing else changes it.
+  spec has_earned_level = is_first_reveal
+    and average_miss(old @wall.points, old @marks) <= standard_at(old @wall_level).tolerance
+  claim @level == if has_earned_level { min(old @level + 1, top_level) } else { old @level }
+
+  // Having seen the answer never helps: her level and her record of habits stay as they were.
+  claim if old @stage != :first_try { @level == old @level and @logbook == old @logbook }
+
+  // A wall that has been revealed stays so, until it's replaced by one at her level.
+  claim if step is :next_wall(_) and old @stage.is_stepped_back {
+    @wall_number == old @wall_number + 1 and @wall_level == @level and @marks.is_empty()
+  } else {
+    @wall == old @wall and (old @stage == :first_try or @stage != :first_try)
+  }
+
+  // Only Step Back shows the true line, and no mark can move while it shows.
+  claim if @stage.is_stepped_back {
+    (old @stage.is_stepped_back or step is :step_back) and @marks == old @marks
+  }
+
+  match step {
+    :mark(index, point) => if @can_mark(index, point) {
+      if index == @marks.size { @marks.push(point) } else { @marks[index] = point }
+    }
+    :undo => if @can_undo() {
+      @marks.pop()
+      @patch = @marks.size / points_per_patch
+    }
+    :go_to(patch) => if @can_go_to(patch) { @patch = patch }
+    :step_back => if @can_step_back() {
+      if @stage == :first_try { @record_first_try() }
+      @stage = if @stage == :first_try { :first_look } else { :later_look }
+    }
+    :retry => if @stage.is_stepped_back { (@stage, @patch, @marks) = (:retry, 0, []) }
+    :next_wall(seed) => if @stage.is_stepped_back { @replace_wall(seed) }
+  }
+}
+
+fn Practice.record_first_try(edit self) {
+  require @marks.size == point_count
+
+  miss = average_miss(@wall.points, @marks)
+  if passes(miss, @wall_level) and @level < top_level { @level += 1 }
+
+  if @logbook.size >= logbook_limit { @logbook.remove(0) }
+  @logbook.push(Entry {
+    number: @wall_number,
+    level: @wall_level,
+    motif: @wall.motif,
+    marks: @marks,
+    average_miss: miss,
+    weaknesses: review_marks(@wall, @marks).findings.map(weakness_of),
+  })
+}
+
+fn Practice.replace_wall(edit self, seed: Int) {
+  @wall_number += 1
+  @wall_level = @level
+  @drill = next_drill(@logbook)
+  @wall = build_wall(seed, design_for(@wall_number), @level, @drill)
+  (@stage, @patch, @marks) = (:first_try, 0, [])
+}
