@@ -1,0 +1,64 @@
+// What can be seen from the lift. The close-up is drawn from this and nothing else, so it can't
+// give away more than the claims here allow.
+import ./geometry { Patch, Point }
+import ./practice { Practice }
+import ./review { Miss, review_marks }
+import ./wall { Scribble, points_per_patch }
+
+// `marks` are this patch's, and `first_index` is the place of the first among the whole wall's.
+pub data CloseUp {
+  patch: Patch,
+  scribbles: List<Scribble>,
+  first_index: Int,
+  marks: List<Point>,
+  answer: Answer?,
+}
+
+// The two lines are SVG paths. There's a point and a miss for each of the patch's marks.
+pub data Answer { true_line: Text, marked_line: Text, points: List<Point>, misses: List<Miss> }
+
+pub fn close_up_of(practice: Practice) -> CloseUp {
+  claim (result.answer is not none) == practice.stage.is_stepped_back
+
+  patch = practice.wall.patches[practice.patch]
+  from = practice.patch * points_per_patch
+  to = min(from + points_per_patch, practice.marks.size)
+  CloseUp {
+    patch,
+    scribbles: practice.wall.scribbles.filter(it => patch.has(it.center, margin: -it.radius)),
+    first_index: from,
+    marks: practice.marks[from..to],
+    answer: if practice.stage.is_stepped_back { answer_for(practice, from, to) } else { none },
+  }
+}
+
+fn answer_for(practice: Practice, from: Int, to: Int) -> Answer {
+  wall = practice.wall
+  Answer {
+    true_line: wall.motif.through(wall.points).outline,
+    marked_line: wall.motif.through(practice.marks).outline,
+    points: wall.points[from..to],
+    misses: review_marks(wall, practice.marks).misses[from..to],
+  }
+}
+
+// Until she steps back, the close-up would be just the same if the design were any other, anywhere.
+pub proof fn the_design_does_not_show(a: Practice, b: Practice) {
+  require not a.stage.is_stepped_back and not b.stage.is_stepped_back
+  require a.wall.scribbles == b.wall.scribbles and a.wall.patches == b.wall.patches
+  require a.patch == b.patch and a.marks == b.marks
+  claim close_up_of(a) == close_up_of(b)
+}
+
+test "a close-up has its own patch's marks, and no answer" {
+  var practice = Practice(1)
+  points = copy practice.wall.points
+  for i in 0..5 {
+    practice.apply(:go_to(i / 3))
+    practice.apply(:mark(i, points[i]))
+  }
+
+  seen = close_up_of(practice)
+  expect seen.first_index == 3 and seen.marks == points[3..5] and seen.answer is none
+  expect 5 < seen.scribbles.size < practice.wall.scribbles.size / 3
+}
