@@ -1,4 +1,5 @@
 // One exercise: a scribbled wall, and the points of a design that have to be found on it.
+import json { Json }
 import ./geometry { Patch, Point }
 import ./glyphs { Glyph }
 import ./mural { Motif }
@@ -22,6 +23,8 @@ pub fn Scribble.distance_to(self, point: Point) -> Int { @center.distance_to(poi
 // The first patch has the first three points, the second has the next three, and so on.
 pub data Wall { motif: Motif, points: List<Point>, patches: List<Patch>, scribbles: List<Scribble> }
   where points.size == point_count and patches.size == patch_count
+
+pub Wall is Json
 
 pub fn Wall.is_empty_at(self, point: Point) -> Bool {
   @scribbles.all(scribble => scribble.distance_to(point) >= empty_distance)

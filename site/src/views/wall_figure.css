@@ -1,0 +1,36 @@
+.frame { border: 1.5px solid var(--ink) }
+.wall { display: block; width: 100% }
+
+.sidewalk { fill: #b9b3a6 }
+.plinth { fill: #8d877b }
+
+.reach {
+  fill: none;
+  stroke: var(--ink);
+  stroke-width: 12;
+  stroke-dasharray: 50 45;
+  transition: translate 0.6s ease-in-out;
+}
+
+.sketch { fill: var(--intended); fill-opacity: 0.07; stroke: var(--intended); stroke-width: 18 }
+
+.target .dot { fill: white; stroke: var(--intended); stroke-width: 16 }
+.target .pulse { display: none; fill: none; stroke: var(--intended); stroke-width: 12 }
+.next .dot { fill: var(--intended); stroke: white; paint-order: stroke; stroke-width: 30 }
+.next .pulse { display: block; animation: pulse 1.6s ease-out infinite }
+
+.target text {
+  fill: var(--intended);
+  stroke: white;
+  stroke-width: 34;
+  paint-order: stroke;
+  font-size: 135px;
+  font-weight: 700;
+  text-anchor: middle;
+  dominant-baseline: central;
+}
+
+@keyframes pulse {
+  from { scale: 0.6 }
+  to { scale: 2.2; opacity: 0 }
+}
