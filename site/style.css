@@ -33,3 +33,7 @@ svg { stroke-linecap: round; stroke-linejoin: round }
 @media (prefers-reduced-motion: reduce) {
   * { animation: none !important; transition: none !important }
 }
+
+@keyframes fade-in {
+  from { opacity: 0 }
+}

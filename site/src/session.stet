@@ -2,6 +2,7 @@
 // neither a reload nor a second tab can make a revealed wall new again.
 import storage
 import ./rules/practice { Practice, Step }
+import ./rules/wall { PatchIndex }
 
 var first_practice = Practice(new_seed())
 
@@ -12,3 +13,7 @@ pub live current = @saved.value
 fn new_seed() -> Int { Random.below(1_000_000_000) }
 
 pub fn apply(step: Step) { @saved.change(it => it.apply(step)) }
+
+pub fn move_lift(patches: Int) {
+  apply(:go_to(PatchIndex.of(@current.patch + patches) else return))
+}

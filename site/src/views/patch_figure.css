@@ -1,2 +1,22 @@
 .frame { border: 1.5px solid var(--ink) }
-.patch { display: block; width: 100%; background-size: 600px }
+.patch { display: block; width: 100%; background-size: 600px; user-select: none }
+
+.open { cursor: crosshair; touch-action: none }
+.open.full { cursor: default }
+.open .mark { cursor: grab }
+
+.mark circle { fill: transparent }
+.mark path { stroke: var(--marked); stroke-width: 12 }
+
+.mark text {
+  fill: var(--marked);
+  stroke: var(--plaster);
+  stroke-width: 12;
+  paint-order: stroke;
+  font-size: 56px;
+  font-weight: 700;
+}
+
+.guides { stroke: var(--marked); stroke-width: 3; opacity: 0.7 }
+
+.arriving { animation: fade-in 0.5s }

@@ -1,17 +1,113 @@
-// The bare patch within reach.
+// The bare patch within reach, where the learner makes her marks.
 import ../rules/close_up { CloseUp }
-import ../rules/geometry { reach }
+import ../rules/geometry { Offset, Point, reach }
+import ../rules/wall { points_per_patch }
 import ./scribbles { Scribbles }
 
-pub view PatchFigure(seen: CloseUp) {
+// A press within this many millimeters of a mark picks it up.
+const grab_distance = 75
+
+// `index` counts through the whole wall.
+pub data Mark { index: Int, point: Point }
+
+// A mark that's being dragged. `grip` is the way from the pointer to the mark, so that picking a
+// mark up doesn't move it. `point` is none while it's outside the patch.
+data Drag { pointer: Int, index: Int, grip: Offset, point: Point? }
+
+pub view PatchFigure(seen: CloseUp, on.mark: Mark) {
+  var drag: Drag? = none
+
+  live next_index = seen.first_index + seen.marks.size
+  live is_full = seen.marks.size == points_per_patch
+
+  // A key or another tab can change the patch while the pointer is still down.
+  task drop_stale_drag {
+    restart on seen
+
+    @drag = none
+  }
+
+  // Browsers lay out in sixty-fourths of a pixel, so nothing is lost by counting in those.
+  fn point_under(event: PointerEvent) -> Point? {
+    (x, y, size) = (event.x * 64.0, event.y * 64.0, event.width * 64.0)
+    seen.patch.point_at(try x.to_int(), try y.to_int(), try size.to_int())
+  }
+
+  fn press(event: PointerEvent) {
+    if event.button != 0 or seen.answer is not none { return }
+    if @drag is some(drag) and drag.pointer != event.id { return }
+    point = point_under(event) else return
+
+    if seen.marks.find_last_where(mark => mark.distance_to(point) <= grab_distance) is some(i) {
+      mark = seen.marks[i]
+      @drag = Drag {
+        pointer: event.id,
+        index: seen.first_index + i,
+        grip: point.offset_to(mark),
+        point: mark,
+      }
+    } else if not @is_full {
+      @drag = Drag { pointer: event.id, index: @next_index, grip: Offset {}, point }
+    }
+  }
+
+  fn follow(event: PointerEvent) {
+    under = point_under(event)
+    if edit @drag is some(drag) and drag.pointer == event.id {
+      drag.point = if under?.moved(drag.grip) is some(point) and seen.patch.has(point) {
+        point
+      } else {
+        none
+      }
+    }
+  }
+
+  fn release(event: PointerEvent) {
+    held = @drag else return
+    if held.pointer != event.id { return }
+    if held.point is some(point) { on.mark(Mark { index: held.index, point }) }
+    @drag = none
+  }
+
   <div class="frame">
     <svg
       class="patch plaster"
+      class.open={seen.answer is none}
+      class.full={@is_full}
       viewBox="{seen.patch.left} {seen.patch.top} {reach} {reach}"
       role="img"
       aria-label="The patch within reach"
+      on.pointerdown={press(event)}
+      on.pointermove={follow(event)}
+      on.pointerup={release(event)}
+      on.pointercancel={@drag = none}
     >
-      <Scribbles scribbles={seen.scribbles}/>
+      <g class="arriving" key={seen.first_index}><Scribbles scribbles={seen.scribbles}/></g>
+      for i, point in seen.marks key i {
+        index = seen.first_index + i
+        if @drag?.index != index { <Cross index={index} point={point}/> }
+      }
+      if @drag is some(drag) and drag.point is some(point) {
+        <Guides point={point}/>
+        <Cross index={drag.index} point={point}/>
+      }
     </svg>
   </div>
+}
+
+view Cross(index: Int, point: Point) {
+  <g class="mark" transform="translate({point.x} {point.y})">
+    <circle r={grab_distance}/>
+    <path d="M-22-22L22 22M22-22L-22 22"/>
+    <text x="34" y="-26">{index + 1}</text>
+  </g>
+}
+
+// These cross the whole patch, so they show the spot even when a finger covers it.
+view Guides(point: Point) {
+  <path
+    class="guides"
+    d="M{-reach} 0H{reach}M0 {-reach}V{reach}"
+    transform="translate({point.x} {point.y})"
+  />
 }

@@ -1,0 +1,79 @@
+import test_tabs { css }
+import ./learner { click_at, open_sample, place_of, press_at }
+
+with test_tabs
+
+test "a patch takes three marks, and then the lift can move" {
+  tab = open_sample()
+  click_at(tab, 500, 600)
+  click_at(tab, 1000, 1000)
+  expect tab.texts(css(".prompt")) == ["Mark point 3. Which scribbles is it near?"]
+  expect tab.texts(css(".target.next")) == ["3"] and tab.is_disabled("Next patch")
+
+  click_at(tab, 1500, 1400)
+  click_at(tab, 400, 1600)
+  expect tab.texts(css(".mark")) == ["1", "2", "3"] and tab.is_disabled("Step Back")
+  expect tab.texts(css(".progress")) == ["3 of 18 points marked. Drag a mark to move it."]
+
+  tab.click("Next patch")
+  expect tab.attribute(css(".patch"), "viewBox") == "2200 200 1600 1600"
+  expect tab.count(css(".mark")) == 0 and tab.texts(css(".target")) == ["4", "5", "6"]
+
+  tab.click("Patch A")
+  expect place_of(tab, 2) == "translate(1000 1000)"
+}
+
+test "Undo goes back to the patch that had the last mark" {
+  tab = open_sample()
+  for x in [500, 1000, 1500] { click_at(tab, x, 600) }
+  tab.click("Next patch")
+  tab.click("Undo")
+  expect tab.texts(css(".mark")) == ["1", "2"]
+}
+
+test "a second click on a mark leaves it alone, and a drag moves it" {
+  tab = open_sample()
+  click_at(tab, 500, 600)
+  click_at(tab, 520, 600)
+  expect tab.count(css(".mark")) == 1 and place_of(tab, 1) == "translate(500 600)"
+
+  press_at(tab, 540, 600)
+  tab.point_at(css(".patch"), 840.0, 700.0)
+  tab.pointer_up()
+  tab.reload()
+  expect tab.count(css(".mark")) == 1 and place_of(tab, 1) == "translate(800 700)"
+}
+
+test "a mark that's dropped outside the patch goes back" {
+  tab = open_sample()
+  click_at(tab, 500, 600)
+  press_at(tab, 500, 600)
+  tab.point_at(css(".patch"), 100.0, 600.0)
+  tab.pointer_up()
+  expect place_of(tab, 1) == "translate(500 600)"
+}
+
+test "a touch that's interrupted makes no mark, and a second finger is ignored" {
+  tab = open_sample()
+  tab.finger_down(css(".patch"), 500.0, 600.0)
+  tab.cancel_touch()
+  expect tab.count(css(".mark")) == 0
+
+  tab.finger_down(css(".patch"), 1000.0, 1000.0)
+  tab.finger_down(css(".patch"), 500.0, 600.0, finger: 2)
+  tab.finger_up(finger: 2)
+  tab.finger_up()
+  expect tab.count(css(".mark")) == 1 and place_of(tab, 1) == "translate(1000 1000)"
+}
+
+test "marks land on the same spot in any window, and stay there as it's resized" {
+  tab = open_sample()
+  click_at(tab, 503, 611)
+  tab.resize(390, 900)
+  click_at(tab, 1007, 993)
+  tab.resize(1900, 1100)
+  click_at(tab, 1501, 1399)
+  expect place_of(tab, 1) == "translate(503 611)"
+  expect place_of(tab, 2) == "translate(1007 993)"
+  expect place_of(tab, 3) == "translate(1501 1399)"
+}

@@ -1,0 +1,44 @@
+// What's under the figures while she works: what to do now, and the buttons to do it with.
+import icons { Icon }
+import ../rules/practice { Practice }
+import ../rules/wall { point_count }
+import ../session
+
+pub view Controls(practice: Practice) {
+  <div class="controls">
+    <div>
+      <p class="prompt" role="status">{prompt_for(practice)}</p>
+      <p class="muted progress">
+        "{practice.marks.size} of {point_count} points marked. Drag a mark to move it."
+      </p>
+    </div>
+    <div class="row">
+      <button class="ghost" disabled={not practice.can_undo()} on.click={session.apply(:undo)}>
+        <Icon name={icons.undo_2}/>"Undo"
+      </button>
+      <button
+        class.primary={practice.next_point() is none and not practice.can_step_back()}
+        disabled={not practice.can_go_to(practice.patch + 1)}
+        on.click={session.move_lift(1)}
+      >
+        "Next patch"<Icon name={icons.arrow_right}/>
+      </button>
+      <button
+        class.primary={practice.can_step_back()}
+        disabled={not practice.can_step_back()}
+        on.click={session.apply(:step_back)}
+      >
+        <Icon name={icons.footprints}/>"Step Back"
+      </button>
+    </div>
+  </div>
+}
+
+fn prompt_for(practice: Practice) -> Text {
+  match practice.next_point() {
+    some(0) => "Find blue point 1 in Fig. 1, and mark the same spot in Fig. 2."
+    some(index) => "Mark point {index + 1}. Which scribbles is it near?"
+    none if practice.can_step_back() => "That’s the whole line. Step back and see how you did."
+    none => "This patch is done. Move the lift when you’re happy with it."
+  }
+}

@@ -1,0 +1,24 @@
+.heading {
+  display: flex;
+  flex-wrap: wrap;
+  align-items: center;
+  gap: 0 0.75rem;
+  padding: 0.6rem 0;
+}
+
+hgroup { flex: 1 1 20rem }
+h2 { margin: 0; font-size: 1.25rem }
+hgroup p { margin: 0 }
+
+/* These are the two pictures' widths at the same height. */
+.figures { display: grid; grid-template-columns: 60fr 44fr; gap: 0.5rem 1rem; align-items: end; padding: 0 }
+
+figure { min-width: 0; margin: 0 }
+
+figcaption { margin: 0 0 0.3rem; color: var(--ink); font: italic 0.95rem var(--font-heading) }
+figcaption b { margin-right: 0.3em; font-style: normal }
+
+@media (max-width: 44rem) {
+  .figures { grid-template-columns: 1fr }
+  figcaption { font-size: 0.85rem }
+}

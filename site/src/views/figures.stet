@@ -1,0 +1,47 @@
+// The two figures, under the wall's heading and a tab for each of its patches.
+import widgets/tabs
+import ../rules/close_up { close_up_of }
+import ../rules/practice { Practice }
+import ../rules/wall { patch_count }
+import ../session
+import ./patch_figure { PatchFigure }
+import ./wall_figure { WallFigure }
+
+const patches = List.filled_by(patch_count, patch => Int(patch))
+
+pub view Figures(practice: Practice) {
+  <div class="heading">
+    <hgroup>
+      <h2>"Wall {practice.wall_number}: the {practice.wall.motif.design.name}"</h2>
+    </hgroup>
+    <span class="eyebrow" aria-hidden="true">"Patch"</span>
+    <tabs.Tabs
+      id="patches"
+      aria-label="Patches"
+      items={patches}
+      selected={Int(practice.patch)}
+      disabled={patches.filter(patch => not practice.can_go_to(patch))}
+      on.select={session.apply(:go_to(value))}
+    >
+      view label(patch) { <span class="sr-only">"Patch "</span>{patch_letter(patch)} }
+    </tabs.Tabs>
+  </div>
+  <tabs.Panel id="patches" class="figures">
+    <figure>
+      <figcaption>
+        <b>"Fig. 1"</b>" The whole wall, 6 m by 4 m, with the sketch laid over it"
+      </figcaption>
+      <WallFigure practice={practice}/>
+    </figure>
+    <figure>
+      <figcaption><b>"Fig. 2"</b>" The patch within your reach, 1.6 m square"</figcaption>
+      <PatchFigure
+        seen={close_up_of(practice)}
+        on.mark={session.apply(:mark(value.index, value.point))}
+      />
+    </figure>
+  </tabs.Panel>
+}
+
+// Patches have letters, since points have numbers.
+fn patch_letter(patch: Int) -> Str { "ABCDEF"[patch..patch + 1] }
