@@ -1,6 +1,7 @@
 import ./session
 import ./views/controls { Controls }
 import ./views/figures { Figures }
+import ./views/verdict { Verdict }
 
 view Page() {
   <div class="page light">
@@ -9,7 +10,11 @@ view Page() {
     </header>
     <main>
       <Figures practice={session.current}/>
-      <Controls practice={session.current}/>
+      if session.current.stage.is_stepped_back {
+        <Verdict practice={session.current}/>
+      } else {
+        <Controls practice={session.current}/>
+      }
     </main>
   </div>
 }

@@ -1,15 +1,31 @@
 // What the page's tests share.
 import json
 import test_tabs { BrowserTab, css, open_blank_tab }
-import ./rules/sample { sample_wall }
+import ./rules/geometry { Point }
+import ./rules/sample { marks_off_by, sample_wall }
+import ./rules/wall { Wall }
 
 // Opens the page at the sample wall, whose points are known.
-pub fn open_sample(level: Int = 1) -> BrowserTab {
+pub fn open_sample(level: Int = 1, marks: List<Point> = []) -> BrowserTab {
   tab = open_blank_tab()
-  saved = json.fill(`{"wall": ?, "level": ?, "wall_level": ?}`, sample_wall(), level, level)
+  saved = json.encode(Saved { wall: sample_wall(), level, wall_level: level, marks })
   tab.store(:local, "practice", saved)
   tab.visit("/")
   tab
+}
+
+data Saved is json.Json { wall: Wall, level: Int, wall_level: Int, marks: List<Point> }
+
+// Steps back from the sample wall, with each mark off by what `error` gives for its index.
+pub fn step_back_with(error: fn(Int) -> (Int, Int), level: Int = 1) -> BrowserTab {
+  tab = open_sample(level: level, marks: marks_off_by(sample_wall(), error))
+  tab.click("Step Back")
+  tab
+}
+
+// The texts of the matching elements, with ordinary spaces.
+pub fn words_in(tab: BrowserTab, selector: Str) -> List<Text> {
+  tab.texts(css(selector)).map(text => text.replace("\u{a0}", " "))
 }
 
 // Places are in millimeters on the wall.

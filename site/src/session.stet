@@ -17,3 +17,5 @@ pub fn apply(step: Step) { @saved.change(it => it.apply(step)) }
 pub fn move_lift(patches: Int) {
   apply(:go_to(PatchIndex.of(@current.patch + patches) else return))
 }
+
+pub fn next_wall() { apply(:next_wall(new_seed())) }

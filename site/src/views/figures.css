@@ -18,6 +18,10 @@ figure { min-width: 0; margin: 0 }
 figcaption { margin: 0 0 0.3rem; color: var(--ink); font: italic 0.95rem var(--font-heading) }
 figcaption b { margin-right: 0.3em; font-style: normal }
 
+.marked, .intended { font-weight: 600; text-underline-offset: 3px }
+.marked { color: var(--marked); text-decoration: underline 2px }
+.intended { color: var(--intended); text-decoration: underline dashed 2px }
+
 @media (max-width: 44rem) {
   .figures { grid-template-columns: 1fr }
   figcaption { font-size: 0.85rem }

@@ -29,7 +29,13 @@ pub view Figures(practice: Practice) {
   <tabs.Panel id="patches" class="figures">
     <figure>
       <figcaption>
-        <b>"Fig. 1"</b>" The whole wall, 6 m by 4 m, with the sketch laid over it"
+        <b>"Fig. 1"</b>
+        if practice.stage.is_stepped_back {
+          " From across the street: "<span class="marked">"your line"</span>
+          " against "<span class="intended">"the intended one"</span>
+        } else {
+          " The whole wall, 6 m by 4 m, with the sketch laid over it"
+        }
       </figcaption>
       <WallFigure practice={practice}/>
     </figure>

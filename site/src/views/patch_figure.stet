@@ -2,6 +2,7 @@
 import ../rules/close_up { CloseUp }
 import ../rules/geometry { Offset, Point, reach }
 import ../rules/wall { points_per_patch }
+import ./answer { AnswerOverlay }
 import ./scribbles { Scribbles }
 
 // A press within this many millimeters of a mark picks it up.
@@ -83,6 +84,9 @@ pub view PatchFigure(seen: CloseUp, on.mark: Mark) {
       on.pointercancel={@drag = none}
     >
       <g class="arriving" key={seen.first_index}><Scribbles scribbles={seen.scribbles}/></g>
+      if seen.answer is some(answer) {
+        <AnswerOverlay answer={answer} marks={seen.marks} patch={seen.patch}/>
+      }
       for i, point in seen.marks key i {
         index = seen.first_index + i
         if @drag?.index != index { <Cross index={index} point={point}/> }

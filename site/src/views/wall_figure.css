@@ -30,6 +30,25 @@
   dominant-baseline: central;
 }
 
+/* Stepping back pulls away from the last patch. Her line is drawn, and then it's painted in. */
+.receding { animation: recede 1.1s cubic-bezier(0.3, 0, 0.2, 1) }
+.receding .doodles { opacity: 0.3; transition: opacity 0.8s 1s }
+.paint, .true-line { animation: fade-in 0.8s 1.1s backwards }
+
+.marked-line, .true-line { fill: none; stroke-width: 20 }
+.marked-line { stroke: var(--marked); stroke-dasharray: 1; animation: draw 1.4s ease-in-out }
+.halo { stroke: white; stroke-width: 46 }
+.true-line { stroke: var(--intended); stroke-dasharray: 45 50 }
+.mark { fill: var(--marked); stroke: white; stroke-width: 10 }
+
+@keyframes recede {
+  from { scale: 2.75 }
+}
+
+@keyframes draw {
+  from { stroke-dashoffset: 1 }
+}
+
 @keyframes pulse {
   from { scale: 0.6 }
   to { scale: 2.2; opacity: 0 }

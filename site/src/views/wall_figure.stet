@@ -5,22 +5,52 @@ import ../rules/levels { standard_at }
 import ../rules/practice { Practice }
 import ../rules/wall { Wall }
 import ./lift { Lift }
+import ./painting { Painting }
 import ./scribbles { Scribbles }
 
 const sidewalk_height = 400
 
 pub view WallFigure(practice: Practice) {
+  var zoom = zoomable.Zoom.new()
+
+  live patch = practice.wall.patches[practice.patch]
+  live stance = @patch.center()
+
+  // Otherwise the next patch, or the finished line, could be outside the part that's zoomed in on.
+  task show_whole_wall {
+    restart on @patch, practice.stage
+
+    @zoom = zoomable.Zoom.new()
+  }
+
   <div class="frame">
-    <Zoomable label="The whole wall" most={4.0}>
+    <Zoomable label="The whole wall" most={4.0} zoom={edit @zoom}>
       <svg
         class="wall plaster"
         viewBox="0 0 {wall_width} {wall_height + sidewalk_height}"
         role="img"
         aria-label="A {practice.wall.motif.design.name} on a scribbled wall"
       >
-        <Scribbles scribbles={practice.wall.scribbles}/>
-        <Sidewalk/>
-        <Overlay practice={practice}/>
+        <g
+          class.receding={practice.stage.is_stepped_back}
+          style.transform-origin="{@stance.x}px {@stance.y}px"
+        >
+          <g class="doodles"><Scribbles scribbles={practice.wall.scribbles}/></g>
+          <Sidewalk/>
+          if practice.stage.is_stepped_back {
+            <Outcome practice={practice}/>
+          } else {
+            <Overlay practice={practice}/>
+          }
+          if practice.stage.is_stepped_back or standard_at(practice.wall_level).shows_frame {
+            <rect
+              class="reach"
+              width={reach}
+              height={reach}
+              style.translate="{@patch.left}px {@patch.top}px"
+            />
+          }
+        </g>
       </svg>
     </Zoomable>
   </div>
@@ -31,19 +61,22 @@ view Sidewalk() {
   <rect class="plinth" y={wall_height} width={wall_width} height="90"/>
 }
 
+// The mural as it would come out if she painted up to her own line.
+view Outcome(practice: Practice) {
+  live wall = practice.wall
+  live painted = @wall.motif.through(practice.marks)
+
+  <g class="paint"><Painting sketch={@painted} name={0}/></g>
+  <path class="marked-line halo" d={@painted.outline} pathLength="1"/>
+  <path class="marked-line" d={@painted.outline} pathLength="1"/>
+  <path class="true-line" d={@wall.motif.through(@wall.points).outline}/>
+  for i, mark in practice.marks key i { <circle class="mark" cx={mark.x} cy={mark.y} r="30"/> }
+}
+
 view Overlay(practice: Practice) {
   live wall = practice.wall
-  live patch = @wall.patches[practice.patch]
 
-  <Lift patch={@patch}/>
-  if standard_at(practice.wall_level).shows_frame {
-    <rect
-      class="reach"
-      width={reach}
-      height={reach}
-      style.translate="{@patch.left}px {@patch.top}px"
-    />
-  }
+  <Lift patch={@wall.patches[practice.patch]}/>
   <path class="sketch" d={@wall.motif.through(@wall.points).outline}/>
   for i, point in @wall.points key i {
     if not practice.is_in_patch(i) { continue }

@@ -1,0 +1,96 @@
+import test_tabs { css, open_tab }
+import ./learner { click_at, open_sample, step_back_with, words_in }
+import ./rules/sample { marks_off_by, sample_wall }
+
+with test_tabs
+
+test "neither figure compares her marks with the truth until she steps back" {
+  tab = open_sample(marks: marks_off_by(sample_wall(), _ => (30, 40)))
+  expect tab.count(css(".true-line, .true-point, .marked-line, .miss, .wall .mark")) == 0
+
+  tab.click("Step Back")
+  for figure in [".wall", ".patch"] {
+    true_line = tab.attribute(css("{figure} .true-line"), "d") else ""
+    marked_line = tab.attribute(css("{figure} .marked-line:not(.halo)"), "d") else ""
+    expect true_line.starts_with("M 500,600 ") and marked_line.starts_with("M 530,640 ")
+  }
+
+  expect tab.count(css(".true-point")) == 3 and tab.count(css(".wall .mark")) == 18
+
+  tab.click("Retry this wall")
+  expect tab.count(css(".true-line, .true-point, .marked-line, .miss, .mark")) == 0
+}
+
+test "each patch shows its own misses, and the twin that was used" {
+  tab = step_back_with(i => if i == 3 { (600, 0) } else { (3 * i, 4 * i) })
+  expect words_in(tab, ".miss") == ["0.0 cm", "0.5 cm", "1.0 cm"]
+  expect tab.attribute(css(".clearing"), "cx") == "1500"
+
+  tab.click("Patch B")
+  expect words_in(tab, ".miss") == ["60.0 cm", "2.0 cm", "2.5 cm"]
+  expect tab.attribute(css(".twin text", text: "the right one"), "x") == "2500"
+  expect tab.attribute(css(".twin text", text: "its twin"), "x") == "3100"
+}
+
+test "a close first try raises the level" {
+  tab = step_back_with(_ => (48, 64))
+  expect words_in(tab, ".result")
+    == ["Your marks were 8.0 cm off on average. This wall allows 9.0 cm."]
+  expect words_in(tab, ".outcome") == ["You go up to level 2, Ladder holder."]
+  expect tab.count(css(".stamp.passed")) == 1
+
+  tab.click("Next wall")
+  expect tab.is_visible("Wall 2: the wren") and tab.is_disabled("Undo")
+}
+
+test "the same marks aren't close enough at level 2" {
+  tab = step_back_with(_ => (48, 64), level: 2)
+  expect tab.has_text(css(".outcome"), "You stay at level 2.")
+  expect tab.count(css(".stamp.passed")) == 0
+}
+
+test "a pass at the top level says that she's ready" {
+  tab = step_back_with(_ => (0, 0), level: 7)
+  expect tab.has_text(css(".outcome"), "Go and hire the lift.")
+}
+
+test "a perfect retry doesn't count, after a reload and in a window that keeps changing size" {
+  set_time_limit(3m)
+  tab = step_back_with(_ => (200, 0))
+  tab.click("Retry this wall")
+  tab.reload()
+  for i, point in sample_wall().points {
+    if i > 0 and i % 3 == 0 {
+      tab.click("Next patch")
+      tab.resize(300 + 70 * i, 900)
+    }
+
+    click_at(tab, point.x, point.y)
+  }
+
+  tab.click("Step Back")
+  expect words_in(tab, ".result b") == ["0.0 cm"]
+  expect tab.has_text(css(".outcome"), "this doesn’t count toward your level")
+  expect tab.stored(:local, "practice")?.contains(`"level":2`) == false
+}
+
+test "a tab that hasn't heard of the reveal can't hand in the wall as a first try" {
+  stale = open_sample(marks: sample_wall().points)
+  saved = stale.stored(:local, "practice") else ""
+  stale.store(
+    :local,
+    "practice",
+    saved.replace(`"level":`, `"stage":"retry","level":`),
+    is_heard: false,
+  )
+  stale.click("Step Back")
+  expect stale.has_text(css(".outcome"), "this doesn’t count toward your level")
+}
+
+test "two tabs share one wall" {
+  first = open_sample(marks: sample_wall().points)
+  second = open_tab("/")
+  first.click("Step Back")
+  second.click("Retry this wall")
+  expect first.is_disabled("Step Back")
+}

@@ -1,0 +1,44 @@
+// What the close-up adds once she has stepped back.
+import ../rules/close_up { Answer }
+import ../rules/geometry { Patch, Point, reach }
+import ../rules/review { MixUp }
+import ../rules/wall { empty_distance }
+import ./words { centimeters }
+
+pub view AnswerOverlay(answer: Answer, marks: List<Point>, patch: Patch) {
+  <path class="marked-line" d={answer.marked_line}/>
+  <path class="true-line" d={answer.true_line}/>
+  for i, miss in answer.misses key i {
+    (point, mark) = (answer.points[i], marks[i])
+    match miss.cause {
+      :mixed_up(mix_up) => <Twins mix_up={mix_up} patch={patch}/>
+      :in_gap => <circle class="clearing" cx={point.x} cy={point.y} r={empty_distance}/>
+      :plain => {}
+    }
+    <line x1={point.x} y1={point.y} x2={mark.x} y2={mark.y}/>
+    <circle class="true-point" cx={point.x} cy={point.y} r="15"/>
+    <g class="miss">
+      <Label text={centimeters(miss.offset.length())} x={mark.x} y={mark.y + 95} patch={patch}/>
+    </g>
+  }
+}
+
+view Twins(mix_up: MixUp, patch: Patch) {
+  for i, (scribble, text) in [(mix_up.meant, "the right one"), (mix_up.used, "its twin")] key i {
+    (center, radius) = (scribble.center, scribble.radius + 20)
+    <g class="twin">
+      <circle cx={center.x} cy={center.y} r={radius}/>
+      <Label text={text} x={center.x} y={center.y - radius - 18} patch={patch}/>
+    </g>
+  }
+}
+
+// A label that would be cut off by the patch's edge is moved inside it.
+view Label(text: Str, x: Int, y: Int, patch: Patch) {
+  <text
+    x={x.clamp(patch.left + 160, patch.left + reach - 160)}
+    y={y.clamp(patch.top + 55, patch.top + reach - 20)}
+  >
+    {text}
+  </text>
+}
