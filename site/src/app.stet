@@ -1,6 +1,7 @@
 import ./session
 import ./views/controls { Controls }
 import ./views/figures { Figures }
+import ./views/findings { Findings }
 import ./views/verdict { Verdict }
 
 view Page() {
@@ -12,6 +13,9 @@ view Page() {
       <Figures practice={session.current}/>
       if session.current.stage.is_stepped_back {
         <Verdict practice={session.current}/>
+        <div class="report">
+          <Findings practice={session.current}/>
+        </div>
       } else {
         <Controls practice={session.current}/>
       }
