@@ -31,3 +31,32 @@ test "the target plots each miss to scale, with the wild ones on its rim" {
 test "exact marks show no pattern" {
   expect words_in(step_back_with(_ => (0, 0)), ".findings b") == ["No pattern."]
 }
+
+test "the tip is for the costliest habit, and so is the next wall" {
+  tab = step_back_with_every_habit()
+  expect words_in(tab, ".manual-page h2") == ["Know a scribble by its neighbor"]
+  expect words_in(tab, ".up-next")
+    == ["Up next. A drill for similar scribbles, with twins in every patch."]
+
+  tab.click("Next wall")
+  expect words_in(tab, ".brief")
+    == ["A drill for similar scribbles, with twins in every patch. To pass, average within 9.0 cm."]
+}
+
+test "a drift's tip is drawn and worded for its own direction" {
+  tab = step_back_with(_ => (0, -50))
+  expect tab.has_text(css(".advice"), "A hand that lands high does it every time")
+  expect tab.attribute(css(".plate .cross"), "transform") == "translate(0 -22)"
+
+  tab.click("Next wall")
+  expect words_in(tab, ".brief") == [
+    "A drill for marks that land high, with points set halfway between two scribbles. To pass, average within 7.0 cm.",
+  ]
+}
+
+test "getting lost in the open has its own tip" {
+  tab = step_back_with(i => if i % 6 == 2 { (-200, 0) } else { (0, 0) })
+  tab.click("Your tip and next wall")
+  expect tab.is_focused(css("#report"))
+  expect words_in(tab, ".manual-page h2") == ["String a line across the gap"]
+}

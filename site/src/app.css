@@ -17,18 +17,6 @@ header {
 
 h1 { margin: 0 auto 0 0; font-size: 1.6rem }
 
-.report {
-  display: grid;
-  grid-template-columns: 2fr 3fr;
-  gap: 1.5rem 2rem;
-  padding: 1.25rem 0 2rem;
-  border-top: 1px solid var(--ink);
-}
-
-@media (max-width: 60rem) {
-  .report { grid-template-columns: 1fr }
-}
-
 @media (max-width: 44rem) {
   .page { padding-inline: 0.75rem }
   h1 { font-size: 1.25rem }

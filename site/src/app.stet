@@ -1,11 +1,11 @@
 import ./session
 import ./views/controls { Controls }
 import ./views/figures { Figures }
-import ./views/findings { Findings }
+import ./views/report { Report }
 import ./views/verdict { Verdict }
 
 view Page() {
-  <div class="page light">
+  <div class="page light" id="top">
     <header>
       <h1>"Doodle Grid Practice"</h1>
     </header>
@@ -13,9 +13,7 @@ view Page() {
       <Figures practice={session.current}/>
       if session.current.stage.is_stepped_back {
         <Verdict practice={session.current}/>
-        <div class="report">
-          <Findings practice={session.current}/>
-        </div>
+        <Report practice={session.current}/>
       } else {
         <Controls practice={session.current}/>
       }

@@ -7,7 +7,7 @@
 }
 
 hgroup { flex: 1 1 20rem }
-h2 { margin: 0; font-size: 1.25rem }
+h2 { margin: 0; font-size: 1.25rem; outline: none }
 hgroup p { margin: 0 }
 
 /* These are the two pictures' widths at the same height. */

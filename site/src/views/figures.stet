@@ -1,18 +1,26 @@
 // The two figures, under the wall's heading and a tab for each of its patches.
 import widgets/tabs
 import ../rules/close_up { close_up_of }
+import ../rules/levels { standard_at }
 import ../rules/practice { Practice }
 import ../rules/wall { patch_count }
 import ../session
 import ./patch_figure { PatchFigure }
 import ./wall_figure { WallFigure }
+import ./words { centimeters, describe_drill }
 
 const patches = List.filled_by(patch_count, patch => Int(patch))
 
 pub view Figures(practice: Practice) {
   <div class="heading">
     <hgroup>
-      <h2>"Wall {practice.wall_number}: the {practice.wall.motif.design.name}"</h2>
+      <h2 id="wall-title" tabindex="-1">
+        "Wall {practice.wall_number}: the {practice.wall.motif.design.name}"
+      </h2>
+      <p class="muted brief">
+        {describe_drill(practice.drill)}
+        " To pass, average within {centimeters(standard_at(practice.wall_level).tolerance)}."
+      </p>
     </hgroup>
     <span class="eyebrow" aria-hidden="true">"Patch"</span>
     <tabs.Tabs

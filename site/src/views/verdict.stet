@@ -26,11 +26,16 @@ pub view Verdict(practice: Practice) {
       <button on.click={session.apply(:retry)}>
         <Icon name={icons.rotate_ccw}/>"Retry this wall"
       </button>
-      <button class="primary" on.click={session.next_wall()}>
-        "Next wall"<Icon name={icons.arrow_right}/>
+      <button class="primary" on.click={show_report()}>
+        "Your tip and next wall"<Icon name={icons.arrow_down}/>
       </button>
     </div>
   </div>
+}
+
+fn show_report() {
+  Window.scroll_to("report")
+  Window.focus("report")
 }
 
 fn outcome(practice: Practice, has_passed: Bool) -> Text {

@@ -1,0 +1,102 @@
+// The manual's illustrations. Each has the mistake on the left, and the remedy on the right.
+import ../rules/geometry { Direction, Offset }
+import ../rules/glyphs { Glyph }
+import ../rules/review { Weakness }
+
+pub view Plate(topic: Weakness?) {
+  <div class="plate">
+    match topic {
+      none => <FixPlate/>
+      some(:drift(way)) => <DriftPlate way={way}/>
+      some(:twins) => <TwinsPlate/>
+      some(:gaps) => <GapsPlate/>
+    }
+  </div>
+}
+
+view FixPlate() {
+  <Panel is_right={false} caption="“Near the star” could be anywhere.">
+    <Doodle glyph={:star} x={-38} y={18}/>
+    <path class="guide" d="M-28-39A58 58 0 0 1 12 48"/>
+    <Cross x={-6} y={-30}/><Cross x={14} y={-8}/><Cross x={17} y={36}/>
+  </Panel>
+  <Panel is_right={true} caption="Level with the star, under the bolt.">
+    <Doodle glyph={:star} x={-38} y={18}/><Doodle glyph={:bolt} x={26} y={-34}/>
+    <path class="guide" d="M-22 13H40M20-17V34"/>
+    <Dot x={20} y={13}/>
+  </Panel>
+}
+
+view DriftPlate(way: Direction) {
+  live arm = way.times(42)
+  live slip = way.times(22)
+
+  <Panel is_right={false} caption="From one side, the mark slides.">
+    <Doodle glyph={:ring} x={-@arm.x} y={-@arm.y}/>
+    <Span from={way.times(-28)} to={@slip}/>
+    <Dot x={0} y={0}/><Cross x={@slip.x} y={@slip.y}/>
+  </Panel>
+  <Panel is_right={true} caption="From both sides, it can’t.">
+    <Doodle glyph={:ring} x={-@arm.x} y={-@arm.y}/><Doodle glyph={:spiral} x={@arm.x} y={@arm.y}/>
+    <Span from={way.times(-28)} to={way.times(28)}/>
+    <Dot x={0} y={0}/>
+  </Panel>
+}
+
+view TwinsPlate() {
+  <Panel is_right={false} caption="The first spiral that you saw.">
+    <TwoSpirals/>
+    <Dot x={-22} y={32}/><Cross x={58} y={32}/>
+  </Panel>
+  <Panel is_right={true} caption="The spiral under the crown.">
+    <TwoSpirals/>
+    <ellipse class="guide" cx="-42" cy="-4" rx="33" ry="53"/>
+    <Dot x={-22} y={32}/>
+  </Panel>
+}
+
+view TwoSpirals() {
+  <Doodle glyph={:crown} x={-44} y={-28}/><Doodle glyph={:spiral} x={-42} y={16}/>
+  <Doodle glyph={:zigzag} x={40} y={-28}/><Doodle glyph={:spiral} x={38} y={16}/>
+}
+
+view GapsPlate() {
+  <Panel is_right={false} caption="A guess into the open.">
+    <Clearing/>
+    <Dot x={0} y={0}/><Cross x={-24} y={10}/>
+  </Panel>
+  <Panel is_right={true} caption="Where two strings would cross.">
+    <Clearing/>
+    <path class="guide" d="M-52-26L52 26M-46 30L46-30"/>
+    <Dot x={0} y={0}/>
+  </Panel>
+}
+
+view Clearing() {
+  <Doodle glyph={:heart} x={-66} y={-33}/><Doodle glyph={:letter_k} x={66} y={33}/>
+  <Doodle glyph={:triangle} x={-58} y={38}/><Doodle glyph={:moon} x={58} y={-38}/>
+}
+
+view Panel(is_right: Bool, caption: Str, children: view()) {
+  <figure class.right={is_right}>
+    <svg viewBox="-95 -64 190 128" aria-hidden="true">children()</svg>
+    <figcaption>
+      <b>
+        if is_right { "Right. " } else { "Wrong. " }
+      </b>
+      {caption}
+    </figcaption>
+  </figure>
+}
+
+view Doodle(glyph: Glyph, x: Int, y: Int) {
+  <path class="doodle" d={glyph.path} transform="translate({x} {y}) scale(1.6)"/>
+}
+
+view Span(from: Offset, to: Offset) { <path class="guide" d="M{from.x} {from.y}L{to.x} {to.y}"/> }
+
+view Dot(x: Int, y: Int) { <circle class="dot" cx={x} cy={y} r="3.5"/> }
+
+view Cross(x: Int, y: Int) {
+  <path class="cross" d="M-4-4L4 4M4-4L-4 4" transform="translate({x} {y})"/>
+}

@@ -1,0 +1,44 @@
+// What follows the verdict: the evidence, the manual's tip, and the way to the next wall.
+import icons { Icon }
+import ../rules/logbook { next_drill }
+import ../rules/practice { Practice }
+import ../rules/review { Weakness }
+import ../session
+import ./findings { Findings }
+import ./manual { ManualPage }
+import ./words { describe_drill }
+
+pub view Report(practice: Practice) {
+  live drill = next_drill(practice.logbook)
+
+  <div class="report" id="report" tabindex="-1">
+    <Findings practice={practice}/>
+    <ManualPage topic={@drill}>
+      <footer>
+        <p class="up-next">
+          <b>"Up next. "</b>{describe_drill(@drill)}{reason_for(@drill, practice)}
+        </p>
+        <button class="primary" on.click={go_to_next_wall()}>
+          "Next wall"<Icon name={icons.arrow_right}/>
+        </button>
+      </footer>
+    </ManualPage>
+  </div>
+}
+
+// A drill needs explaining when it doesn't come from the marks that are on the screen.
+fn reason_for(drill: Weakness?, practice: Practice) -> Str {
+  if practice.stage == :later_look { return " That goes by your first try." }
+  (some(weakness), some(latest)) = (drill, practice.logbook.last()) else return ""
+  if latest.weaknesses.has(weakness) {
+    ""
+  } else {
+    " The habit didn’t show this time, so it’s one more to be sure."
+  }
+}
+
+fn go_to_next_wall() {
+  session.next_wall()
+  Window.focus("wall-title")
+  Window.scroll_to("top")
+}
