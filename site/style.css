@@ -5,6 +5,7 @@
 :root {
   --paper: #f8f4ea;
   --ink: #26231f;
+  --rule: #ddd5c2;
   --plaster: #ebe6da;
 
   /* Everywhere on the page, blue is what was intended and red is what the learner did. */

@@ -1,13 +1,19 @@
+import widgets/dialog
 import ./session
 import ./views/controls { Controls }
 import ./views/figures { Figures }
+import ./views/introduction { Introduction }
+import ./views/progress { LevelLadder, Logbook }
 import ./views/report { Report }
 import ./views/verdict { Verdict }
+
+claim before session.start_over() { dialog.confirm returned true }
 
 view Page() {
   <div class="page light" id="top">
     <header>
       <h1>"Doodle Grid Practice"</h1>
+      <LevelLadder level={session.current.level}/>
     </header>
     <main>
       <Figures practice={session.current}/>
@@ -17,6 +23,12 @@ view Page() {
       } else {
         <Controls practice={session.current}/>
       }
+      if session.current.logbook.is_empty() {
+        <Introduction/>
+      } else {
+        <Logbook logbook={session.current.logbook}/>
+      }
     </main>
+    <dialog.ConfirmDialog/>
   </div>
 }

@@ -19,3 +19,5 @@ pub fn move_lift(patches: Int) {
 }
 
 pub fn next_wall() { apply(:next_wall(new_seed())) }
+
+pub fn start_over() { @saved.set(Practice(new_seed())) }

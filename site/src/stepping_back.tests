@@ -72,6 +72,9 @@ test "a perfect retry doesn't count, after a reload and in a window that keeps c
   expect words_in(tab, ".result b") == ["0.0 cm"]
   expect tab.has_text(css(".outcome"), "this doesn’t count toward your level")
   expect tab.stored(:local, "practice")?.contains(`"level":2`) == false
+  expect words_in(tab, ".level") == ["Level 1 of 7: Brush washer"]
+  expect words_in(tab, ".logbook li") == ["Wall 1 20.0 cm Drift"]
+  expect tab.has_text(css(".up-next"), "That goes by your first try.")
 }
 
 test "a tab that hasn't heard of the reveal can't hand in the wall as a first try" {

@@ -2,7 +2,7 @@
   padding: 1rem clamp(0.9rem, 3vw, 1.75rem) 1.25rem;
   border: 1px solid var(--ink);
   background: #fffdf7;
-  box-shadow: 4px 4px 0 #ddd5c2;
+  box-shadow: 4px 4px 0 var(--rule);
 }
 
 header { display: flex; justify-content: space-between; padding-bottom: 0.3rem; border-bottom: 1px solid var(--ink) }

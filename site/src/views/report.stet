@@ -6,13 +6,17 @@ import ../rules/review { Weakness }
 import ../session
 import ./findings { Findings }
 import ./manual { ManualPage }
+import ./progress { Habits }
 import ./words { describe_drill }
 
 pub view Report(practice: Practice) {
   live drill = next_drill(practice.logbook)
 
   <div class="report" id="report" tabindex="-1">
-    <Findings practice={practice}/>
+    <div class="stack">
+      <Findings practice={practice}/>
+      <Habits logbook={practice.logbook}/>
+    </div>
     <ManualPage topic={@drill}>
       <footer>
         <p class="up-next">

@@ -1,0 +1,74 @@
+import json
+import test_tabs { BrowserTab, css, open_blank_tab }
+import ./learner { words_in }
+import ./rules/geometry { Point }
+import ./rules/practice { Practice }
+
+with test_tabs
+
+// Opens the page after a wall for each of `leans`, whose marks were all that far to the right.
+fn open_after(leans: [Int]) -> BrowserTab {
+  var practice = Practice(1)
+  for lean in leans {
+    practice.apply(:next_wall(lean))
+    for i, point in copy practice.wall.points {
+      practice.apply(:go_to(i / 3))
+      practice.apply(:mark(i, Point { x: point.x + lean, y: point.y }))
+    }
+
+    practice.apply(:step_back)
+  }
+
+  open_saved(json.encode(practice))
+}
+
+fn open_saved(saved: Str) -> BrowserTab {
+  tab = open_blank_tab()
+  tab.store(:local, "practice", saved)
+  tab.visit("/")
+  tab
+}
+
+test "the logbook lists the newest wall first, and judges each by its own level" {
+  tab = open_after([80, 80, 0, 60, 10])
+  expect words_in(tab, ".logbook li") == [
+    "Wall 5 1.0 cm, passed No pattern",
+    "Wall 4 6.0 cm Drift",
+    "Wall 3 0.0 cm, passed No pattern",
+    "Wall 2 8.0 cm Drift",
+    "Wall 1 8.0 cm, passed Drift",
+  ]
+  expect words_in(tab, ".level") == ["Level 4 of 7: Improver"] and tab.count(css(".reached")) == 4
+
+  thumbnail = tab.attribute(css("#outline-5 + path"), "d")
+  expect thumbnail == tab.attribute(css(".wall .marked-line:not(.halo)"), "d")
+}
+
+test "a habit that kept coming back is tallied, and gets one more drill after a clean wall" {
+  tab = open_after([80, 80, 0, 60, 10])
+  expect words_in(tab, ".habits li") == [
+    "Drift on 2 of 4 walls",
+    "Similar scribbles on 0 of 4 walls",
+    "Empty stretches on 0 of 4 walls",
+  ]
+  expect tab.count(css(".tally.seen")) == 2
+  expect tab.has_text(css(".up-next"), "one more to be sure")
+}
+
+test "starting over asks first" {
+  tab = open_after([0])
+  tab.click("Start over")
+  tab.click("Cancel")
+  expect words_in(tab, ".level b") == ["Ladder holder"]
+
+  tab.click("Start over")
+  tab.click("Erase")
+  tab.reload()
+  expect words_in(tab, ".level b") == ["Brush washer"] and tab.count(css(".logbook")) == 0
+}
+
+test "a save that's damaged, or that breaks the rules, gives a fresh start" {
+  unearned = json.encode(Practice(1)).replace("first_try", "first_look")
+  tab = open_saved(each("\{", unearned))
+  expect tab.is_visible("Wall 1: the whale") and tab.is_disabled("Step Back")
+}
