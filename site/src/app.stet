@@ -1,4 +1,5 @@
 import widgets/dialog
+import widgets/toasts
 import ./session
 import ./views/controls { Controls }
 import ./views/figures { Figures }
@@ -30,5 +31,6 @@ view Page() {
       }
     </main>
     <dialog.ConfirmDialog/>
+    <toasts.ToastList/>
   </div>
 }

@@ -1,18 +1,37 @@
 // The learner's practice, which is saved in the browser after every step and shared by its tabs. So
 // neither a reload nor a second tab can make a revealed wall new again.
+import json
 import storage
+import widgets/toasts
 import ./rules/practice { Practice, Step }
-import ./rules/wall { PatchIndex }
+import ./rules/wall { PatchIndex, Wall }
+
+const storage_key = "practice"
 
 var first_practice = Practice(new_seed())
 
-live saved = storage.slot("practice", @first_practice)
+live saved = storage.slot(storage_key, @first_practice)
 
 pub live current = @saved.value
 
 fn new_seed() -> Int { Random.below(1_000_000_000) }
 
-pub fn apply(step: Step) { @saved.change(it => it.apply(step)) }
+pub fn apply(step: Step) {
+  before = copy @current
+  @saved.change(it => it.apply(step))
+
+  // If the reveal wasn't saved, a reload would offer the same wall as new. So it's taken back
+  // before anything is drawn.
+  if step is :step_back and @saved.has_failed and is_stored_as_new(before.wall) {
+    @saved.set(before)
+    toasts.show("This browser has no room to save your result. Free some, and step back again.", kind: :error)
+  }
+}
+
+fn is_stored_as_new(wall: Wall) -> Bool {
+  text = Storage.get(:local, storage_key) else return false
+  json.try_decode<Practice>(text) is some(stored) and stored.wall == wall and stored.stage == :first_try
+}
 
 pub fn move_lift(patches: Int) {
   apply(:go_to(PatchIndex.of(@current.patch + patches) else return))

@@ -97,3 +97,14 @@ test "two tabs share one wall" {
   second.click("Retry this wall")
   expect first.is_disabled("Step Back")
 }
+
+test "the answer isn't shown while a reload could bring the wall back as new" {
+  tab = open_sample(marks: sample_wall().points)
+  tab.set_storage_full(true)
+  always(() => tab.count(css(".true-line")) == 0, () => tab.click("Step Back"))
+  expect tab.has_text(css(".toast"), "no room to save your result")
+
+  tab.set_storage_full(false)
+  tab.click("Step Back")
+  expect words_in(tab, ".outcome") == ["You go up to level 2, Ladder holder."]
+}
