@@ -1,6 +1,8 @@
 import widgets/dialog
+import widgets/shortcuts
 import widgets/toasts
 import ./session
+import ./views/commands
 import ./views/controls { Controls }
 import ./views/figures { Figures }
 import ./views/introduction { Introduction }
@@ -11,7 +13,13 @@ import ./views/verdict { Verdict }
 claim before session.start_over() { dialog.confirm returned true }
 
 view Page() {
-  <div class="page light" id="top">
+  var listener = shortcuts.Listener()
+
+  <div
+    class="page light"
+    id="top"
+    on.keydown={if @listener.press(event, commands.all) is some(chosen) { commands.run(chosen) }}
+  >
     <header>
       <h1>"Doodle Grid Practice"</h1>
       <LevelLadder level={session.current.level}/>

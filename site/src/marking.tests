@@ -1,5 +1,6 @@
 import test_tabs { css }
 import ./learner { click_at, open_sample, place_of, press_at }
+import ./rules/sample { sample_wall }
 
 with test_tabs
 
@@ -76,4 +77,30 @@ test "marks land on the same spot in any window, and stay there as it's resized"
   expect place_of(tab, 1) == "translate(503 611)"
   expect place_of(tab, 2) == "translate(1007 993)"
   expect place_of(tab, 3) == "translate(1501 1399)"
+}
+
+test "a patch can be marked from the keyboard" {
+  tab = open_sample()
+  tab.focus(css("#patch"))
+  for key in ["left", "left", "shift+down", "enter", "enter"] { tab.press(key) }
+  expect tab.count(css(".mark")) == 1 and place_of(tab, 1) == "translate(900 1010)"
+
+  for _ in 0..20 { tab.press("up") }
+  for key in ["enter", "right", "enter"] { tab.press(key) }
+  expect place_of(tab, 3) == "translate(950 210)"
+
+  for key in ["n", "right", "enter"] { tab.press(key) }
+  expect place_of(tab, 4) == "translate(3050 1000)"
+
+  for key in ["ctrl+z", "p", "s"] { tab.press(key) }
+  expect tab.texts(css(".mark")) == ["1", "2", "3"] and tab.has_text(css(".progress"), "3 of 18")
+}
+
+test "stepping back in the middle of a drag drops the mark where it was" {
+  tab = open_sample(marks: sample_wall().points)
+  press_at(tab, 500, 600)
+  tab.point_at(css(".patch"), 800.0, 700.0)
+  tab.press("s")
+  tab.pointer_up()
+  expect place_of(tab, 1) == "translate(500 600)" and tab.count(css(".stamp.passed")) == 1
 }

@@ -24,13 +24,18 @@ pub fn apply(step: Step) {
   // before anything is drawn.
   if step is :step_back and @saved.has_failed and is_stored_as_new(before.wall) {
     @saved.set(before)
-    toasts.show("This browser has no room to save your result. Free some, and step back again.", kind: :error)
+    toasts.show(
+      "This browser has no room to save your result. Free some, and step back again.",
+      kind: :error,
+    )
   }
 }
 
 fn is_stored_as_new(wall: Wall) -> Bool {
   text = Storage.get(:local, storage_key) else return false
-  json.try_decode<Practice>(text) is some(stored) and stored.wall == wall and stored.stage == :first_try
+  json.try_decode<Practice>(text) is some(stored)
+    and stored.wall == wall
+    and stored.stage == :first_try
 }
 
 pub fn move_lift(patches: Int) {

@@ -19,7 +19,7 @@ pub view Controls(practice: Practice) {
       <button
         class.primary={practice.next_point() is none and not practice.can_step_back()}
         disabled={not practice.can_go_to(practice.patch + 1)}
-        on.click={session.move_lift(1)}
+        on.click={go_to_next_patch()}
       >
         "Next patch"<Icon name={icons.arrow_right}/>
       </button>
@@ -32,6 +32,12 @@ pub view Controls(practice: Practice) {
       </button>
     </div>
   </div>
+}
+
+// The button is about to be disabled, so the focus goes to where the work is.
+fn go_to_next_patch() {
+  session.move_lift(1)
+  Window.focus("patch")
 }
 
 fn prompt_for(practice: Practice) -> Text {

@@ -1,12 +1,16 @@
 // The bare patch within reach, where the learner makes her marks.
 import ../rules/close_up { CloseUp }
-import ../rules/geometry { Offset, Point, reach }
+import ../rules/geometry { Direction, Offset, Patch, Point, reach }
 import ../rules/wall { points_per_patch }
 import ./answer { AnswerOverlay }
 import ./scribbles { Scribbles }
 
 // A press within this many millimeters of a mark picks it up.
 const grab_distance = 75
+
+// An arrow key moves the crosshairs by this many millimeters, without Shift and with it.
+const coarse_step = 50
+const fine_step = 10
 
 // `index` counts through the whole wall.
 pub data Mark { index: Int, point: Point }
@@ -15,8 +19,24 @@ pub data Mark { index: Int, point: Point }
 // mark up doesn't move it. `point` is none while it's outside the patch.
 data Drag { pointer: Int, index: Int, grip: Offset, point: Point? }
 
+table direction_of(key: Str) -> Direction? {
+  "ArrowLeft"  => :left
+  "ArrowRight" => :right
+  "ArrowUp"    => :up
+  "ArrowDown"  => :down
+  else         => none
+}
+
+fn within(patch: Patch, point: Point?) -> Point? {
+  if patch.has(try point) { point } else { none }
+}
+
 pub view PatchFigure(seen: CloseUp, on.mark: Mark) {
   var drag: Drag? = none
+
+  // Where the arrow keys have moved the crosshairs to, once they've been used in this patch.
+  var keyed_point: Point? = none
+  live aim = within(seen.patch, @keyed_point)
 
   live next_index = seen.first_index + seen.marks.size
   live is_full = seen.marks.size == points_per_patch
@@ -38,6 +58,7 @@ pub view PatchFigure(seen: CloseUp, on.mark: Mark) {
     if event.button != 0 or seen.answer is not none { return }
     if @drag is some(drag) and drag.pointer != event.id { return }
     point = point_under(event) else return
+    @keyed_point = none
 
     if seen.marks.find_last_where(mark => mark.distance_to(point) <= grab_distance) is some(i) {
       mark = seen.marks[i]
@@ -55,11 +76,7 @@ pub view PatchFigure(seen: CloseUp, on.mark: Mark) {
   fn follow(event: PointerEvent) {
     under = point_under(event)
     if edit @drag is some(drag) and drag.pointer == event.id {
-      drag.point = if under?.moved(drag.grip) is some(point) and seen.patch.has(point) {
-        point
-      } else {
-        none
-      }
+      drag.point = within(seen.patch, under?.moved(drag.grip))
     }
   }
 
@@ -70,7 +87,33 @@ pub view PatchFigure(seen: CloseUp, on.mark: Mark) {
     @drag = none
   }
 
-  <div class="frame">
+  fn move_aim(event: KeyEvent) {
+    way = direction_of(event.key) else return
+    if @is_full or event.alt or event.ctrl or event.meta { return }
+    event.prevent_default()
+    from = @aim else seen.patch.center()
+    step = way.times(if event.shift { fine_step } else { coarse_step })
+    @keyed_point = within(seen.patch, from.moved(step)) else from
+  }
+
+  // Like a second click, a second press on the same spot makes no second mark.
+  fn mark_at_aim() {
+    if @is_full { return }
+    match @aim {
+      none => @keyed_point = seen.patch.center()
+      some(point) => if not seen.marks.has(point) { on.mark(Mark { index: @next_index, point }) }
+    }
+  }
+
+  <div
+    class="frame"
+    id="patch"
+    tabindex="0"
+    role="application"
+    aria-label="The patch within reach. Aim with the arrow keys, and mark with Enter."
+    on.keydown={move_aim(event)}
+    on.keydown.enter={mark_at_aim()}
+  >
     <svg
       class="patch plaster"
       class.open={seen.answer is none}
@@ -94,6 +137,8 @@ pub view PatchFigure(seen: CloseUp, on.mark: Mark) {
       if @drag is some(drag) and drag.point is some(point) {
         <Guides point={point}/>
         <Cross index={drag.index} point={point}/>
+      } else if @aim is some(point) and not @is_full {
+        <Guides point={point}/>
       }
     </svg>
   </div>

@@ -1,0 +1,21 @@
+// The page's keyboard shortcuts.
+import widgets/shortcuts { Command }
+import ../session
+
+pub type Action = undo | next_patch | previous_patch | step_back
+
+pub const all: List<Command<Action>> = [
+  Command { id: Action.undo, label: "Undo the last mark", keys: "mod+z" },
+  Command { id: Action.next_patch, label: "Next patch", keys: "n" },
+  Command { id: Action.previous_patch, label: "Previous patch", keys: "p" },
+  Command { id: Action.step_back, label: "Step back", keys: "s" },
+]
+
+pub fn run(chosen: Action) {
+  match chosen {
+    :undo => session.apply(:undo)
+    :next_patch => session.move_lift(1)
+    :previous_patch => session.move_lift(-1)
+    :step_back => session.apply(:step_back)
+  }
+}
