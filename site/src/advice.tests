@@ -60,3 +60,14 @@ test "getting lost in the open has its own tip" {
   expect tab.is_focused(css("#report"))
   expect words_in(tab, ".manual-page h2") == ["String a line across the gap"]
 }
+
+test "the manual opens at this wall's tip, and has the others too" {
+  tab = step_back_with(_ => (50, 0))
+  tab.click("Next wall")
+  tab.click("Manual")
+  expect tab.has_text(css("dialog .advice"), "A hand that lands to the right")
+  tab.click("Basics")
+  expect words_in(tab, "dialog h2") == ["Fix every point from two scribbles"]
+  tab.press("escape")
+  expect tab.count(css("dialog")) == 0
+}

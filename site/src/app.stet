@@ -1,3 +1,4 @@
+import icons { Icon }
 import widgets/dialog
 import widgets/shortcuts
 import widgets/toasts
@@ -6,6 +7,7 @@ import ./views/commands
 import ./views/controls { Controls }
 import ./views/figures { Figures }
 import ./views/introduction { Introduction }
+import ./views/manual_dialog { ManualDialog }
 import ./views/progress { LevelLadder, Logbook }
 import ./views/report { Report }
 import ./views/verdict { Verdict }
@@ -14,6 +16,7 @@ claim before session.start_over() { dialog.confirm returned true }
 
 view Page() {
   var listener = shortcuts.Listener()
+  var is_reading_manual = false
 
   <div
     class="page light"
@@ -23,6 +26,7 @@ view Page() {
     <header>
       <h1>"Doodle Grid Practice"</h1>
       <LevelLadder level={session.current.level}/>
+      <button on.click={@is_reading_manual = true}><Icon name={icons.book_open}/>"Manual"</button>
     </header>
     <main>
       <Figures practice={session.current}/>
@@ -38,6 +42,9 @@ view Page() {
         <Logbook logbook={session.current.logbook}/>
       }
     </main>
+    if @is_reading_manual {
+      <ManualDialog drill={session.current.drill} on.close={@is_reading_manual = false}/>
+    }
     <dialog.ConfirmDialog/>
     <toasts.ToastList/>
   </div>

@@ -1,0 +1,43 @@
+// The whole manual, to look things up in while she works. It opens at the current drill's tip.
+import widgets/dialog
+import widgets/shortcuts
+import widgets/tabs
+import ../rules/geometry { Direction }
+import ../rules/review { Weakness }
+import ./commands
+import ./manual { ManualPage }
+
+table tab_label(topic: Weakness?) -> Str {
+  none            => "Basics"
+  some(:drift(_)) => "Drift"
+  some(:twins)    => "Twins"
+  some(:gaps)     => "Gaps"
+}
+
+pub view ManualDialog(drill: Weakness?, on.close) {
+  var topic = drill
+
+  live way = if drill is some(:drift(way)) { way } else { Direction.right }
+  live topics: List<Weakness?> = [none, :drift(@way), :twins, :gaps]
+
+  <dialog.Dialog class="manual" aria-label="The manual" on.close={on.close()}>
+    <div class="contents">
+      <tabs.Tabs
+        id="topics"
+        aria-label="Tips"
+        items={@topics}
+        selected={@topic}
+        on.select={@topic = value}
+      >
+        view label(item) { {tab_label(item)} }
+      </tabs.Tabs>
+      <button on.click={on.close()}>"Close"</button>
+    </div>
+    <tabs.Panel id="topics"><ManualPage topic={@topic}/></tabs.Panel>
+    <h3>"From the keyboard"</h3>
+    <p>
+      "Tab to Fig. 2. The arrow keys aim by 5 cm, or by 1 cm with Shift, and Enter makes the mark."
+    </p>
+    <shortcuts.Sheet commands={commands.all}/>
+  </dialog.Dialog>
+}
