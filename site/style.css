@@ -3,6 +3,9 @@
 @palette { color: #1c4fb8; gray: warm; buttons: ink }
 
 :root {
+  /* The page is a printed manual, so it has no dark mode. */
+  color-scheme: light;
+
   --paper: #f8f4ea;
   --ink: #26231f;
   --rule: #ddd5c2;
@@ -17,7 +20,27 @@
   --font-heading: "Iowan Old Style", "Palatino Linotype", Palatino, Georgia, "Liberation Serif", serif;
 }
 
-body { background: var(--paper) }
+html, body { background: var(--paper) }
+
+h2, h3 { font-family: var(--font-heading) }
+
+button:not(.primary, .danger, .ghost, [role="tab"]) { border: 1px solid #b5ac98; background: #fffdf7 }
+
+[role="tablist"] { gap: 3px; border: 0; box-shadow: none }
+
+[role="tab"] {
+  justify-content: center;
+  min-width: 2.1rem;
+  height: 2.1rem;
+  min-height: 0;
+  padding: 0 0.5rem;
+  border: 1px solid var(--ink);
+  border-radius: var(--radius);
+  color: var(--ink);
+}
+
+[role="tab"][aria-selected="true"] { background: var(--ink); color: var(--paper) }
+[role="tab"]:is(:disabled, [aria-disabled="true"]) { border-style: dashed; opacity: 0.45 }
 
 svg { stroke-linecap: round; stroke-linejoin: round }
 

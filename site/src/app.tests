@@ -1,5 +1,6 @@
-import test_tabs { css, open_tab }
+import test_tabs { css, open_tab, wait }
 import ./learner { open_sample }
+import ./rules/sample { sample_wall }
 
 with test_tabs
 
@@ -21,4 +22,23 @@ test "the two figures agree about where the patch is" {
 test "from level 4, only the lift shows where the patch is" {
   tab = open_sample(level: 4)
   expect tab.count(css(".reach")) == 0 and tab.count(css(".lift")) == 1
+}
+
+test "both figures and the buttons fit a laptop's window, and nothing spills off a phone's" {
+  tab = open_sample(marks: sample_wall().points)
+  button = tab.bounding_box("Step Back")
+  expect button.y + button.height <= 800.0
+
+  tab.resize(340, 700)
+  expect not tab.overflows_horizontally(css("html"))
+  tab.click("Step Back")
+  wait(3s)
+  expect not tab.overflows_horizontally(css("html"))
+}
+
+test "nothing that a person does at random breaks the page" {
+  set_time_limit(3m)
+  tab = open_sample(marks: sample_wall().points)
+  tab.run_random_steps(40)
+  expect tab.count(css(".patch")) == 1
 }

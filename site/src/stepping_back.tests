@@ -10,7 +10,7 @@ test "neither figure compares her marks with the truth until she steps back" {
 
   tab.click("Step Back")
   for figure in [".wall", ".patch"] {
-    true_line = tab.attribute(css("{figure} .true-line"), "d") else ""
+    true_line = tab.attribute(css("{figure} .true-line:not(.halo)"), "d") else ""
     marked_line = tab.attribute(css("{figure} .marked-line:not(.halo)"), "d") else ""
     expect true_line.starts_with("M 500,600 ") and marked_line.starts_with("M 530,640 ")
   }

@@ -48,7 +48,10 @@ pub view Figures(practice: Practice) {
       <WallFigure practice={practice}/>
     </figure>
     <figure>
-      <figcaption><b>"Fig. 2"</b>" The patch within your reach, 1.6 m square"</figcaption>
+      <figcaption>
+        <b>"Fig. 2"</b>" The 1.6 m within your reach"
+        if practice.next_point() is some(index) { ". Mark point {index + 1} here." }
+      </figcaption>
       <PatchFigure
         seen={close_up_of(practice)}
         on.mark={session.apply(:mark(value.index, value.point))}

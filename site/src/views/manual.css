@@ -10,4 +10,4 @@ header { display: flex; justify-content: space-between; padding-bottom: 0.3rem; 
 h2 { margin: 0.8rem 0 0; font-size: 1.6rem; text-align: center }
 
 .advice { margin: 0; font: 1.08rem/1.45 var(--font-heading) }
-.advice::first-letter { margin-right: 0.3em; font-weight: 700; initial-letter: 2 }
+.advice::first-letter { margin-right: 0.15em; font-weight: 700; initial-letter: 2 }

@@ -20,3 +20,8 @@
 .guides { stroke: var(--marked); stroke-width: 3; opacity: 0.7 }
 
 .arriving { animation: fade-in 0.5s }
+
+/* On a phone the figures are stacked, and she has to see both at once. */
+@media (max-width: 44rem) {
+  .frame { max-width: max(16rem, 44svh); margin: 0 auto }
+}

@@ -30,6 +30,13 @@
   dominant-baseline: central;
 }
 
+@media (max-width: 44rem) {
+  .sketch { stroke-width: 26 }
+  .target .dot { scale: 1.4 }
+  .target text { font-size: 175px }
+  .frame :global(button) { width: 1.6rem; min-width: 0; height: 1.6rem; min-height: 0; padding: 0 }
+}
+
 /* Stepping back pulls away from the last patch. Her line is drawn, and then it's painted in. */
 .receding { animation: recede 1.1s cubic-bezier(0.3, 0, 0.2, 1) }
 .receding .doodles { opacity: 0.3; transition: opacity 0.8s 1s }
@@ -37,8 +44,8 @@
 
 .marked-line, .true-line { fill: none; stroke-width: 20 }
 .marked-line { stroke: var(--marked); stroke-dasharray: 1; animation: draw 1.4s ease-in-out }
-.halo { stroke: white; stroke-width: 46 }
 .true-line { stroke: var(--intended); stroke-dasharray: 45 50 }
+.halo { stroke: white; stroke-width: 42 }
 .mark { fill: var(--marked); stroke: white; stroke-width: 10 }
 
 @keyframes recede {

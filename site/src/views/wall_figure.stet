@@ -65,11 +65,13 @@ view Sidewalk() {
 view Outcome(practice: Practice) {
   live wall = practice.wall
   live painted = @wall.motif.through(practice.marks)
+  live intended = @wall.motif.through(@wall.points).outline
 
   <g class="paint"><Painting sketch={@painted} name={0}/></g>
   <path class="marked-line halo" d={@painted.outline} pathLength="1"/>
+  <path class="true-line halo" d={@intended}/>
   <path class="marked-line" d={@painted.outline} pathLength="1"/>
-  <path class="true-line" d={@wall.motif.through(@wall.points).outline}/>
+  <path class="true-line" d={@intended}/>
   for i, mark in practice.marks key i { <circle class="mark" cx={mark.x} cy={mark.y} r="30"/> }
 }
 
