@@ -23,11 +23,11 @@ test "neither figure compares her marks with the truth until she steps back" {
 
 test "each patch shows its own misses, and the twin that was used" {
   tab = step_back_with(i => if i == 3 { (600, 0) } else { (3 * i, 4 * i) })
-  expect words_in(tab, ".miss") == ["0.0 cm", "0.5 cm", "1.0 cm"]
+  expect words_in(tab, ".miss") == ["1: 0.0 cm", "2: 0.5 cm", "3: 1.0 cm"]
   expect tab.attribute(css(".clearing"), "cx") == "1500"
 
   tab.click("Patch B")
-  expect words_in(tab, ".miss") == ["60.0 cm", "2.0 cm", "2.5 cm"]
+  expect words_in(tab, ".miss") == ["4: 60.0 cm", "5: 2.0 cm", "6: 2.5 cm"]
   expect tab.attribute(css(".twin text", text: "the right one"), "x") == "2500"
   expect tab.attribute(css(".twin text", text: "its twin"), "x") == "3100"
 }

@@ -7,7 +7,8 @@ line { stroke: var(--ink); stroke-width: 5 }
 
 .clearing { fill: var(--notice); opacity: 0.1 }
 .twin circle { fill: none; stroke: var(--notice); stroke-width: 7; stroke-dasharray: 2 16 }
-.twin text { fill: #7a4a00 }
+.twin text, .remark text { fill: #7a4a00 }
+.remark text { stroke: none; font: italic 44px var(--font-heading) }
 
 text {
   fill: var(--ink);

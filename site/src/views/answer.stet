@@ -1,26 +1,36 @@
 // What the close-up adds once she has stepped back.
 import ../rules/close_up { Answer }
-import ../rules/geometry { Patch, Point, reach }
+import ../rules/geometry { Offset, Patch, Point, reach }
 import ../rules/review { MixUp }
 import ../rules/wall { empty_distance }
 import ./words { centimeters }
 
-pub view AnswerOverlay(answer: Answer, marks: List<Point>, patch: Patch) {
+pub view AnswerOverlay(answer: Answer, marks: List<Point>, first_index: Int, patch: Patch) {
   <path class="marked-line" d={answer.marked_line}/>
   <path class="true-line" d={answer.true_line}/>
   for i, miss in answer.misses key i {
     (point, mark) = (answer.points[i], marks[i])
     match miss.cause {
       :mixed_up(mix_up) => <Twins mix_up={mix_up} patch={patch}/>
-      :in_gap => <circle class="clearing" cx={point.x} cy={point.y} r={empty_distance}/>
+      :in_gap => <Clearing point={point} patch={patch}/>
       :plain => {}
     }
     <line x1={point.x} y1={point.y} x2={mark.x} y2={mark.y}/>
     <circle class="true-point" cx={point.x} cy={point.y} r="15"/>
     <g class="miss">
-      <Label text={centimeters(miss.offset.length())} x={mark.x} y={mark.y + 95} patch={patch}/>
+      <Label
+        text="{first_index + i + 1}: {centimeters(miss.offset.length())}"
+        x={mark.x}
+        y={mark.y + label_drop(miss.offset)}
+        patch={patch}
+      />
     </g>
   }
+}
+
+// A miss is written under its mark, and lower still if it would cover the true point there.
+fn label_drop(miss: Offset) -> Int {
+  if -130 < miss.y < 0 { 85 - miss.y } else { 85 }
 }
 
 view Twins(mix_up: MixUp, patch: Patch) {
@@ -31,6 +41,11 @@ view Twins(mix_up: MixUp, patch: Patch) {
       <Label text={text} x={center.x} y={center.y - radius - 18} patch={patch}/>
     </g>
   }
+}
+
+view Clearing(point: Point, patch: Patch) {
+  <circle class="clearing" cx={point.x} cy={point.y} r={empty_distance}/>
+  <g class="remark"><Label text="in the open" x={point.x} y={point.y - 175} patch={patch}/></g>
 }
 
 // A label that would be cut off by the patch's edge is moved inside it.

@@ -2,7 +2,7 @@
   display: flex;
   flex-wrap: wrap;
   align-items: center;
-  gap: 0 0.75rem;
+  gap: 0.4rem 0.75rem;
   padding: 0.6rem 0;
 }
 

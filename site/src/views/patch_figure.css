@@ -17,6 +17,9 @@
   font-weight: 700;
 }
 
+/* The answer numbers each mark itself, where the true point isn't in the way. */
+.patch:not(.open) .mark text { opacity: 0 }
+
 .guides { stroke: var(--marked); stroke-width: 3; opacity: 0.7 }
 
 .arriving { animation: fade-in 0.5s }

@@ -127,12 +127,17 @@ pub view PatchFigure(seen: CloseUp, on.mark: Mark) {
       on.pointercancel={@drag = none}
     >
       <g class="arriving" key={seen.first_index}><Scribbles scribbles={seen.scribbles}/></g>
-      if seen.answer is some(answer) {
-        <AnswerOverlay answer={answer} marks={seen.marks} patch={seen.patch}/>
-      }
       for i, point in seen.marks key i {
         index = seen.first_index + i
         if @drag?.index != index { <Cross index={index} point={point}/> }
+      }
+      if seen.answer is some(answer) {
+        <AnswerOverlay
+          answer={answer}
+          marks={seen.marks}
+          first_index={seen.first_index}
+          patch={seen.patch}
+        />
       }
       if @drag is some(drag) and drag.point is some(point) {
         <Guides point={point}/>

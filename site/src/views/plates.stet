@@ -1,5 +1,5 @@
 // The manual's illustrations. Each has the mistake on the left, and the remedy on the right.
-import ../rules/geometry { Direction, Offset }
+import ../rules/geometry { Direction }
 import ../rules/glyphs { Glyph }
 import ../rules/review { Weakness }
 
@@ -33,12 +33,12 @@ view DriftPlate(way: Direction) {
 
   <Panel is_right={false} caption="From one side, the mark slides.">
     <Doodle glyph={:ring} x={-@arm.x} y={-@arm.y}/>
-    <Span from={way.times(-28)} to={@slip}/>
+    <Span way={way} from={-28} to={22} label="a guess"/>
     <Dot x={0} y={0}/><Cross x={@slip.x} y={@slip.y}/>
   </Panel>
   <Panel is_right={true} caption="From both sides, it can’t.">
     <Doodle glyph={:ring} x={-@arm.x} y={-@arm.y}/><Doodle glyph={:spiral} x={@arm.x} y={@arm.y}/>
-    <Span from={way.times(-28)} to={way.times(28)}/>
+    <Span way={way} from={-28} to={0} label="½"/><Span way={way} from={0} to={28} label="½"/>
     <Dot x={0} y={0}/>
   </Panel>
 }
@@ -93,7 +93,16 @@ view Doodle(glyph: Glyph, x: Int, y: Int) {
   <path class="doodle" d={glyph.path} transform="translate({x} {y}) scale(1.6)"/>
 }
 
-view Span(from: Offset, to: Offset) { <path class="guide" d="M{from.x} {from.y}L{to.x} {to.y}"/> }
+// A dimension line beside the given direction, whose label stays upright.
+view Span(way: Direction, from: Int, to: Int, label: Str) {
+  live angle = F64(way.y).atan2(F64(way.x)).to_degrees()
+  live clearance = 25 + label.char_count() * 2 * way.y.abs() / 1000
+
+  <g transform="rotate({@angle})">
+    <path class="dimension" d="M{from} -7v-12m0 4H{to}m0 -4v12"/>
+    <text transform="translate({(from + to) / 2} {-@clearance}) rotate({-@angle})">{label}</text>
+  </g>
+}
 
 view Dot(x: Int, y: Int) { <circle class="dot" cx={x} cy={y} r="3.5"/> }
 

@@ -21,3 +21,4 @@ header button { flex: none }
 
 ol { display: grid; grid-template-columns: repeat(auto-fill, minmax(min(13rem, 40vw), 1fr)); gap: 1rem }
 svg { display: block; width: 100%; margin-bottom: 0.3rem; border: 1px solid var(--ink) }
+ol b { margin-right: 0.6em }
