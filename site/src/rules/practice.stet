@@ -100,13 +100,17 @@ pub fn Practice.apply(edit self, step: Step) {
   claim if step is :next_wall(_) and old @stage.is_stepped_back {
     @wall_number == old @wall_number + 1 and @wall_level == @level and @marks.is_empty()
   } else {
-    @wall == old @wall and (old @stage == :first_try or @stage != :first_try)
+    @wall == old @wall
+      and @wall_level == old @wall_level
+      and (old @stage == :first_try or @stage != :first_try)
   }
 
   // Only Step Back shows the true line, and no mark can move while it shows.
   claim if @stage.is_stepped_back {
     (old @stage.is_stepped_back or step is :step_back) and @marks == old @marks
   }
+
+  claim if step is :step_back and old @marks.size == point_count { @stage.is_stepped_back }
 
   match step {
     :mark(index, point) => if @can_mark(index, point) {
