@@ -33,7 +33,8 @@ pub view Report(practice: Practice) {
 // A drill needs explaining when it doesn't come from the marks that are on the screen.
 fn reason_for(drill: Weakness?, practice: Practice) -> Str {
   if practice.stage == :later_look { return " That goes by your first try." }
-  (some(weakness), some(latest)) = (drill, practice.logbook.last()) else return ""
+  weakness = drill else return ""
+  latest = practice.logbook.last() else return ""
   if latest.weaknesses.has(weakness) {
     ""
   } else {
