@@ -28,7 +28,11 @@ pub fn Offset.length(self) -> Int {
 
 pub fn Offset.minus(self, other: Offset) -> Offset { Offset { x: @x - other.x, y: @y - other.y } }
 
-pub fn Point.offset_to(self, other: Point) -> Offset { Offset { x: other.x - @x, y: other.y - @y } }
+pub fn Point.offset_to(self, other: Point) -> Offset {
+  claim @x + result.x == other.x and @y + result.y == other.y
+
+  Offset { x: other.x - @x, y: other.y - @y }
+}
 
 pub fn Point.distance_to(self, other: Point) -> Int { @offset_to(other).length() }
 
@@ -53,6 +57,9 @@ pub fn Patch.center(self) -> Point { Point { x: @left + reach / 2, y: @top + rea
 pub fn Patch.point_at(self, x: Int, y: Int, size: Int) -> Point? {
   claim (result is not none) == (size > 0 and 0 <= x <= size and 0 <= y <= size)
   claim if result is some(point) { @has(point) }
+  claim if result is some(point) {
+    point.x == @left + share_of_reach(x, size) and point.y == @top + share_of_reach(y, size)
+  }
 
   if size <= 0 or not (0 <= x <= size and 0 <= y <= size) { return none }
   Point { x: @left + share_of_reach(x, size), y: @top + share_of_reach(y, size) }
@@ -73,6 +80,16 @@ pub proof fn size_does_not_matter(patch: Patch, x: u16, y: u16, size: u16, scale
   require scale > 0
   claim patch.point_at(Int(x) * scale, Int(y) * scale, Int(size) * scale)
     == patch.point_at(x, y, size)
+
+  if size > 0 and x <= size and y <= size {
+    share_is_the_same(x, size, scale)
+    share_is_the_same(y, size, scale)
+  }
+}
+
+proof fn share_is_the_same(part: u16, whole: u16, scale: u16) {
+  require scale > 0 and whole > 0 and part <= whole
+  claim share_of_reach(Int(part) * scale, Int(whole) * scale) == share_of_reach(part, whole)
 }
 
 pub table Direction | words: Str              | x: Int | y: Int {

@@ -105,6 +105,8 @@ pub fn Practice.apply(edit self, step: Step) {
       and (old @stage == :first_try or @stage != :first_try)
   }
 
+  claim if @wall_number != old @wall_number { @drill == next_drill(@logbook) }
+
   // Only Step Back shows the true line, and no mark can move while it shows.
   claim if @stage.is_stepped_back {
     (old @stage.is_stepped_back or step is :step_back) and @marks == old @marks
