@@ -2,6 +2,7 @@
 import json
 import test_tabs { BrowserTab, css, open_blank_tab }
 import ./rules/geometry { Point }
+import ./rules/practice { Practice }
 import ./rules/sample { marks_off_by, sample_wall }
 import ./rules/wall { Wall }
 
@@ -21,6 +22,10 @@ pub fn step_back_with(error: fn(Int) -> (Int, Int), level: Int = 1) -> BrowserTa
   tab = open_sample(level: level, marks: marks_off_by(sample_wall(), error))
   tab.click("Step Back")
   tab
+}
+
+pub fn saved_in(tab: BrowserTab) -> Practice {
+  json.decode<Practice>(tab.stored(:local, "practice") else panic("nothing is saved"))
 }
 
 // The texts of the matching elements, with ordinary spaces.

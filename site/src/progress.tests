@@ -1,8 +1,9 @@
 import json
 import test_tabs { BrowserTab, css, open_blank_tab }
-import ./learner { words_in }
+import ./learner { saved_in, words_in }
 import ./rules/geometry { Point }
 import ./rules/practice { Practice }
+import ./rules/wall { Wall }
 
 with test_tabs
 
@@ -71,4 +72,18 @@ test "a save that's damaged, or that breaks the rules, gives a fresh start" {
   unearned = json.encode(Practice(1)).replace("first_try", "first_look")
   tab = open_saved(each("\{", unearned))
   expect tab.is_visible("Wall 1: the whale") and tab.is_disabled("Step Back")
+}
+
+// A design comes round again, and then only the seed keeps it from being a wall that she has seen.
+test "moving on or starting over from the same place gives a new wall each time" {
+  buttons = each<List<Text>>(["Next wall"], ["Start over", "Erase"])
+  tab = open_after([0])
+  start = saved_in(tab)
+  var walls: List<Wall> = [start.wall]
+  for _ in 0..2 {
+    tab.store(:local, "practice", json.encode(start))
+    for button in buttons { tab.click(button) }
+    expect not walls.has(saved_in(tab).wall)
+    walls.push(saved_in(tab).wall)
+  }
 }

@@ -13,6 +13,8 @@ import ./wall { Wall, points_per_patch }
 const wanted_margin = 330
 
 pub fn build_wall(seed: Int, design: Design, level: Level, drill: Weakness?) -> Wall {
+  claim result.motif.design == design
+
   var rng = random.new(seed)
   motif = Motif { design, is_mirrored: rng.chance(0.5) }
   shift = Offset { x: rng.between(-250, 250), y: rng.between(-120, 120) }

@@ -50,11 +50,21 @@ pub type Practice {
 pub Practice is Json
 
 pub fn Practice.new(seed: Int) -> Practice {
-  Practice { wall: build_wall(seed, design_for(1), 1, none) }
+  claim result.level == 1 and result.logbook.is_empty()
+  claim result.is_untouched() and result.is_built_from(seed) and result.wall_level == 1
+
+  Practice { wall: build_wall(seed, Design.all[0], 1, none) }
 }
 
-fn design_for(wall_number: Int) -> Design {
-  Design.all[(wall_number - 1).floor_mod(Design.all.size)]
+fn design_after(design: Design) -> Design { Design.all[(Int(design) + 1) % Design.all.size] }
+
+spec fn Practice.is_untouched(self) -> Bool {
+  @stage == :first_try and @patch == 0 and @marks.is_empty()
+}
+
+// Whether the wall is the one that this seed gives for the level and the drill on its label.
+spec fn Practice.is_built_from(self, seed: Int) -> Bool {
+  @wall == build_wall(seed, @wall.motif.design, @wall_level, @drill)
 }
 
 pub fn Practice.is_in_patch(self, index: Int) -> Bool {
@@ -96,16 +106,23 @@ pub fn Practice.apply(edit self, step: Step) {
   // Having seen the answer never helps: her level and her record of habits stay as they were.
   claim if old @stage != :first_try { @level == old @level and @logbook == old @logbook }
 
-  // A wall that has been revealed stays so, until it's replaced by one at her level.
+  // A wall that has been revealed stays so, until it's replaced by a first try at another design.
   claim if step is :next_wall(_) and old @stage.is_stepped_back {
-    @wall_number == old @wall_number + 1 and @wall_level == @level and @marks.is_empty()
+    @wall_number == old @wall_number + 1
+      and @wall.motif.design != old @wall.motif.design
+      and @is_untouched()
   } else {
     @wall == old @wall
+      and @wall_number == old @wall_number
       and @wall_level == old @wall_level
+      and @drill == old @drill
       and (old @stage == :first_try or @stage != :first_try)
   }
 
-  claim if @wall_number != old @wall_number { @drill == next_drill(@logbook) }
+  // The next wall is labeled with her level and the logbook's drill, and is built from those.
+  claim if step is :next_wall(seed) and old @stage.is_stepped_back {
+    @wall_level == @level and @drill == next_drill(@logbook) and @is_built_from(seed)
+  }
 
   // Only Step Back shows the true line, and no mark can move while it shows.
   claim if @stage.is_stepped_back {
@@ -153,6 +170,6 @@ fn Practice.replace_wall(edit self, seed: Int) {
   @wall_number += 1
   @wall_level = @level
   @drill = next_drill(@logbook)
-  @wall = build_wall(seed, design_for(@wall_number), @level, @drill)
+  @wall = build_wall(seed, design_after(@wall.motif.design), @level, @drill)
   (@stage, @patch, @marks) = (:first_try, 0, [])
 }

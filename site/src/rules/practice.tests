@@ -51,3 +51,14 @@ test "a long career stops at the top level, and keeps the latest walls" {
   expect practice.logbook.map(entry => entry.number) == List.filled_by(24, i => i + 7)
   expect json.try_decode<Practice>(json.encode(practice)) == practice
 }
+
+test "she's given every design before one comes round again" {
+  var practice = Practice(1), designs = List<Design>()
+  for _ in 0..7 {
+    designs.push(practice.wall.motif.design)
+    practice.finish(0)
+    practice.apply(:next_wall(1))
+  }
+
+  expect designs == [:whale, :wren, :fox, :goldfish, :snail, :moth, :whale]
+}
