@@ -103,6 +103,15 @@ pub fn Practice.apply(edit self, step: Step) {
     and average_miss(old @wall.points, old @marks) <= standard_at(old @wall_level).tolerance
   claim @level == if has_earned_level { min(old @level + 1, top_level) } else { old @level }
 
+  // A first Step Back adds this wall to the logbook, and nothing else changes that.
+  claim if is_first_reveal {
+    @logbook.last() is some(entry)
+      and @is_recorded_by(entry)
+      and @logbook[..@logbook.size - 1] == with_room_for_one(old @logbook)
+  } else {
+    @logbook == old @logbook
+  }
+
   // Having seen the answer never helps: her level and her record of habits stay as they were.
   claim if old @stage != :first_try { @level == old @level and @logbook == old @logbook }
 
@@ -147,6 +156,20 @@ pub fn Practice.apply(edit self, step: Step) {
     :retry => if @stage.is_stepped_back { (@stage, @patch, @marks) = (:retry, 0, []) }
     :next_wall(seed) => if @stage.is_stepped_back { @replace_wall(seed) }
   }
+}
+
+spec fn Practice.is_recorded_by(self, entry: Entry) -> Bool {
+  @marks.size == point_count
+    and entry.number == @wall_number
+    and entry.level == @wall_level
+    and entry.motif == @wall.motif
+    and entry.marks == @marks
+    and entry.average_miss == average_miss(@wall.points, @marks)
+    and entry.weaknesses == review_marks(@wall, @marks).findings.map(weakness_of)
+}
+
+spec fn with_room_for_one(logbook: [Entry]) -> [Entry] {
+  if logbook.size < logbook_limit { logbook } else { logbook[1..] }
 }
 
 fn Practice.record_first_try(edit self) {
