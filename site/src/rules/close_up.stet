@@ -1,7 +1,7 @@
 // What can be seen from the lift. The close-up is drawn from this and nothing else, so it can't
 // give away more than the claims here allow.
 import ./geometry { Patch, Point }
-import ./practice { Practice }
+import ./practice { Practice, Step }
 import ./review { Miss, review_marks }
 import ./wall { Scribble, points_per_patch }
 
@@ -48,6 +48,37 @@ pub proof fn the_design_does_not_show(a: Practice, b: Practice) {
   require a.wall.scribbles == b.wall.scribbles and a.wall.patches == b.wall.patches
   require a.patch == b.patch and a.marks == b.marks
   claim close_up_of(a) == close_up_of(b)
+}
+
+// Two learners are at the same place in the same work, though their designs may be anywhere.
+spec fn are_in_step(a: Practice, b: Practice) -> Bool {
+  a.wall.scribbles == b.wall.scribbles
+    and a.wall.patches == b.wall.patches
+    and a.stage == b.stage
+    and a.patch == b.patch
+    and a.marks == b.marks
+}
+
+// Nor can she find the design by trying things. Whatever she does on a wall, her marks are the same
+// as with any other design, and so is the close-up on a first try or a retry. This is never run.
+pub fn no_steps_give_the_design_away(
+  edit a: Practice,
+  edit b: Practice,
+  steps: [Step],
+) -> ProofOnly<Bool> {
+  proved require are_in_step(a, b) and every step in steps { step is not :next_wall(_) }
+  claim result
+
+  for step in steps {
+    invariant are_in_step(a, b)
+
+    a.apply(step)
+    b.apply(step)
+  }
+
+  proof_only(
+    a.marks == b.marks and if a.stage is :first_try | :retry { close_up_of(a) == close_up_of(b) },
+  )
 }
 
 test "a close-up has its own patch's marks, and no answer" {

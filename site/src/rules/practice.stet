@@ -3,7 +3,7 @@
 import json { Json }
 import ./builder { build_wall }
 import ./designs { Design }
-import ./geometry { Point }
+import ./geometry { Point, reach }
 import ./levels { Level, passes, standard_at, top_level }
 import ./logbook { Entry, next_drill }
 import ./review { Weakness, review_marks, weakness_of }
@@ -140,6 +140,53 @@ pub fn Practice.apply(edit self, step: Step) {
 
   claim if step is :step_back and old @marks.size == point_count { @stage.is_stepped_back }
 
+  // The verdict goes by the stage to say whether this try counted.
+  claim if step is :step_back and old @marks.size == point_count {
+    (@stage == :first_look) == (old @stage is :first_try | :first_look)
+  }
+
+  // A mark goes exactly where she puts it, anywhere within reach, and the others stay put.
+  claim if step is :mark(index, point) {
+    if (old self).is_open_to(index, point) {
+      @marks.size == max(old @marks.size, index + 1)
+        and @marks[index] == point
+        and every i, mark in old @marks { i == index or @marks[i] == mark }
+    } else {
+      @marks == old @marks
+    }
+  }
+
+  // Undo takes off just the last mark, and returns to its patch.
+  claim if step is :undo {
+    if old @stage.is_stepped_back or old @marks.is_empty() {
+      identical(self, old self)
+    } else {
+      @marks == (old @marks)[..old @marks.size - 1] and @patch == @marks.size / points_per_patch
+    }
+  }
+
+  // The lift goes to any patch once the earlier ones are done, however well, and moves no mark.
+  claim if step is :go_to(patch) {
+    @marks == old @marks
+      and @patch == if @marks.size >= patch * points_per_patch { patch } else { old @patch }
+  }
+
+  // A retry keeps none of her marks, so it can't tell her which were good.
+  claim if step is :retry and old @stage.is_stepped_back {
+    @stage == :retry and @patch == 0 and @marks.is_empty()
+  }
+
+  // The steps have no other effects.
+  claim if step is :mark(_, _) | :undo | :go_to(_) { @stage == old @stage }
+  claim if step is :mark(_, _) | :step_back { @patch == old @patch }
+  claim if step is :step_back and (old @stage.is_stepped_back or old @marks.size < point_count) {
+    identical(self, old self)
+  }
+
+  claim if step is :retry | :next_wall(_) and not old @stage.is_stepped_back {
+    identical(self, old self)
+  }
+
   match step {
     :mark(index, point) => if @can_mark(index, point) {
       if index == @marks.size { @marks.push(point) } else { @marks[index] = point }
@@ -156,6 +203,16 @@ pub fn Practice.apply(edit self, step: Step) {
     :retry => if @stage.is_stepped_back { (@stage, @patch, @marks) = (:retry, 0, []) }
     :next_wall(seed) => if @stage.is_stepped_back { @replace_wall(seed) }
   }
+}
+
+// When a mark has to be taken. This doesn't call `can_mark`, so that it can't share a mistake.
+spec fn Practice.is_open_to(self, index: Int, point: Point) -> Bool {
+  patch = @wall.patches[@patch]
+  @stage is :first_try | :retry
+    and 0 <= index <= @marks.size
+    and index / points_per_patch == @patch
+    and patch.left <= point.x <= patch.left + reach
+    and patch.top <= point.y <= patch.top + reach
 }
 
 spec fn Practice.is_recorded_by(self, entry: Entry) -> Bool {
