@@ -8,8 +8,12 @@ import ./rules/wall { Wall }
 
 // Opens the page at the sample wall, whose points are known.
 pub fn open_sample(level: Int = 1, marks: List<Point> = []) -> BrowserTab {
+  open_wall(sample_wall(), level: level, marks: marks)
+}
+
+pub fn open_wall(wall: Wall, level: Int = 1, marks: List<Point> = []) -> BrowserTab {
   tab = open_blank_tab()
-  saved = json.encode(Saved { wall: sample_wall(), level, wall_level: level, marks })
+  saved = json.encode(Saved { wall, level, wall_level: level, marks })
   tab.store(:local, "practice", saved)
   tab.visit("/")
   tab
