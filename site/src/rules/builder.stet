@@ -5,6 +5,7 @@ import ./drills { spray_drill }
 import ./geometry { Offset, Patch, Point, reach, wall_height, wall_width }
 import ./levels { Level, standard_at }
 import ./mural { Motif }
+import ./promises { is_as_promised }
 import ./review { Weakness }
 import ./sprayer { Sprayer }
 import ./wall { Wall, points_per_patch }
@@ -12,8 +13,11 @@ import ./wall { Wall, points_per_patch }
 // Points are kept this far inside their patch, unless they're too spread out for that.
 const wanted_margin = 330
 
+// It's very rare to need a second.
+const most_sprayings = 20
+
 pub fn build_wall(seed: Int, design: Design, level: Level, drill: Weakness?) -> Wall {
-  claim result.motif.design == design
+  claim result.motif.design == design and is_as_promised(result, drill)
 
   var rng = random.new(seed)
   motif = Motif { design, is_mirrored: rng.chance(0.5) }
@@ -22,9 +26,14 @@ pub fn build_wall(seed: Int, design: Design, level: Level, drill: Weakness?) -> 
   patches = points.chunks(points_per_patch).map(group => patch_around(group, edit rng))
 
   var sprayer = Sprayer { rng, standard: standard_at(level) }
-  spray_drill(edit sprayer, drill, points, patches)
-  sprayer.fill()
-  Wall { motif, points, patches, scribbles: sprayer.scribbles }
+  for _ in 0..most_sprayings {
+    spray_drill(edit sprayer, drill, points, patches)
+    sprayer.fill()
+    wall = Wall { motif, points, patches, scribbles: sprayer.scribbles }
+    if is_as_promised(wall, drill) { return wall }
+  }
+
+  panic("a design leaves no room for its drill")
 }
 
 // The patch isn't centered on its points, since that would give their places away.

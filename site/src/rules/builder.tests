@@ -15,3 +15,13 @@ test "every point is well within reach, and no scribbles overlap" (
 
 expect build_wall(1, :fox, 1, none) == build_wall(1, :fox, 1, none)
 expect build_wall(1, :fox, 1, none).scribbles != build_wall(2, :fox, 1, none).scribbles
+
+test "a wall is sparser, and has fewer colors, at a higher level" (
+  seed: u32,
+  design: Design,
+  drill: Weakness?,
+) {
+  walls = [1, 4, 7].map(level => build_wall(seed, design, level, drill))
+  expect walls.map(wall => Set.of(wall.scribbles.map(scribble => scribble.can)).size) == [3, 2, 1]
+  expect walls[0].scribbles.size > walls[1].scribbles.size > walls[2].scribbles.size
+}

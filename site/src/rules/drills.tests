@@ -55,6 +55,28 @@ test "a drill has more of its own difficulty than a mixed wall" (
   expect bracket_count(mixed, way) == 0
 }
 
+// Each patch has a look-alike to go wrong by, and that one slip alone is noticed.
+fn expect_twins_in_every_patch(wall: Wall) {
+  for patch in 0..6 {
+    twinned = List.filled_by(3, i => 3 * patch + i).filter(i => decoy_of(wall, i) is not none)
+    expect not twinned.is_empty()
+
+    for index in twinned {
+      var marks = wall.points
+      marks[index] = decoy_of(wall, index) else panic("it has a twin")
+      expect review_marks(wall, marks).findings.map(weakness_of) == [:twins]
+    }
+  }
+}
+
+test "a twins drill has twins in every patch" (seed: u32, design: Design, level: Level) {
+  expect_twins_in_every_patch(build_wall(seed, design, level, :twins))
+}
+
+test "a twins drill is sprayed again if both pairs that didn't fit were one patch's" {
+  expect_twins_in_every_patch(build_wall(87393, :goldfish, 1, :twins))
+}
+
 test "a learner who has one habit and a slight wobble is told of just that habit" (
   seed: u32,
   design: Design,

@@ -6,6 +6,7 @@ import ./designs { Design }
 import ./geometry { Point, reach }
 import ./levels { Level, passes, standard_at, top_level }
 import ./logbook { Entry, next_drill }
+import ./promises { is_as_promised }
 import ./review { Weakness, review_marks, weakness_of }
 import ./score { average_miss }
 import ./wall { PatchIndex, Wall, patch_count, point_count, points_per_patch }
@@ -132,6 +133,9 @@ pub fn Practice.apply(edit self, step: Step) {
   claim if step is :next_wall(seed) and old @stage.is_stepped_back {
     @wall_level == @level and @drill == next_drill(@logbook) and @is_built_from(seed)
   }
+
+  // She's never told of a drill that the wall doesn't have.
+  claim if @wall != old @wall { is_as_promised(@wall, @drill) }
 
   // Only Step Back shows the true line, and no mark can move while it shows.
   claim if @stage.is_stepped_back {
