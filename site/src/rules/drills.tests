@@ -99,3 +99,18 @@ test "a learner who has one habit and a slight wobble is told of just that habit
 
   expect review_marks(wall, marks).findings.map(weakness_of) == [habit]
 }
+
+test "on a twins drill, a learner who takes every twin and is lost in the open is told of both" (
+  seed: u32,
+  design: Design,
+  level: Level,
+) {
+  wall = build_wall(seed, design, level, :twins)
+  var marks = List<Point>()
+  for i, point in wall.points {
+    lost = point.moved(Offset { x: 250 }) else panic("a mark is off the wall")
+    marks.push(if wall.is_empty_at(point) { lost } else { decoy_of(wall, i) else point })
+  }
+
+  expect review_marks(wall, marks).findings.map(weakness_of) == [:twins, :gaps]
+}

@@ -10,7 +10,7 @@ const twin_slack = 130
 const least_drift = 25
 const least_lost_miss = 80
 
-// A drift can't be told from fewer marks than this.
+// Neither a drift nor her usual miss can be told from fewer marks than this.
 const least_witnesses = 6
 
 pub type Weakness = drift(Direction) | twins | gaps
@@ -28,6 +28,11 @@ pub table weakness_of(finding: Finding) -> Weakness {
 
 // The scribble beside a point, and the look-alike that was taken for it.
 pub data MixUp { meant: Scribble, used: Scribble }
+
+// How much of a miss the mix-up doesn't account for.
+fn MixUp.rest_of(self, miss: Offset) -> Int {
+  miss.minus(@meant.center.offset_to(@used.center)).length()
+}
 
 pub type Cause = mixed_up(MixUp) | in_gap | plain
 
@@ -69,9 +74,8 @@ fn miss_of(wall: Wall, point: Point, mark: Point) -> Miss {
     if meant.distance_to(point) >= empty_distance { continue }
     for used in wall.scribbles {
       if used.glyph != meant.glyph or used.center == meant.center { continue }
-      if offset.minus(meant.center.offset_to(used.center)).length() <= twin_slack {
-        return Miss { offset, cause: :mixed_up(MixUp { meant, used }) }
-      }
+      mix_up = MixUp { meant, used }
+      if mix_up.rest_of(offset) <= twin_slack { return Miss { offset, cause: :mixed_up(mix_up) } }
     }
   }
 
@@ -102,9 +106,22 @@ fn find_twins(misses: [Miss]) -> (Finding, Int)? {
 fn find_gaps(misses: [Miss], drift: Offset) -> (Finding, Int)? {
   in_gaps = lengths_without(drift, misses, :in_gap)
   empty_miss = try mean(in_gaps)
-  usual_miss = try mean(lengths_without(drift, misses, :plain))
+  usual_miss = try mean(usual_lengths(misses, drift))
   if empty_miss < max(least_lost_miss, 2 * usual_miss) { return none }
   (:gaps(empty_miss, usual_miss), (empty_miss - usual_miss) * in_gaps.size)
+}
+
+// How far off she was beside the scribbles. On a twins drill, mix-ups can leave few other marks or
+// none. Then they count too, each by its distance from where the twin would have put it.
+fn usual_lengths(misses: [Miss], drift: Offset) -> List<Int> {
+  var lengths = lengths_without(drift, misses, :plain)
+  if lengths.size >= least_witnesses { return lengths }
+
+  for miss in misses {
+    if miss.cause is :mixed_up(mix_up) { lengths.push(mix_up.rest_of(miss.offset)) }
+  }
+
+  lengths
 }
 
 fn lengths_without(drift: Offset, misses: [Miss], cause: Cause) -> List<Int> {

@@ -1,5 +1,5 @@
 import random
-import ./sample { is_gap, marks_off_by, sample_wall }
+import ./sample { is_gap, marks_off_by, sample_wall, twinned_wall }
 
 fn findings_with(error: fn(Int) -> (Int, Int)) -> List<Finding> {
   review_marks(sample_wall(), marks_off_by(sample_wall(), error)).findings
@@ -33,6 +33,31 @@ test "a drift that happens to reach a twin is only a drift" {
 test "misses in empty stretches count only if the other marks are much better" {
   expect findings_with(i => if is_gap(i) { (0, 150) } else { (20, 0) }) == [:gaps(150, 20)]
   expect findings_with(i => (0, if i % 2 == 0 { 150 } else { -150 })) == []
+}
+
+// On the twinned wall, with the marks in the open this far to the left of their points.
+fn findings_among_twins(open_miss: Int, error: fn(Int) -> (Int, Int)) -> List<Finding> {
+  marks = marks_off_by(twinned_wall(), i => if is_gap(i) { (-open_miss, 0) } else { error(i) })
+  review_marks(twinned_wall(), marks).findings
+}
+
+test "misses in the open are noticed when every other mark went to a twin" {
+  expect findings_among_twins(250, _ => (0, 400)) == [:twins(15, :spiral), :gaps(250, 0)]
+}
+
+test "among mix-ups, one wild mark doesn't hide the misses in the open" {
+  found = findings_among_twins(250, i => if i == 1 { (300, 0) } else { (0, 400) })
+  expect found == [:twins(14, :spiral), :gaps(250, 20)]
+}
+
+test "a hand that's as unsteady beside the twins isn't lost in the open" {
+  expect findings_among_twins(100, _ => (-100, 400)) == [:twins(15, :spiral)]
+}
+
+test "mix-ups are left out of the usual miss once there are six other marks to go by" {
+  five = findings_among_twins(250, i => if i < 6 { (0, 21) } else { (0, 400) })
+  six = findings_among_twins(250, i => if i < 7 { (0, 21) } else { (0, 400) })
+  expect five.last() == :gaps(250, 7) and six.last() == :gaps(250, 21)
 }
 
 test "three habits at once are told apart, with the costliest first" {

@@ -28,6 +28,17 @@ pub fn sample_wall() -> Wall {
   Wall { motif: Motif { design: :whale, is_mirrored: false }, points, patches, scribbles }
 }
 
+// The sample wall, with a twin 400 below each point's scribble.
+pub fn twinned_wall() -> Wall {
+  var wall = sample_wall()
+  for scribble in sample_wall().scribbles {
+    center = Point { ..scribble.center, y: scribble.center.y + 400 }
+    wall.scribbles.push(Scribble { ..scribble, center })
+  }
+
+  wall
+}
+
 pub fn is_gap(index: Int) -> Bool { index % 6 == 2 }
 
 // A mark for each point, which is off by what `error` gives for its index.

@@ -36,6 +36,6 @@ fn evidence(finding: Finding) -> Text {
     :twins(1, glyph) => "One mark was measured from the wrong {glyph.noun}."
     :twins(count, glyph) =>
       "{count} marks were measured from a look-alike, starting with the wrong {glyph.noun}."
-    :gaps(empty, usual) => "Leaving out any drift, you were {centimeters(empty)} off in the open, and {centimeters(usual)} off beside a scribble."
+    :gaps(empty, usual) => "Leaving out any drift or mix-up, you were {centimeters(empty)} off in the open, and {centimeters(usual)} off beside a scribble."
   }
 }
