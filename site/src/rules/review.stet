@@ -44,6 +44,10 @@ pub data Review { misses: List<Miss>, findings: List<Finding> }
 pub fn review_marks(wall: Wall, marks: [Point]) -> Review {
   require marks.size == wall.points.size
 
+  // Each miss is the way from a point to its own mark, and is in the open just if that point is.
+  claim result.misses.size == marks.size
+  claim every i, miss in result.misses { is_miss_of(miss, wall, wall.points[i], marks[i]) }
+
   var misses = List.filled_by(marks.size, i => miss_of(wall, wall.points[i], marks[i]))
   var costed = List<(Finding, Int)>()
 
@@ -66,7 +70,13 @@ pub fn review_marks(wall: Wall, marks: [Point]) -> Review {
   Review { misses, findings: costed.map(found => found.0) }
 }
 
+spec fn is_miss_of(miss: Miss, wall: Wall, point: Point, mark: Point) -> Bool {
+  miss.offset == point.offset_to(mark) and (miss.cause is :in_gap) == wall.is_empty_at(point)
+}
+
 fn miss_of(wall: Wall, point: Point, mark: Point) -> Miss {
+  claim is_miss_of(result, wall, point, mark)
+
   offset = point.offset_to(mark)
   if wall.is_empty_at(point) { return Miss { offset, cause: :in_gap } }
 
@@ -104,9 +114,27 @@ fn find_twins(misses: [Miss]) -> (Finding, Int)? {
 }
 
 fn find_gaps(misses: [Miss], drift: Offset) -> (Finding, Int)? {
+  // Getting lost is never overlooked in a hand that's steady elsewhere, whichever twins it took.
+  spec is_lost_in_the_open = every miss in misses {
+    match miss.cause {
+      :in_gap => miss.offset.minus(drift).length() >= 200
+      :plain => miss.offset.minus(drift).length() <= 100
+      :mixed_up(mix_up) => mix_up.rest_of(miss.offset) <= 100
+    }
+  }
+
+  spec has_both_kinds =
+    misses.any(miss => miss.cause is :in_gap) and misses.any(miss => miss.cause is not :in_gap)
+  claim if has_both_kinds and is_lost_in_the_open { result is some((:gaps(_, _), _)) }
+
   in_gaps = lengths_without(drift, misses, :in_gap)
+  usual = usual_lengths(misses, drift)
+  prove if is_lost_in_the_open { in_gaps.all(it => it >= 200) and usual.all(it => it <= 100) }
+  proof mean_keeps_bound(in_gaps, 200)
+  proof mean_keeps_bound(usual, 100)
+
   empty_miss = try mean(in_gaps)
-  usual_miss = try mean(usual_lengths(misses, drift))
+  usual_miss = try mean(usual)
   if empty_miss < max(least_lost_miss, 2 * usual_miss) { return none }
   (:gaps(empty_miss, usual_miss), (empty_miss - usual_miss) * in_gaps.size)
 }
@@ -114,6 +142,8 @@ fn find_gaps(misses: [Miss], drift: Offset) -> (Finding, Int)? {
 // How far off she was beside the scribbles. On a twins drill, mix-ups can leave few other marks or
 // none. Then they count too, each by its distance from where the twin would have put it.
 fn usual_lengths(misses: [Miss], drift: Offset) -> List<Int> {
+  claim if misses.any(miss => miss.cause is not :in_gap) { not result.is_empty() }
+
   var lengths = lengths_without(drift, misses, :plain)
   if lengths.size >= least_witnesses { return lengths }
 
@@ -129,6 +159,14 @@ fn lengths_without(drift: Offset, misses: [Miss], cause: Cause) -> List<Int> {
 }
 
 fn mean(lengths: [Int]) -> Int? { (lengths.sum() + lengths.size / 2).checked_div(lengths.size) }
+
+proof fn mean_keeps_bound(lengths: [Int], bound: Size) {
+  claim if mean(lengths) returns some(value) and lengths.all(it => it >= bound) { value >= bound }
+  claim if mean(lengths) returns some(value) and lengths.all(it => it <= bound) { value <= bound }
+
+  prove if lengths.all(it => it >= bound) { lengths.sum() >= bound * lengths.size }
+  prove if lengths.all(it => it <= bound) { lengths.sum() <= bound * lengths.size }
+}
 
 fn median(numbers: [Int]) -> Int {
   require numbers.size > 0

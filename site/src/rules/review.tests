@@ -35,6 +35,29 @@ test "misses in empty stretches count only if the other marks are much better" {
   expect findings_with(i => (0, if i % 2 == 0 { 150 } else { -150 })) == []
 }
 
+test "a drift needs two thirds of the marks, and at least six to go by" {
+  expect findings_with(i => if i < 12 { (60, 0) } else { (-60, 0) }) == [:drift(Offset { x: 60 })]
+  expect findings_with(i => if i < 11 { (60, 0) } else { (-60, 0) }) == []
+
+  six = findings_among_twins(0, i => if i < 7 { (40, 0) } else { (0, 400) })
+  five = findings_among_twins(0, i => if i < 6 { (40, 0) } else { (0, 400) })
+  expect six.map(weakness_of) == [:twins, :drift(:right)] and five.map(weakness_of) == [:twins]
+}
+
+test "a mix-up is within 13 cm of the twin's place, and not a millimeter over" {
+  expect findings_with(i => if i == 3 { (600, 130) } else { (0, 0) }) == [:twins(1, :zigzag)]
+  expect findings_with(i => if i == 3 { (600, 131) } else { (0, 0) }) == []
+}
+
+test "misses in the open count from 8 cm, and from twice the others" {
+  expect findings_with(i => if is_gap(i) { (0, 80) } else { (0, 0) }) == [:gaps(80, 0)]
+  expect findings_with(i => if is_gap(i) { (0, 79) } else { (0, 0) }) == []
+
+  wobbles = [(60, 0), (-60, 0)]
+  expect findings_with(i => if is_gap(i) { (0, 120) } else { wobbles[i % 2] }) == [:gaps(120, 60)]
+  expect findings_with(i => if is_gap(i) { (0, 119) } else { wobbles[i % 2] }) == []
+}
+
 // On the twinned wall, with the marks in the open this far to the left of their points.
 fn findings_among_twins(open_miss: Int, error: fn(Int) -> (Int, Int)) -> List<Finding> {
   marks = marks_off_by(twinned_wall(), i => if is_gap(i) { (-open_miss, 0) } else { error(i) })
