@@ -79,6 +79,16 @@ test "marks land on the same spot in any window, and stay there as it's resized"
   expect place_of(tab, 3) == "translate(1501 1399)"
 }
 
+test "a window that's resized in the middle of a drag doesn't shift the mark" {
+  tab = open_sample()
+  click_at(tab, 500, 600)
+  press_at(tab, 540, 600)
+  tab.resize(1900, 1100)
+  tab.point_at(css(".patch"), 843.0, 711.0)
+  tab.pointer_up()
+  expect place_of(tab, 1) == "translate(803 711)"
+}
+
 test "a patch can be marked from the keyboard" {
   tab = open_sample()
   tab.focus(css("#patch"))

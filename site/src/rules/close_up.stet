@@ -20,6 +20,20 @@ pub data Answer { true_line: Text, marked_line: Text, points: List<Point>, misse
 pub fn close_up_of(practice: Practice) -> CloseUp {
   claim (result.answer is not none) == practice.stage.is_stepped_back
 
+  // A blank close-up would hide the design too, so these say what it has to show.
+  claim result.patch == practice.wall.patches[practice.patch]
+  claim every scribble in practice.wall.scribbles {
+    if result.patch.has(scribble.center) { result.scribbles.has(scribble) }
+  }
+
+  spec first = practice.patch * points_per_patch
+  claim result.first_index == first
+    and result.marks.size == min(points_per_patch, practice.marks.size - first)
+    and every i, mark in result.marks { mark == practice.marks[first + i] }
+  claim if result.answer is some(answer) {
+    answer.points == practice.wall.points[first..first + points_per_patch]
+  }
+
   patch = practice.wall.patches[practice.patch]
   from = practice.patch * points_per_patch
   to = min(from + points_per_patch, practice.marks.size)

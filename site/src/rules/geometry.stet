@@ -34,7 +34,14 @@ pub fn Point.offset_to(self, other: Point) -> Offset {
   Offset { x: other.x - @x, y: other.y - @y }
 }
 
-pub fn Point.distance_to(self, other: Point) -> Int { @offset_to(other).length() }
+pub fn Point.distance_to(self, other: Point) -> Int {
+  // The score's claim calls this, so a change here would change both.
+  spec four_squares = 4 * ((other.x - @x) * (other.x - @x) + (other.y - @y) * (other.y - @y))
+  claim result >= 0 and four_squares < (2 * result + 1) * (2 * result + 1)
+  claim result == 0 or (2 * result - 1) * (2 * result - 1) <= four_squares
+
+  @offset_to(other).length()
+}
 
 // Returns none if that would leave the wall.
 pub fn Point.moved(self, offset: Offset) -> Point? {

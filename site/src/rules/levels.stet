@@ -34,4 +34,8 @@ pub proof fn each_level_is_stricter(lower: Level, higher: Level) {
   claim if lower < higher { standard_at(higher).tolerance < standard_at(lower).tolerance }
 }
 
+pub proof fn tolerance_goes_from_nine_centimeters_to_three() {
+  claim standard_at(1).tolerance == 90 and standard_at(top_level).tolerance == 30
+}
+
 expect passes(90, 1) and not passes(91, 1)
