@@ -17,8 +17,12 @@ pub live current = @saved.value
 fn new_seed() -> Int { Random.below(1_000_000_000) }
 
 pub fn apply(step: Step) {
-  before = copy @current
-  @saved.change(it => it.apply(step))
+  // The step is taken on the newest save, which isn't `current` if this tab has missed one.
+  before = @saved.change(it => {
+    newest = copy it
+    it.apply(step)
+    newest
+  })
 
   // If the reveal wasn't saved, a reload would offer the same wall as new. So it's taken back
   // before anything is drawn.

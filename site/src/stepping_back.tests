@@ -108,3 +108,12 @@ test "the answer isn't shown while a reload could bring the wall back as new" {
   tab.click("Step Back")
   expect words_in(tab, ".outcome") == ["You go up to level 2, Ladder holder."]
 }
+
+test "a tab that missed a change of wall holds the answer back too" {
+  stale = open_sample(marks: sample_wall().points)
+  saved = stale.stored(:local, "practice") else ""
+  stale.store(:local, "practice", saved.replace("whale", "wren"), is_heard: false)
+  stale.set_storage_full(true)
+  always(() => stale.count(css(".true-line")) == 0, () => stale.click("Step Back"))
+  expect stale.has_text(css(".toast"), "no room to save your result")
+}
