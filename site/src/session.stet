@@ -24,6 +24,9 @@ pub fn apply(step: Step) {
     newest
   })
 
+  // If the save is ever lost, the page falls back on `first_practice`, so that has to stay unused.
+  if @saved.found?.wall == @first_practice.wall { @first_practice = Practice(new_seed()) }
+
   // If the reveal wasn't saved, a reload would offer the same wall as new. So it's taken back
   // before anything is drawn.
   if step is :step_back and @saved.has_failed and is_stored_as_new(before.wall) {

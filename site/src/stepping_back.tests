@@ -117,3 +117,31 @@ test "a tab that missed a change of wall holds the answer back too" {
   always(() => stale.count(css(".true-line")) == 0, () => stale.click("Step Back"))
   expect stale.has_text(css(".toast"), "no room to save your result")
 }
+
+test "a revealed wall doesn't come back as new if the save is lost while the page is open" {
+  tab = open_tab("/")
+  sketch = tab.attribute(css(".sketch"), "d")
+  tab.focus(css("#patch"))
+  for _ in 0..6 {
+    for key in ["left", "enter", "left", "enter", "left", "enter", "n"] { tab.press(key) }
+  }
+
+  tab.click("Step Back")
+  is_heard = each(true, false)
+  tab.store(:local, "practice", none, is_heard: is_heard)
+  if not is_heard { tab.click("Retry this wall") }
+  expect tab.is_visible("Wall 1: the whale") and tab.attribute(css(".sketch"), "d") != sketch
+}
+
+test "a first visit keeps its wall through her first steps, whether or not they can be saved" {
+  tab = open_tab("/")
+  tab.set_storage_full(each(false, true))
+  sketch = tab.attribute(css(".sketch"), "d")
+  tab.focus(css("#patch"))
+  for key in ["s", "left", "enter", "left", "enter"] {
+    tab.press(key)
+    expect tab.attribute(css(".sketch"), "d") == sketch
+  }
+
+  expect tab.texts(css(".mark")) == ["1", "2"]
+}
