@@ -88,6 +88,7 @@ pub proof fn size_does_not_matter(patch: Patch, x: u16, y: u16, size: u16, scale
   claim patch.point_at(Int(x) * scale, Int(y) * scale, Int(size) * scale)
     == patch.point_at(x, y, size)
 
+  // Each axis is scaled by itself.
   if size > 0 and x <= size and y <= size {
     share_is_the_same(x, size, scale)
     share_is_the_same(y, size, scale)

@@ -129,9 +129,10 @@ fn find_gaps(misses: [Miss], drift: Offset) -> (Finding, Int)? {
 
   in_gaps = lengths_without(drift, misses, :in_gap)
   usual = usual_lengths(misses, drift)
+
   prove if is_lost_in_the_open { in_gaps.all(it => it >= 200) and usual.all(it => it <= 100) }
-  proof mean_keeps_bound(in_gaps, 200)
   proof mean_keeps_bound(usual, 100)
+  proof mean_keeps_bound(in_gaps, 200)  // So one mean is at least twice the other.
 
   empty_miss = try mean(in_gaps)
   usual_miss = try mean(usual)
@@ -163,9 +164,6 @@ fn mean(lengths: [Int]) -> Int? { (lengths.sum() + lengths.size / 2).checked_div
 proof fn mean_keeps_bound(lengths: [Int], bound: Size) {
   claim if mean(lengths) returns some(value) and lengths.all(it => it >= bound) { value >= bound }
   claim if mean(lengths) returns some(value) and lengths.all(it => it <= bound) { value <= bound }
-
-  prove if lengths.all(it => it >= bound) { lengths.sum() >= bound * lengths.size }
-  prove if lengths.all(it => it <= bound) { lengths.sum() <= bound * lengths.size }
 }
 
 fn median(numbers: [Int]) -> Int {
