@@ -83,7 +83,7 @@ fn share_of_reach(part: Int, whole: Int) -> Int {
 }
 
 // The same spot in a picture that's several times as large is the same point on the wall.
-pub proof fn size_does_not_matter(patch: Patch, x: u16, y: u16, size: u16, scale: u16) {
+pub proof fn size_does_not_matter(patch: Patch, x: u32, y: u32, size: u32, scale: u16) {
   require scale > 0
   claim patch.point_at(Int(x) * scale, Int(y) * scale, Int(size) * scale)
     == patch.point_at(x, y, size)
@@ -95,7 +95,7 @@ pub proof fn size_does_not_matter(patch: Patch, x: u16, y: u16, size: u16, scale
   }
 }
 
-proof fn share_is_the_same(part: u16, whole: u16, scale: u16) {
+proof fn share_is_the_same(part: u32, whole: u32, scale: u16) {
   require scale > 0 and whole > 0 and part <= whole
   claim share_of_reach(Int(part) * scale, Int(whole) * scale) == share_of_reach(part, whole)
 }
