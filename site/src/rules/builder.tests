@@ -1,3 +1,6 @@
+import ./levels { passes }
+import ./score { average_miss }
+
 test "every point is well within reach, and no scribbles overlap" (
   seed: u32,
   design: Design,
@@ -24,4 +27,21 @@ test "a wall is sparser, and has fewer colors, at a higher level" (
   walls = [1, 4, 7].map(level => build_wall(seed, design, level, drill))
   expect walls.map(wall => Set.of(wall.scribbles.map(scribble => scribble.can)).size) == [3, 2, 1]
   expect walls[0].scribbles.size > walls[1].scribbles.size > walls[2].scribbles.size
+}
+
+// Her result on `wall` if she marks each close-up just where the answer was in the `revealed`
+// one's.
+fn miss_from_memory(revealed: Wall, wall: Wall) -> Int {
+  marks = List.filled_by(18, i => Point {
+    x: wall.patches[i / 3].left + revealed.points[i].x - revealed.patches[i / 3].left,
+    y: wall.patches[i / 3].top + revealed.points[i].y - revealed.patches[i / 3].top,
+  })
+
+  average_miss(wall.points, marks)
+}
+
+test "one goldfish's answer doesn't pass the next" {
+  (revealed, wall) = (build_wall(1, :goldfish, 1, none), build_wall(6, :goldfish, 1, none))
+  expect revealed.motif == wall.motif
+  expect not passes(miss_from_memory(revealed, wall), 1)
 }
