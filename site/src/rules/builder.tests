@@ -45,3 +45,17 @@ test "one goldfish's answer doesn't pass the next" {
   expect revealed.motif == wall.motif
   expect not passes(miss_from_memory(revealed, wall), 1)
 }
+
+test "a remembered answer seldom passes when its design comes round again, facing the same way" {
+  motif = Motif { design: each(Design.all), is_mirrored: each(false, true) }
+  walls = List
+    .filled_by(200, seed => build_wall(seed, motif.design, 1, none))
+    .filter(wall => wall.motif == motif)
+  var misses = List<Int>()
+  for i, wall in walls {
+    for revealed in walls[..i] { misses.push(miss_from_memory(revealed, wall)) }
+  }
+
+  expect 10 * misses.count(miss => passes(miss, 1)) < misses.size
+  expect 100 * misses.count(miss => passes(miss, 3)) < misses.size
+}
