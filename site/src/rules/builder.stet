@@ -10,8 +10,10 @@ import ./review { Weakness }
 import ./sprayer { Sprayer }
 import ./wall { Wall, points_per_patch }
 
-// Points are kept this far inside their patch, unless they're too spread out for that.
-const wanted_margin = 330
+// Points are kept this far inside their patch, unless they're too spread out for that. It leaves
+// just room for a scribble beyond them. A wider margin pins the patch to its points, and then a
+// design is in the same place in the close-up each time that it comes round.
+const wanted_margin = 180
 
 // It's very rare to need a second.
 const most_sprayings = 20

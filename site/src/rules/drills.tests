@@ -74,7 +74,7 @@ test "a twins drill has twins in every patch" (seed: u32, design: Design, level:
 }
 
 test "a twins drill is sprayed again if both pairs that didn't fit were one patch's" {
-  expect_twins_in_every_patch(build_wall(87393, :goldfish, 1, :twins))
+  expect_twins_in_every_patch(build_wall(8300, :goldfish, 1, :twins))
 }
 
 test "a learner who has one habit and a slight wobble is told of just that habit" (
