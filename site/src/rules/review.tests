@@ -103,3 +103,20 @@ test "a hand that only wobbles is seldom told that it has a habit" {
 
   expect false_alarms <= 30
 }
+
+test "a look-alike that's out of her reach isn't blamed for a wild mark" {
+  var wall = sample_wall()
+  wall.scribbles.push(Scribble { glyph: :star, center: Point { x: 1000, y: 60 }, radius: 120 })
+  marks = marks_off_by(wall, i => if i == 1 { (0, -790) } else { (0, 0) })
+  expect review_marks(wall, marks).findings == []
+}
+
+test "of two pairs of look-alikes, the one that fits her mark better is named" {
+  var wall = sample_wall()
+  for (x, y) in [(2300, 750), (2900, 850)] {
+    wall.scribbles.insert(0, Scribble { glyph: :seven, center: Point { x, y }, radius: 120 })
+  }
+
+  marks = marks_off_by(wall, i => if i == 3 { (600, 0) } else { (0, 0) })
+  expect review_marks(wall, marks).findings == [:twins(1, :zigzag)]
+}
