@@ -114,3 +114,21 @@ test "on a twins drill, a learner who takes every twin and is lost in the open i
 
   expect review_marks(wall, marks).findings.map(weakness_of) == [:twins, :gaps]
 }
+
+test "a mark that's measured from a twin is traced to that pair" (
+  seed: u32,
+  design: Design,
+  level: Level,
+  drill: Weakness?,
+) {
+  wall = build_wall(seed, design, level, drill)
+  marks = List.filled_by(18, i => decoy_of(wall, i) else wall.points[i])
+  for miss in review_marks(wall, marks).misses {
+    traced = match miss.cause {
+      :mixed_up(pair) => pair.meant.center.offset_to(pair.used.center)
+      else => Offset {}
+    }
+
+    expect traced == miss.offset
+  }
+}

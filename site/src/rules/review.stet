@@ -1,7 +1,7 @@
 // Looks for a pattern in a finished wall's misses. Lengths are in millimeters.
 import ./geometry { Direction, Offset, Point }
 import ./glyphs { Glyph }
-import ./wall { Scribble, Wall, empty_distance }
+import ./wall { Scribble, Wall, empty_distance, point_count, points_per_patch }
 
 // A mark was measured from a twin if it's this close to where the twin would have put it.
 const twin_slack = 130
@@ -48,6 +48,11 @@ pub fn review_marks(wall: Wall, marks: [Point]) -> Review {
   claim result.misses.size == marks.size
   claim every i, miss in result.misses { is_miss_of(miss, wall, wall.points[i], marks[i]) }
 
+  // She's only said to have used a look-alike that she could see from the lift.
+  claim every i, miss in result.misses {
+    if miss.cause is :mixed_up(mix_up) { could_happen(mix_up, wall, i) }
+  }
+
   var misses = List.filled_by(marks.size, i => miss_of(wall, wall.points[i], marks[i]))
   var costed = List<(Finding, Int)>()
 
@@ -72,6 +77,17 @@ pub fn review_marks(wall: Wall, marks: [Point]) -> Review {
 
 spec fn is_miss_of(miss: Miss, wall: Wall, point: Point, mark: Point) -> Bool {
   miss.offset == point.offset_to(mark) and (miss.cause is :in_gap) == wall.is_empty_at(point)
+}
+
+spec fn could_happen(mix_up: MixUp, wall: Wall, index: Int) -> Bool {
+  (meant, used) = (mix_up.meant, mix_up.used)
+  0 <= index < point_count
+    and wall.scribbles.has(meant)
+    and wall.scribbles.has(used)
+    and used != meant
+    and used.glyph == meant.glyph
+    and meant.distance_to(wall.points[index]) < empty_distance
+    and wall.patches[index / points_per_patch].has(used.center)
 }
 
 fn miss_of(wall: Wall, point: Point, mark: Point) -> Miss {
