@@ -23,7 +23,9 @@ pub fn close_up_of(practice: Practice) -> CloseUp {
   // A blank close-up would hide the design too, so these say what it has to show.
   claim result.patch == practice.wall.patches[practice.patch]
   claim every scribble in practice.wall.scribbles {
-    if result.patch.has(scribble.center) { result.scribbles.has(scribble) }
+    if result.patch.has(scribble.center, margin: -scribble.radius) {
+      result.scribbles.has(scribble)
+    }
   }
 
   spec first = practice.patch * points_per_patch

@@ -53,7 +53,7 @@ pub fn review_marks(wall: Wall, marks: [Point]) -> Review {
     if miss.cause is :mixed_up(mix_up) { could_happen(mix_up, wall, i) }
   }
 
-  var misses = List.filled_by(marks.size, i => miss_of(wall, wall.points[i], marks[i]))
+  var misses = List.filled_by(marks.size, i => miss_of(wall, i, marks[i]))
   var costed = List<(Finding, Int)>()
 
   drift = find_drift(misses)
@@ -87,25 +87,45 @@ spec fn could_happen(mix_up: MixUp, wall: Wall, index: Int) -> Bool {
     and used != meant
     and used.glyph == meant.glyph
     and meant.distance_to(wall.points[index]) < empty_distance
-    and wall.patches[index / points_per_patch].has(used.center)
+    and wall.patches[index / points_per_patch].has(used.center, margin: -used.radius)
 }
 
-fn miss_of(wall: Wall, point: Point, mark: Point) -> Miss {
-  claim is_miss_of(result, wall, point, mark)
+fn miss_of(wall: Wall, index: Int, mark: Point) -> Miss {
+  require 0 <= index < point_count
+  claim is_miss_of(result, wall, wall.points[index], mark)
+  claim if result.cause is :mixed_up(mix_up) { could_happen(mix_up, wall, index) }
 
+  point = wall.points[index]
   offset = point.offset_to(mark)
   if wall.is_empty_at(point) { return Miss { offset, cause: :in_gap } }
 
-  for meant in wall.scribbles {
-    if meant.distance_to(point) >= empty_distance { continue }
-    for used in wall.scribbles {
-      if used.glyph != meant.glyph or used.center == meant.center { continue }
-      mix_up = MixUp { meant, used }
-      if mix_up.rest_of(offset) <= twin_slack { return Miss { offset, cause: :mixed_up(mix_up) } }
-    }
+  closest = possible_mix_ups(wall, index).min_by(mix_up => mix_up.rest_of(offset))
+  if closest is some(mix_up) and mix_up.rest_of(offset) <= twin_slack {
+    return Miss { offset, cause: :mixed_up(mix_up) }
   }
 
   Miss { offset, cause: :plain }
+}
+
+// Each scribble beside a point, with each of its look-alikes that reaches into the patch.
+fn possible_mix_ups(wall: Wall, index: Int) -> List<MixUp> {
+  require 0 <= index < point_count
+  claim every mix_up in result { could_happen(mix_up, wall, index) }
+
+  (point, patch) = (wall.points[index], wall.patches[index / points_per_patch])
+  var mix_ups = List<MixUp>()
+  for meant in wall.scribbles {
+    if meant.distance_to(point) >= empty_distance { continue }
+    for used in wall.scribbles {
+      if used.glyph == meant.glyph
+          and used != meant
+          and patch.has(used.center, margin: -used.radius) {
+        mix_ups.push(MixUp { meant, used })
+      }
+    }
+  }
+
+  mix_ups
 }
 
 // This goes by the marks that have no other excuse, and by their median, so that a few wild ones
