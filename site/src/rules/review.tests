@@ -120,3 +120,8 @@ test "of two pairs of look-alikes, the one that fits her mark better is named" {
   marks = marks_off_by(wall, i => if i == 3 { (600, 0) } else { (0, 0) })
   expect review_marks(wall, marks).findings == [:twins(1, :zigzag)]
 }
+
+test "exact marks in the open aren't lost, though the others drift" {
+  expect findings_with(i => if is_gap(i) { (0, 0) } else { (100, 0) })
+    == [:drift(Offset { x: 100 })]
+}
