@@ -53,6 +53,9 @@ pub fn review_marks(wall: Wall, marks: [Point]) -> Review {
     if miss.cause is :mixed_up(mix_up) { could_happen(mix_up, wall, i) }
   }
 
+  // She's only called lost if a mark in the open really was 8 cm off, and as far off as she's told.
+  claim every finding in result.findings { is_fair_about_gaps(finding, result.misses) }
+
   var misses = List.filled_by(marks.size, i => miss_of(wall, i, marks[i]))
   var costed = List<(Finding, Int)>()
 
@@ -88,6 +91,11 @@ spec fn could_happen(mix_up: MixUp, wall: Wall, index: Int) -> Bool {
     and used.glyph == meant.glyph
     and meant.distance_to(wall.points[index]) < empty_distance
     and wall.patches[index / points_per_patch].has(used.center, margin: -used.radius)
+}
+
+spec fn is_fair_about_gaps(finding: Finding, misses: [Miss]) -> Bool {
+  :gaps(told, _) = finding else return true
+  told >= 80 and misses.any(miss => miss.cause is :in_gap and miss.offset.length() >= told)
 }
 
 fn miss_of(wall: Wall, index: Int, mark: Point) -> Miss {
