@@ -161,7 +161,7 @@ fn find_gaps(misses: [Miss], drift: Offset) -> (Finding, Int)? {
   // Getting lost is never overlooked in a hand that's steady elsewhere, whichever twins it took.
   spec is_lost_in_the_open = every miss in misses {
     match miss.cause {
-      :in_gap => miss.offset.minus(drift).length() >= 200
+      :in_gap => miss.offset.length() >= 200 and miss.offset.minus(drift).length() >= 200
       :plain => miss.offset.minus(drift).length() <= 100
       :mixed_up(mix_up) => mix_up.rest_of(miss.offset) <= 100
     }
@@ -170,6 +170,7 @@ fn find_gaps(misses: [Miss], drift: Offset) -> (Finding, Int)? {
   spec has_both_kinds =
     misses.any(miss => miss.cause is :in_gap) and misses.any(miss => miss.cause is not :in_gap)
   claim if has_both_kinds and is_lost_in_the_open { result is some((:gaps(_, _), _)) }
+  claim if result is some((finding, _)) { is_fair_about_gaps(finding, misses) }
 
   in_gaps = lengths_without(drift, misses, :in_gap)
   usual = usual_lengths(misses, drift)
@@ -181,6 +182,9 @@ fn find_gaps(misses: [Miss], drift: Offset) -> (Finding, Int)? {
   empty_miss = try mean(in_gaps)
   usual_miss = try mean(usual)
   if empty_miss < max(least_lost_miss, 2 * usual_miss) { return none }
+
+  proof mean_keeps_bound(in_gaps, empty_miss - 1)  // So some miss is as long as their mean.
+  prove in_gaps.any(it => it >= empty_miss)
   (:gaps(empty_miss, usual_miss), (empty_miss - usual_miss) * in_gaps.size)
 }
 
@@ -200,7 +204,12 @@ fn usual_lengths(misses: [Miss], drift: Offset) -> List<Int> {
 }
 
 fn lengths_without(drift: Offset, misses: [Miss], cause: Cause) -> List<Int> {
-  misses.filter(miss => miss.cause == cause).map(miss => miss.offset.minus(drift).length())
+  misses.filter(miss => miss.cause == cause).map(miss => length_without(drift, miss.offset))
+}
+
+// A drift can excuse a miss, but a mark that didn't drift is no worse for that.
+fn length_without(drift: Offset, miss: Offset) -> Int {
+  min(miss.length(), miss.minus(drift).length())
 }
 
 fn mean(lengths: [Int]) -> Int? { (lengths.sum() + lengths.size / 2).checked_div(lengths.size) }
