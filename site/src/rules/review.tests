@@ -125,3 +125,13 @@ test "exact marks in the open aren't lost, though the others drift" {
   expect findings_with(i => if is_gap(i) { (0, 0) } else { (100, 0) })
     == [:drift(Offset { x: 100 })]
 }
+
+test "a drift is noticed when every mark went to a twin" {
+  found = findings_among_twins(0, _ => (60, 400))
+  expect found == [:twins(15, :spiral), :drift(Offset { x: 60 })]
+}
+
+test "a mix-up is noticed when a drift has carried the mark away from the twin" {
+  found = findings_with(i => if i is 0 | 3 { (600, 150) } else { (0, 150) })
+  expect found == [:drift(Offset { y: 150 }), :twins(2, :spiral)]
+}
