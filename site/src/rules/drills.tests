@@ -132,3 +132,39 @@ test "a mark that's measured from a twin is traced to that pair" (
     expect traced == miss.offset
   }
 }
+
+type Lean = Int where 40 <= it <= 200
+type Quarters = Int where 0 <= it <= 4
+
+test "a learner who has any mix of habits is told of just those, on any drill" (
+  seed: u32,
+  design: Design,
+  level: Level,
+  drill: Weakness?,
+  way: Direction,
+  lean: Lean?,
+  twins_taken: Quarters,
+  gets_lost: Bool,
+) {
+  wall = build_wall(seed, design, level, drill)
+  across = Direction.all[(Int(way) + 2) % 8]
+  var rng = random.new(seed), marks = List<Point>(), habits = Set<Weakness>()
+  for i, point in wall.points {
+    wobble = Offset { x: rng.between(-10, 10), y: rng.between(-10, 10) }
+    var slip = way.times(lean else 0).minus(wobble)
+    if gets_lost and wall.is_empty_at(point) {
+      slip = slip.minus(across.times(if rng.chance(0.5) { 130 } else { -130 }))
+      habits.add(:gaps)
+    }
+
+    if rng.below(4) < twins_taken and decoy_of(wall, i)?.moved(slip) is some(mark) {
+      marks.push(mark)
+      habits.add(:twins)
+    } else {
+      marks.push(point.moved(slip) else panic("a mark is off the wall"))
+    }
+  }
+
+  if lean is not none { habits.add(:drift(way)) }
+  expect Set.of(review_marks(wall, marks).findings.map(weakness_of)) == habits
+}
