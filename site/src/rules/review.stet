@@ -29,14 +29,17 @@ pub table weakness_of(finding: Finding) -> Weakness {
 // The scribble beside a point, and the look-alike that was taken for it.
 pub data MixUp { meant: Scribble, used: Scribble }
 
-// How much of a miss the mix-up doesn't account for.
-fn MixUp.rest_of(self, miss: Offset) -> Int {
-  miss.minus(@meant.center.offset_to(@used.center)).length()
-}
+// The part of a miss that the mix-up doesn't account for.
+fn MixUp.rest_of(self, miss: Offset) -> Offset { miss.minus(@meant.center.offset_to(@used.center)) }
 
 pub type Cause = mixed_up(MixUp) | in_gap | plain
 
 pub data Miss { offset: Offset, cause: Cause }
+
+// How far her hand was off, from whichever scribble she measured.
+fn Miss.slip(self) -> Offset {
+  if @cause is :mixed_up(mix_up) { mix_up.rest_of(@offset) } else { @offset }
+}
 
 // There's a miss for each point. The finding that cost the most distance is first.
 pub data Review { misses: List<Miss>, findings: List<Finding> }
@@ -56,19 +59,15 @@ pub fn review_marks(wall: Wall, marks: [Point]) -> Review {
   // She's only called lost if a mark in the open really was 8 cm off, and as far off as she's told.
   claim every finding in result.findings { is_fair_about_gaps(finding, result.misses) }
 
-  var misses = List.filled_by(marks.size, i => miss_of(wall, i, marks[i]))
+  // A drift can carry a mark to a twin or away from one, so the causes depend on the drift, just as
+  // it depends on them. A guess at it breaks the circle.
+  guess = guess_lean(wall, marks)
+  drift = find_drift(List.filled_by(marks.size, i => miss_of(wall, i, marks[i], guess)))
+  misses = List.filled_by(marks.size, i => miss_of(wall, i, marks[i], drift else Offset {}))
+
   var costed = List<(Finding, Int)>()
-
-  drift = find_drift(misses)
   if drift is some(lean) {
-    // A drift can carry a mark to a twin by chance.
-    for edit miss in misses {
-      if miss.cause is :mixed_up(_) and miss.offset.minus(lean).length() <= twin_slack {
-        miss.cause = :plain
-      }
-    }
-
-    costed.push((:drift(lean), lean.length() * misses.count(miss => agrees(miss.offset, lean))))
+    costed.push((:drift(lean), lean.length() * misses.count(miss => agrees(miss.slip(), lean))))
   }
 
   if find_twins(misses) is some(found) { costed.push(found) }
@@ -98,7 +97,7 @@ spec fn is_fair_about_gaps(finding: Finding, misses: [Miss]) -> Bool {
   told >= 80 and misses.any(miss => miss.cause is :in_gap and miss.offset.length() >= told)
 }
 
-fn miss_of(wall: Wall, index: Int, mark: Point) -> Miss {
+fn miss_of(wall: Wall, index: Int, mark: Point, drift: Offset) -> Miss {
   require 0 <= index < point_count
   claim is_miss_of(result, wall, wall.points[index], mark)
   claim if result.cause is :mixed_up(mix_up) { could_happen(mix_up, wall, index) }
@@ -106,9 +105,10 @@ fn miss_of(wall: Wall, index: Int, mark: Point) -> Miss {
   point = wall.points[index]
   offset = point.offset_to(mark)
   if wall.is_empty_at(point) { return Miss { offset, cause: :in_gap } }
+  if length_without(drift, offset) <= twin_slack { return Miss { offset, cause: :plain } }
 
-  closest = possible_mix_ups(wall, index).min_by(mix_up => mix_up.rest_of(offset))
-  if closest is some(mix_up) and mix_up.rest_of(offset) <= twin_slack {
+  closest = possible_mix_ups(wall, index).min_by(it => length_without(drift, it.rest_of(offset)))
+  if closest is some(mix_up) and length_without(drift, mix_up.rest_of(offset)) <= twin_slack {
     return Miss { offset, cause: :mixed_up(mix_up) }
   }
 
@@ -136,10 +136,42 @@ fn possible_mix_ups(wall: Wall, index: Int) -> List<MixUp> {
   mix_ups
 }
 
-// This goes by the marks that have no other excuse, and by their median, so that a few wild ones
-// can neither fake a drift nor hide one.
+// Each mark has a slip for every scribble that it might have been measured from. This returns the
+// slip that the marks come nearest to having in common, and in a tie the shortest.
+fn guess_lean(wall: Wall, marks: [Point]) -> Offset {
+  var choices = List<List<Offset>>()
+  for i, point in wall.points {
+    if wall.is_empty_at(point) { continue }
+    offset = point.offset_to(marks[i])
+    choices.push([offset] + possible_mix_ups(wall, i).map(mix_up => mix_up.rest_of(offset)))
+  }
+
+  guesses = choices.flat_map(slips => slips)
+  guesses.min_by(guess => (choices.sum(slips => misfit(guess, slips)), guess.length()))
+    else Offset {}
+}
+
+// The distance to the nearest slip. It has a limit, so that a wild mark has no say.
+fn misfit(guess: Offset, slips: [Offset]) -> Int {
+  var nearest = twin_slack
+  for slip in slips { nearest = min(nearest, slip.minus(guess).length()) }
+
+  nearest
+}
+
+// How her hand does beside the scribbles. On a twins drill, mix-ups can leave few other marks or
+// none, and then they count too.
+fn usual_slips(misses: [Miss]) -> List<Offset> {
+  claim if misses.any(miss => miss.cause is not :in_gap) { not result.is_empty() }
+
+  plain = misses.filter(miss => miss.cause is :plain)
+  if plain.size >= least_witnesses { return plain.map(miss => miss.offset) }
+  misses.filter(miss => miss.cause is not :in_gap).map(miss => miss.slip())
+}
+
+// This goes by the median, so that a few wild marks can neither fake a drift nor hide one.
 fn find_drift(misses: [Miss]) -> Offset? {
-  offsets = misses.filter(miss => miss.cause is :plain).map(miss => miss.offset)
+  offsets = usual_slips(misses)
   if offsets.size < least_witnesses { return none }
 
   lean = Offset { x: median(offsets.map(it => it.x)), y: median(offsets.map(it => it.y)) }
@@ -162,8 +194,8 @@ fn find_gaps(misses: [Miss], drift: Offset) -> (Finding, Int)? {
   spec is_lost_in_the_open = every miss in misses {
     match miss.cause {
       :in_gap => miss.offset.length() >= 200 and miss.offset.minus(drift).length() >= 200
-      :plain => miss.offset.minus(drift).length() <= 100
-      :mixed_up(mix_up) => mix_up.rest_of(miss.offset) <= 100
+      :plain | :mixed_up(_) =>
+        miss.slip().length() <= 100 or miss.slip().minus(drift).length() <= 100
     }
   }
 
@@ -172,8 +204,8 @@ fn find_gaps(misses: [Miss], drift: Offset) -> (Finding, Int)? {
   claim if has_both_kinds and is_lost_in_the_open { result is some((:gaps(_, _), _)) }
   claim if result is some((finding, _)) { is_fair_about_gaps(finding, misses) }
 
-  in_gaps = lengths_without(drift, misses, :in_gap)
-  usual = usual_lengths(misses, drift)
+  in_gaps = misses.filter(it => it.cause is :in_gap).map(it => length_without(drift, it.offset))
+  usual = usual_slips(misses).map(slip => length_without(drift, slip))
 
   prove if is_lost_in_the_open { in_gaps.all(it => it >= 200) and usual.all(it => it <= 100) }
   proof mean_keeps_bound(usual, 100)
@@ -186,25 +218,6 @@ fn find_gaps(misses: [Miss], drift: Offset) -> (Finding, Int)? {
   proof mean_keeps_bound(in_gaps, empty_miss - 1)  // So some miss is as long as their mean.
   prove in_gaps.any(it => it >= empty_miss)
   (:gaps(empty_miss, usual_miss), (empty_miss - usual_miss) * in_gaps.size)
-}
-
-// How far off she was beside the scribbles. On a twins drill, mix-ups can leave few other marks or
-// none. Then they count too, each by its distance from where the twin would have put it.
-fn usual_lengths(misses: [Miss], drift: Offset) -> List<Int> {
-  claim if misses.any(miss => miss.cause is not :in_gap) { not result.is_empty() }
-
-  var lengths = lengths_without(drift, misses, :plain)
-  if lengths.size >= least_witnesses { return lengths }
-
-  for miss in misses {
-    if miss.cause is :mixed_up(mix_up) { lengths.push(mix_up.rest_of(miss.offset)) }
-  }
-
-  lengths
-}
-
-fn lengths_without(drift: Offset, misses: [Miss], cause: Cause) -> List<Int> {
-  misses.filter(miss => miss.cause == cause).map(miss => length_without(drift, miss.offset))
 }
 
 // A drift can excuse a miss, but a mark that didn't drift is no worse for that.

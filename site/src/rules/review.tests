@@ -74,7 +74,11 @@ test "among mix-ups, one wild mark doesn't hide the misses in the open" {
 }
 
 test "a hand that's as unsteady beside the twins isn't lost in the open" {
-  expect findings_among_twins(100, _ => (-100, 400)) == [:twins(15, :spiral)]
+  wobbles = [(-100, 400), (100, 400), (0, 300), (0, 500)]
+  expect findings_among_twins(100, i => wobbles[i % 4]) == [:twins(15, :spiral)]
+
+  leaning = findings_among_twins(100, _ => (-100, 400))
+  expect leaning == [:twins(15, :spiral), :drift(Offset { x: -100 })]
 }
 
 test "mix-ups are left out of the usual miss once there are six other marks to go by" {
