@@ -7,12 +7,13 @@ import ./wall { Wall }
 
 // Where a point's mark would go if it were measured from a look-alike in the same patch.
 fn decoy_of(wall: Wall, index: Int) -> Point? {
-  point = wall.points[index]
+  (point, patch) = (wall.points[index], wall.patches[index / 3])
   for near in wall.scribbles.filter(it => it.distance_to(point) < 100) {
     for other in wall.scribbles {
       if other == near or other != (Scribble { ..near, center: other.center }) { continue }
+      if not patch.has(other.center, margin: -other.radius) { continue }
       decoy = point.moved(near.center.offset_to(other.center)) else continue
-      if wall.patches[index / 3].has(decoy) { return decoy }
+      if patch.has(decoy) { return decoy }
     }
   }
 
