@@ -17,20 +17,26 @@ pub live current = @saved.value
 fn new_seed() -> Int { Random.below(1_000_000_000) }
 
 pub fn apply(step: Step) {
-  // The step is taken on the newest save, which isn't `current` if this tab has missed one.
-  before = @saved.change(it => {
-    newest = copy it
-    it.apply(step)
-    newest
+  // A step is meant for what's on the screen, so it isn't taken if this tab has missed a save.
+  shown = copy @current
+  is_up_to_date = @saved.change(newest => {
+    if newest != shown { return false }
+    newest.apply(step)
+    true
   })
 
   // If the save is ever lost, the page falls back on `first_practice`, so that has to stay unused.
   if @saved.found?.wall == @first_practice.wall { @first_practice = Practice(new_seed()) }
 
+  if not is_up_to_date {
+    toasts.show("This tab was out of date, so that did nothing. It has caught up now.")
+    return
+  }
+
   // If the reveal wasn't saved, a reload would offer the same wall as new. So it's taken back
   // before anything is drawn.
-  if step is :step_back and @saved.has_failed and is_stored_as_new(before.wall) {
-    @saved.set(before)
+  if step is :step_back and @saved.has_failed and is_stored_as_new(shown.wall) {
+    @saved.set(shown)
     toasts.show(
       "This browser has no room to save your result. Free some, and step back again.",
       kind: :error,

@@ -86,6 +86,7 @@ test "a tab that hasn't heard of the reveal can't hand in the wall as a first tr
     saved.replace(`"level":`, `"stage":"retry","level":`),
     is_heard: false,
   )
+  stale.click("Step Back")  // This only brings it up to date.
   stale.click("Step Back")
   expect stale.has_text(css(".outcome"), "this doesn’t count toward your level")
 }
@@ -114,7 +115,13 @@ test "a tab that missed a change of wall holds the answer back too" {
   saved = stale.stored(:local, "practice") else ""
   stale.store(:local, "practice", saved.replace("whale", "wren"), is_heard: false)
   stale.set_storage_full(true)
-  always(() => stale.count(css(".true-line")) == 0, () => stale.click("Step Back"))
+  always(
+    () => stale.count(css(".true-line")) == 0,
+    () => {
+      stale.click("Step Back")  // This only brings it up to date.
+      stale.click("Step Back")
+    },
+  )
   expect stale.has_text(css(".toast"), "no room to save your result")
 }
 
