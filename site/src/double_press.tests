@@ -1,5 +1,5 @@
 // A button that scrolls the page or closes a dialog can leave the patch under the pointer.
-import test_tabs { wait }
+import test_tabs { BoundingBox, BrowserTab, css, wait }
 import ./learner { saved_in, step_back_with }
 
 with test_tabs
@@ -11,4 +11,47 @@ test "a double click on Next wall doesn't mark the new wall" {
   _ = tab.bounding_box("Next wall")  // This asks for a browser that has a layout.
   tab.double_click("Next wall")
   expect saved_in(tab).wall_number == 2 and saved_in(tab).marks == []
+}
+
+// The middle of a box, in the window's pixels.
+fn middle_of(box: BoundingBox) -> (F64, F64) { (box.x + box.width / 2.0, box.y + box.height / 2.0) }
+
+test "the second half of a double press never marks the patch, though a later press there does" {
+  set_time_limit(3m)
+  (opener, button) =
+    each(("Your tip and next wall", "Next wall"), ("Start over", "Erase"), ("Start over", "Cancel"))
+  is_touch = each(false, true)
+
+  tab = step_back_with(_ => (0, 0))
+  if opener == "Start over" {
+    tab.resize(1280, 1100)
+    tab.click("Next wall")
+  }
+
+  tab.click(opener)
+  wait(2s)
+  spot = middle_of(tab.bounding_box(button))
+  if is_touch { tab.tap(button) } else { tab.click(button) }
+
+  wait(200ms)
+  press_patch_at(tab, spot, is_touch)
+  expect saved_in(tab).marks.size == 0
+
+  wait(1s)
+  press_patch_at(tab, spot, is_touch)
+  expect saved_in(tab).marks.size == 1
+}
+
+fn press_patch_at(tab: BrowserTab, spot: (F64, F64), is_touch: Bool) {
+  (box, patch) = (tab.bounding_box(css(".patch")), saved_in(tab).wall.patches[0])
+  x = F64(patch.left) + (spot.0 - box.x) * 1600.0 / box.width
+  y = F64(patch.top) + (spot.1 - box.y) * 1600.0 / box.width
+  if is_touch {
+    tab.finger_down(css(".patch"), x, y)
+    tab.finger_up()
+  } else {
+    tab.point_at(css(".patch"), x, y)
+    tab.pointer_down()
+    tab.pointer_up()
+  }
 }
