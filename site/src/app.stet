@@ -8,6 +8,7 @@ import ./views/controls { Controls }
 import ./views/figures { Figures }
 import ./views/introduction { Introduction }
 import ./views/manual_dialog { ManualDialog }
+import ./views/presses
 import ./views/progress { LevelLadder, Logbook }
 import ./views/report { Report }
 import ./views/verdict { Verdict }
@@ -22,6 +23,7 @@ view Page() {
     class="page light"
     id="top"
     on.keydown={if @listener.press(event, commands.all) is some(chosen) { commands.run(chosen) }}
+    on.pointerup={presses.note_release(event)}
   >
     <header>
       <h1>"Doodle Grid Practice"</h1>

@@ -24,7 +24,7 @@ test "the second half of a double press never marks the patch, though a later pr
 
   tab = step_back_with(_ => (0, 0))
   if opener == "Start over" {
-    tab.resize(1280, 1100)
+    tab.resize(600, 1600)  // In this window, the whole dialog is over the patch.
     tab.click("Next wall")
   }
 

@@ -3,6 +3,7 @@ import ../rules/close_up { CloseUp }
 import ../rules/geometry { Direction, Offset, Patch, Point, reach }
 import ../rules/wall { points_per_patch }
 import ./answer { AnswerOverlay }
+import ./presses
 import ./scribbles { Scribbles }
 
 // A press within this many millimeters of a mark picks it up.
@@ -68,7 +69,7 @@ pub view PatchFigure(seen: CloseUp, on.mark: Mark) {
         grip: point.offset_to(mark),
         point: mark,
       }
-    } else if not @is_full {
+    } else if not @is_full and not presses.is_second_half(event) {
       @drag = Drag { pointer: event.id, index: @next_index, grip: Offset {}, point }
     }
   }
