@@ -114,3 +114,10 @@ test "stepping back in the middle of a drag drops the mark where it was" {
   tab.pointer_up()
   expect place_of(tab, 1) == "translate(500 600)" and tab.count(css(".stamp.passed")) == 1
 }
+
+test "an early mark can be moved from the keyboard without losing the later ones" {
+  tab = open_sample(marks: sample_wall().points)
+  tab.focus(css("#patch"))
+  for key in ["m", "right", "shift+up", "enter"] { tab.press(key) }
+  expect place_of(tab, 1) == "translate(550 590)" and tab.has_text(css(".progress"), "18 of 18")
+}
