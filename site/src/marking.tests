@@ -1,5 +1,5 @@
-import test_tabs { css }
-import ./learner { click_at, open_sample, place_of, press_at }
+import test_tabs { BrowserTab, css }
+import ./learner { click_at, open_sample, place_of, press_at, saved_in }
 import ./rules/sample { sample_wall }
 
 with test_tabs
@@ -120,4 +120,35 @@ test "an early mark can be moved from the keyboard without losing the later ones
   tab.focus(css("#patch"))
   for key in ["m", "right", "shift+up", "enter"] { tab.press(key) }
   expect place_of(tab, 1) == "translate(550 590)" and tab.has_text(css(".progress"), "18 of 18")
+}
+
+type MarkIndex = Int where 0 <= it < 18
+type InPatch = Int where 0 <= it <= 1600
+
+// Goes as far as it can toward `distance` without passing it.
+fn travel(tab: BrowserTab, distance: Int, back: Str, forward: Str) {
+  key = if distance < 0 { back } else { forward }
+  for _ in 0..distance.abs() / 50 { tab.press(key) }
+  for _ in 0..distance.abs() % 50 / 10 { tab.press("shift+{key}") }
+}
+
+test "the keys can move any mark to any centimeter of its patch, and the others stay put" (
+  index: MarkIndex,
+  last: MarkIndex,
+  x: InPatch,
+  y: InPatch,
+) {
+  (marks, patch) = (sample_wall().points[..max(index, last) + 1], sample_wall().patches[index / 3])
+  tab = open_sample(marks: marks)
+  tab.focus(css("#patch"))
+  for _ in 0..index / 3 { tab.press("n") }
+  for _ in 0..=index % 3 { tab.press("m") }
+  travel(tab, patch.left + x - marks[index].x, "left", "right")
+  travel(tab, patch.top + y - marks[index].y, "up", "down")
+  tab.press("enter")
+
+  moved = saved_in(tab).marks
+  expect (moved[index].x - patch.left - x).abs() < 10
+    and (moved[index].y - patch.top - y).abs() < 10
+  expect moved[..index] == marks[..index] and moved[index + 1..] == marks[index + 1..]
 }
