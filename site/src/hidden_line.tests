@@ -86,6 +86,9 @@ test "the design doesn't show while a mark is dragged, or aimed from the keyboar
     expect tab.attribute(css(".guides"), "transform") == "translate(1010 1000)"
     seen += drawing_in(tab)
     tab.press("enter")
+    seen += drawing_in(tab)
+    for key in ["m", "shift+left"] { tab.press(key) }
+    expect place_of(tab, 1) == "translate(493 604)"
     seen + drawing_in(tab)
   })
 }

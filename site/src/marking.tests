@@ -152,3 +152,22 @@ test "the keys can move any mark to any centimeter of its patch, and the others 
     and (moved[index].y - patch.top - y).abs() < 10
   expect moved[..index] == marks[..index] and moved[index + 1..] == marks[index + 1..]
 }
+
+test "the arrows go back to aiming once she lets go of a mark, or leaves its patch" {
+  tab = open_sample(marks: sample_wall().points[..5])
+  tab.focus(css("#patch"))
+  for key in ["n", "m", "m", "m"] { tab.press(key) }
+  expect tab.attribute(css(".guides"), "transform") == "translate(2500 600)"
+
+  for key in each<List<Text>>(["enter"], ["escape"], ["p", "n"]) { tab.press(key) }
+  expect tab.count(css(".guides")) == 0
+
+  for key in ["down", "enter"] { tab.press(key) }
+  expect place_of(tab, 4) == "translate(2500 600)" and place_of(tab, 6) == "translate(3000 1050)"
+}
+
+test "no mark can be picked while the answer shows" {
+  tab = open_sample(marks: sample_wall().points)
+  for key in ["m", "s", "m"] { tab.press_in(css("#patch"), key) }
+  expect tab.count(css(".true-point")) == 3 and tab.count(css(".guides")) == 0
+}

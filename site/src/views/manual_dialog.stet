@@ -36,7 +36,8 @@ pub view ManualDialog(drill: Weakness?, on.close) {
     <tabs.Panel id="topics"><ManualPage topic={@topic}/></tabs.Panel>
     <h3>"From the keyboard"</h3>
     <p>
-      "Tab to Fig. 2. The arrow keys aim by 5 cm, or by 1 cm with Shift, and Enter makes the mark."
+      "Tab to Fig. 2. The arrow keys aim by 5 cm, or by 1 cm with Shift, and Enter makes the mark. "
+      "To move a mark, press M until the crosshairs are on it, use the arrows, and let go with Enter."
     </p>
     <shortcuts.Sheet commands={commands.all}/>
   </dialog.Dialog>

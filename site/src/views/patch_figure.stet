@@ -9,7 +9,7 @@ import ./scribbles { Scribbles }
 // A press within this many millimeters of a mark picks it up.
 const grab_distance = 75
 
-// An arrow key moves the crosshairs by this many millimeters, without Shift and with it.
+// An arrow key moves a mark or the crosshairs by this many millimeters, without Shift and with it.
 const coarse_step = 50
 const fine_step = 10
 
@@ -42,6 +42,16 @@ pub view PatchFigure(seen: CloseUp, on.mark: Mark) {
   live next_index = seen.first_index + seen.marks.size
   live is_full = seen.marks.size == points_per_patch
 
+  // Which of this patch's marks she has picked for the arrow keys to move, counting from 0.
+  var picked: Int? = none
+  live picked_mark = if @picked is some(i) { seen.marks.get(i) } else { none }
+
+  task drop_stale_pick {
+    restart on seen.patch, @next_index, seen.answer
+
+    @picked = none
+  }
+
   // A key or another tab can change the patch while the pointer is still down.
   task drop_stale_drag {
     restart on seen
@@ -60,6 +70,7 @@ pub view PatchFigure(seen: CloseUp, on.mark: Mark) {
     if @drag is some(drag) and drag.pointer != event.id { return }
     point = point_under(event) else return
     @keyed_point = none
+    @picked = none
 
     if seen.marks.find_last_where(mark => mark.distance_to(point) <= grab_distance) is some(i) {
       mark = seen.marks[i]
@@ -88,13 +99,29 @@ pub view PatchFigure(seen: CloseUp, on.mark: Mark) {
     @drag = none
   }
 
-  fn move_aim(event: KeyEvent) {
+  fn take_key(event: KeyEvent) {
+    if seen.answer is not none or event.alt or event.ctrl or event.meta { return }
+    if event.key is "m" | "M" { return pick_next_mark() }
+
     way = direction_of(event.key) else return
-    if @is_full or event.alt or event.ctrl or event.meta { return }
+    if @is_full and @picked is none { return }
     event.prevent_default()
-    from = @aim else seen.patch.center()
-    step = way.times(if event.shift { fine_step } else { coarse_step })
-    @keyed_point = within(seen.patch, from.moved(step)) else from
+    move_by(way.times(if event.shift { fine_step } else { coarse_step }))
+  }
+
+  fn pick_next_mark() {
+    if seen.marks.is_empty() { return }
+    @picked = if @picked is some(i) { (i + 1) % seen.marks.size } else { 0 }
+  }
+
+  fn move_by(step: Offset) {
+    if @picked is some(i) {
+      point = within(seen.patch, @picked_mark?.moved(step)) else return
+      on.mark(Mark { index: seen.first_index + i, point })
+    } else {
+      from = @aim else seen.patch.center()
+      @keyed_point = within(seen.patch, from.moved(step)) else from
+    }
   }
 
   // Like a second click, a second press on the same spot makes no second mark.
@@ -111,9 +138,10 @@ pub view PatchFigure(seen: CloseUp, on.mark: Mark) {
     id="patch"
     tabindex="0"
     role="application"
-    aria-label="The patch within reach. Aim with the arrow keys, and mark with Enter."
-    on.keydown={move_aim(event)}
-    on.keydown.enter={mark_at_aim()}
+    aria-label="The patch within reach. Aim with the arrow keys, and mark with Enter. M picks a mark to move."
+    on.keydown={take_key(event)}
+    on.keydown.enter={if @picked is none { mark_at_aim() } else { @picked = none }}
+    on.keydown.escape={@picked = none}
   >
     <svg
       class="patch plaster"
@@ -143,6 +171,8 @@ pub view PatchFigure(seen: CloseUp, on.mark: Mark) {
       if @drag is some(drag) and drag.point is some(point) {
         <Guides point={point}/>
         <Cross index={drag.index} point={point}/>
+      } else if @picked_mark is some(point) {
+        <Guides point={point}/>
       } else if @aim is some(point) and not @is_full {
         <Guides point={point}/>
       }
