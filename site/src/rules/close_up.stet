@@ -34,6 +34,12 @@ pub fn close_up_of(practice: Practice) -> CloseUp {
     and every i, mark in result.marks { mark == practice.marks[first + i] }
   claim if result.answer is some(answer) {
     answer.points == practice.wall.points[first..first + points_per_patch]
+      and answer.true_line == practice.wall.motif.through(practice.wall.points).outline
+      and answer.marked_line == practice.wall.motif.through(practice.marks).outline
+      and answer.misses.size == points_per_patch
+      and every i, miss in answer.misses {
+        miss.offset == answer.points[i].offset_to(result.marks[i])
+      }
   }
 
   patch = practice.wall.patches[practice.patch]

@@ -12,5 +12,6 @@ pub fn note_release(event: PointerEvent) { @last_release = event }
 pub fn is_second_half(press: PointerEvent) -> Bool {
   release = @last_release else return false
   press.time_stamp - release.time_stamp <= longest_pause
-    and (press.client_x - release.client_x).hypot(press.client_y - release.client_y) <= farthest_move
+    and (press.client_x - release.client_x).hypot(press.client_y - release.client_y)
+      <= farthest_move
 }
