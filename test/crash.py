@@ -1,0 +1,127 @@
+#!/usr/bin/env python3
+"""Kills a real Chromium, which a page test can't do, and sees what the page opens with.
+
+PAUSE is the seconds between her marks, and GRACE those between her last step and the kill.
+"""
+import functools, http.server, json, os, signal, subprocess, tempfile, threading, time
+
+PAUSE = float(os.environ.get("PAUSE", 0.1))
+GRACE = float(os.environ.get("GRACE", 3))
+
+
+class Browser:
+    """Chromium at the page, driven through its debugging pipe."""
+
+    def __init__(self, profile, url):
+        self.process = subprocess.Popen(
+            ["sh", "-c", 'exec "$@" 3<&0 4>&1 >/dev/null 2>&1', "sh",
+             os.environ.get("CHROME_PATH", "chromium"), "--headless", "--no-sandbox",
+             "--remote-debugging-pipe", "--window-size=1280,950", f"--user-data-dir={profile}"],
+            stdin=subprocess.PIPE, stdout=subprocess.PIPE, start_new_session=True)
+        self.url, self.calls, self.session = url, 0, {}
+
+    def __enter__(self):
+        tab = self.call("Target.createTarget", url="about:blank")
+        self.session = self.call("Target.attachToTarget", flatten=True, **tab)
+        self.call("Page.navigate", url=self.url)
+        while not self.texts("#wall-title"):
+            time.sleep(0.1)
+        return self
+
+    def __exit__(self, *_):
+        os.killpg(self.process.pid, signal.SIGKILL)
+        self.process.wait()
+
+    def call(self, method, **params):
+        self.calls += 1
+        request = {"id": self.calls, "method": method, "params": params, **self.session}
+        self.process.stdin.write(json.dumps(request).encode() + b"\0")
+        self.process.stdin.flush()
+        while True:
+            reply = json.loads(b"".join(iter(lambda: self.process.stdout.read(1) or b"\0", b"\0")))
+            if reply.get("id") == self.calls:
+                return reply["result"]
+
+    def run(self, script):
+        reply = self.call("Runtime.evaluate", expression=script, returnByValue=True)
+        assert "exceptionDetails" not in reply, reply
+        return reply["result"].get("value")
+
+    def texts(self, selector):
+        found = self.run(f"[...document.querySelectorAll({selector!r})].map(it => it.textContent)")
+        return [text.replace("\xa0", " ") for text in found]
+
+    def press(self, label):
+        self.run("[...document.querySelectorAll('button')]"
+                 f".find(it => it.textContent == {label!r}).click()")
+        time.sleep(0.2)
+
+    def type(self, *keys):
+        self.run("document.querySelector('#patch')?.focus()")
+        for key in keys:
+            for kind in ["keyDown", "keyUp"]:
+                self.call("Input.dispatchKeyEvent", type=kind, key=key)
+        time.sleep(0.2)
+
+    def click_patch(self, x, y):
+        spot = self.run(f"new DOMPoint({x}, {y})"
+                        ".matrixTransform(document.querySelector('.patch').getScreenCTM()).toJSON()")
+        for kind in ["mousePressed", "mouseReleased"]:
+            self.call("Input.dispatchMouseEvent",
+                      type=kind, x=spot["x"], y=spot["y"], button="left", clickCount=1)
+
+    def saved(self):
+        return json.loads(self.run("localStorage.getItem('practice')"))
+
+    def finish_wall(self, lean):
+        for index, point in enumerate(self.saved()["wall"]["points"]):
+            if index > 0 and index % 3 == 0:
+                self.press("Next patch")
+            self.click_patch(point["x"] + lean, point["y"])
+            time.sleep(PAUSE)
+        self.press("Step Back")
+
+    def expect(self, selector, *texts):
+        assert self.texts(selector) == list(texts), (selector, self.texts(selector))
+
+
+class QuietHandler(http.server.SimpleHTTPRequestHandler):
+    def log_message(self, *_):
+        pass
+
+
+def check(profile, url):
+    with Browser(profile, url) as browser:
+        browser.type("ArrowLeft", "Enter")  # Its points can't be looked up until a wall is saved.
+        browser.press("Undo")
+        browser.finish_wall(lean=150)
+        before = browser.saved()
+        time.sleep(GRACE)
+
+    with Browser(profile, url) as browser:
+        browser.expect(".stamp, .result b, .logbook li b", "Not yet", "15.0 cm", "Wall 1")
+        assert browser.saved() == before
+        browser.press("Retry this wall")
+        browser.finish_wall(lean=0)
+        time.sleep(GRACE)
+
+    with Browser(profile, url) as browser:
+        browser.expect(".level b, .stamp, .result b", "Brush washer", "Retry", "0.0 cm")
+        browser.press("Start over")
+        browser.press("Erase")
+        before = browser.saved()
+        time.sleep(GRACE)
+
+    with Browser(profile, url) as browser:
+        browser.expect(".logbook li")
+        assert browser.saved() == before
+
+
+if __name__ == "__main__":
+    signal.alarm(300)
+    handler = functools.partial(QuietHandler, directory=os.environ["SITE"])
+    server = http.server.ThreadingHTTPServer(("127.0.0.1", 0), handler)
+    threading.Thread(target=server.serve_forever, daemon=True).start()
+    with tempfile.TemporaryDirectory(ignore_cleanup_errors=True) as profile:
+        check(profile, f"http://127.0.0.1:{server.server_port}/")
+    print("Her practice outlasted three crashes.")
