@@ -8,24 +8,42 @@ import functools, http.server, json, os, signal, subprocess, tempfile, threading
 PAUSE = float(os.environ.get("PAUSE", 0.1))
 GRACE = float(os.environ.get("GRACE", 3))
 
+# Has each database wait to open until `release()` is called, as on a slow disk.
+HOLD_DATABASES = """
+const released = new Promise(resolve => { window.release = resolve });
+const openDatabase = indexedDB.open.bind(indexedDB);
+indexedDB.open = (...names) => {
+  const request = openDatabase(...names);
+  request.addEventListener("success", event => {
+    event.stopImmediatePropagation();
+    released.then(() => request.dispatchEvent(new Event("success")));
+  }, { once: true });
+  return request;
+};
+"""
+
 
 class Browser:
-    """Chromium at the page, driven through its debugging pipe."""
+    """Chromium at the page. `early_keys` are pressed before the page can read its files."""
 
-    def __init__(self, profile, url):
+    def __init__(self, profile, url, early_keys=()):
         self.process = subprocess.Popen(
             ["sh", "-c", 'exec "$@" 3<&0 4>&1 >/dev/null 2>&1', "sh",
              os.environ.get("CHROME_PATH", "chromium"), "--headless", "--no-sandbox",
              "--remote-debugging-pipe", "--window-size=1280,950", f"--user-data-dir={profile}"],
             stdin=subprocess.PIPE, stdout=subprocess.PIPE, start_new_session=True)
-        self.url, self.calls, self.session = url, 0, {}
+        self.url, self.early_keys, self.calls, self.session = url, early_keys, 0, {}
 
     def __enter__(self):
         tab = self.call("Target.createTarget", url="about:blank")
         self.session = self.call("Target.attachToTarget", flatten=True, **tab)
+        self.call("Page.enable")
+        self.call("Page.addScriptToEvaluateOnNewDocument", source=HOLD_DATABASES)
         self.call("Page.navigate", url=self.url)
-        while not self.texts("#wall-title"):
-            time.sleep(0.1)
+        self.wait_for("h1")
+        self.type(*self.early_keys)
+        self.run("release()")
+        self.wait_for("#wall-title")
         return self
 
     def __exit__(self, *_):
@@ -50,6 +68,10 @@ class Browser:
     def texts(self, selector):
         found = self.run(f"[...document.querySelectorAll({selector!r})].map(it => it.textContent)")
         return [text.replace("\xa0", " ") for text in found]
+
+    def wait_for(self, selector):
+        while not self.texts(selector):
+            time.sleep(0.1)
 
     def press(self, label):
         self.run("[...document.querySelectorAll('button')]"
@@ -98,21 +120,21 @@ def check(profile, url):
         before = browser.saved()
         time.sleep(GRACE)
 
-    with Browser(profile, url) as browser:
+    with Browser(profile, url, early_keys="ps") as browser:
         browser.expect(".stamp, .result b, .logbook li b", "Not yet", "15.0 cm", "Wall 1")
         assert browser.saved() == before
         browser.press("Retry this wall")
         browser.finish_wall(lean=0)
         time.sleep(GRACE)
 
-    with Browser(profile, url) as browser:
+    with Browser(profile, url, early_keys="ps") as browser:
         browser.expect(".level b, .stamp, .result b", "Brush washer", "Retry", "0.0 cm")
         browser.press("Start over")
         browser.press("Erase")
         before = browser.saved()
         time.sleep(GRACE)
 
-    with Browser(profile, url) as browser:
+    with Browser(profile, url, early_keys="ps") as browser:
         browser.expect(".logbook li")
         assert browser.saved() == before
 

@@ -1,7 +1,7 @@
 // A browser that's killed loses its latest writes to `:local`, and keeps its files. These tests act
 // that out, and slow/crash.py kills a real one.
-import test_tabs { BrowserTab, open_blank_tab, wait }
-import ./learner { click_at, open_sample, words_in }
+import test_tabs { BrowserTab, css, open_blank_tab, wait }
+import ./learner { click_at, open_sample, saved_in, words_in }
 import ./rules/sample { marks_off_by, sample_wall }
 
 with test_tabs
@@ -40,4 +40,58 @@ test "a wall that was revealed just before a crash stays revealed, and can't rai
   tab.click("Step Back")
   expect words_in(tab, ".level b, .result b") == ["Brush washer", "0.0 cm"]
   expect tab.is_visible("Retry")
+}
+
+type Deed =
+  | mark
+  | move_mark
+  | undo
+  | move_lift
+  | step_back
+  | retry
+  | next_wall
+  | start_over
+  | reload
+
+fn perform(tab: BrowserTab, deed: Deed) {
+  tab.focus(css("#patch"))
+  match deed {
+    :mark => for key in ["left", "enter"] { tab.press(key) }
+    :move_mark => for key in ["m", "down", "enter"] { tab.press(key) }
+    :undo => tab.press("ctrl+z")
+    :move_lift => tab.press("n")
+    :step_back => tab.press("s")
+    :retry => if tab.is_visible("Retry this wall") { tab.click("Retry this wall") }
+    :next_wall => if tab.is_visible("Next wall") { tab.click("Next wall") }
+    :start_over => if tab.is_visible("Start over") {
+      tab.click("Start over")
+      tab.click("Erase")
+    }
+    :reload => tab.reload()
+  }
+}
+
+type Deeds = List<Deed> where it.size <= 4
+
+test "however many of her saves a crash takes, the page opens as her last step left it" (
+  has_stepped_back: Bool,
+  written: Deeds,
+  lost: Deeds,
+  is_all_lost: Bool,
+  crashes_again: Bool,
+) {
+  set_time_limit(3m)
+  var tab = open_sample(marks: sample_wall().points)
+  perform(tab, if has_stepped_back { :step_back } else { :move_lift })
+  for deed in written { perform(tab, deed) }
+  on_disk = if is_all_lost { Map<Text, Text>() } else { texts_in(tab) }
+  for deed in lost { perform(tab, deed) }
+  (practice, screen) = (saved_in(tab), tab.texts(css(".level, main")))
+
+  for _ in 0..if crashes_again { 2 } else { 1 } {
+    tab = crash(tab, on_disk)
+    tab.visit("/")
+    expect tab.texts(css(".level, main")) == screen
+    expect saved_in(tab) == practice
+  }
 }
