@@ -17,6 +17,9 @@ header {
 
 h1 { margin: 0 auto 0 0; font-size: 1.6rem }
 
+/* The wait is usually too short to mention. */
+.opening { margin-top: 2rem; animation: fade-in 0.3s 0.4s backwards }
+
 @media (max-width: 44rem) {
   .page { padding-inline: 0.75rem }
   h1 { font-size: 1.25rem }

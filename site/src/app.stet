@@ -2,6 +2,7 @@ import icons { Icon }
 import widgets/dialog
 import widgets/shortcuts
 import widgets/toasts
+import ./rules/practice { Practice }
 import ./session
 import ./views/commands
 import ./views/controls { Controls }
@@ -27,21 +28,14 @@ view Page() {
   >
     <header>
       <h1>"Doodle Grid Practice"</h1>
-      <LevelLadder level={session.current.level}/>
+      if session.is_ready { <LevelLadder level={session.current.level}/> }
       <button on.click={@is_reading_manual = true}><Icon name={icons.book_open}/>"Manual"</button>
     </header>
     <main>
-      <Figures practice={session.current}/>
-      if session.current.stage.is_stepped_back {
-        <Verdict practice={session.current}/>
-        <Report practice={session.current}/>
+      if session.is_ready {
+        <Workspace practice={session.current}/>
       } else {
-        <Controls practice={session.current}/>
-      }
-      if session.current.logbook.is_empty() {
-        <Introduction/>
-      } else {
-        <Logbook logbook={session.current.logbook}/>
+        <p class="muted opening" role="status">"Opening your practice…"</p>
       }
     </main>
     if @is_reading_manual {
@@ -50,4 +44,19 @@ view Page() {
     <dialog.ConfirmDialog/>
     <toasts.ToastList/>
   </div>
+}
+
+view Workspace(practice: Practice) {
+  <Figures practice={practice}/>
+  if practice.stage.is_stepped_back {
+    <Verdict practice={practice}/>
+    <Report practice={practice}/>
+  } else {
+    <Controls practice={practice}/>
+  }
+  if practice.logbook.is_empty() {
+    <Introduction/>
+  } else {
+    <Logbook logbook={practice.logbook}/>
+  }
 }

@@ -1,6 +1,6 @@
 // A browser that's killed loses its latest writes to `:local`, and keeps its files. These tests act
 // that out, and slow/crash.py kills a real one.
-import test_tabs { BrowserTab, css, open_blank_tab, wait }
+import test_tabs { BrowserTab, css, open_blank_tab, open_tab, wait }
 import ./learner { click_at, open_sample, saved_in, words_in }
 import ./rules/sample { marks_off_by, sample_wall }
 
@@ -94,4 +94,61 @@ test "however many of her saves a crash takes, the page opens as her last step l
     expect tab.texts(css(".level, main")) == screen
     expect saved_in(tab) == practice
   }
+}
+
+test "the older practice is never on the screen while the newer one comes back" {
+  first = open_sample(marks: sample_wall().points)
+  on_disk = texts_in(first)
+  first.click("Step Back")
+
+  tab = crash(first, on_disk)
+  always(() => not tab.is_visible("Step Back"), () => tab.visit("/"))
+  expect tab.is_visible("Passed")
+}
+
+test "a backup that has fallen behind doesn't replace the save, and catches up" {
+  first = open_sample(marks: sample_wall().points)
+  on_disk = texts_in(first)
+  behind = first.stored_file("practice.backup") else panic("there's no backup")
+  first.click("Step Back")
+  first.store_file("practice.backup", behind.body)
+  first.reload()
+  expect first.is_visible("Passed")
+
+  tab = crash(first, on_disk)
+  tab.visit("/")
+  expect tab.is_visible("Passed")
+}
+
+test "a crash keeps the last step of two tabs, even if it returns to where one of them was" {
+  first = open_sample(marks: sample_wall().points)
+  second = open_tab("/")
+  first.click("Patch B")
+  second.click("Patch C")
+  first.click("Patch B")
+  second.close()
+
+  tab = crash(first, Map())
+  tab.visit("/")
+  expect tab.texts(css(".mark")) == ["4", "5", "6"]
+}
+
+test "a wall that's only in the backup has its answer held back while storage is full" {
+  tab = crash(open_sample(marks: sample_wall().points), Map())
+  tab.set_storage_full(true)
+  tab.visit("/")
+  always(() => tab.count(css(".true-line")) == 0, () => tab.click("Step Back"))
+  expect tab.has_text(css(".toast"), "no room to save your result")
+
+  tab.set_storage_full(false)
+  tab.click("Step Back")
+  tab.reload()
+  expect tab.is_visible("Passed")
+}
+
+test "a damaged backup leaves the save alone" {
+  tab = open_sample(marks: sample_wall().points)
+  tab.store_file("practice.backup", "\{".bytes)
+  tab.reload()
+  expect tab.has_text(css(".progress"), "18 of 18")
 }

@@ -1,8 +1,9 @@
-// The learner's practice, which is saved in the browser after every step and shared by its tabs. So
-// neither a reload nor a second tab can make a revealed wall new again.
+// The learner's practice, which is saved and backed up in the browser after every step, and shared
+// by its tabs. So no reload, crash or second tab can make a revealed wall new again.
 import json
 import storage
 import widgets/toasts
+import ./backup
 import ./rules/practice { Practice, Step }
 import ./rules/wall { PatchIndex, Wall }
 
@@ -14,9 +15,38 @@ live saved = storage.slot(storage_key, @first_practice)
 
 pub live current = @saved.value
 
+// Until the backup has been read, `current` may be out of date, so it mustn't be shown or changed.
+pub var is_ready = false
+
 fn new_seed() -> Int { Random.below(1_000_000_000) }
 
+task recover {
+  found = await backup.fetch()
+  @saved.read_again()
+  has_save = @saved.found is not none or @saved.is_unreadable
+  match found {
+    :backup(kept) if kept.is_newer_than_save() or not has_save => {
+      @saved.set(kept.practice)
+      if not @saved.has_failed { kept.stamp_save() }
+    }
+    :unavailable => toasts.show(
+      "Your backup couldn’t be opened. If your latest steps are missing, reload before you go on.",
+      kind: :warning,
+      duration: 0s,
+    )
+    else => if backup.latest?.practice != @saved.found { back_up() }
+  }
+
+  @is_ready = true
+}
+
+fn back_up() {
+  if not @saved.has_failed and @saved.found is some(practice) { backup.make(practice) }
+}
+
 pub fn apply(step: Step) {
+  if not @is_ready { return }
+
   // A step is meant for what's on the screen, so it isn't taken if this tab has missed a save.
   shown = copy @current
   is_up_to_date = @saved.change(newest => {
@@ -35,20 +65,26 @@ pub fn apply(step: Step) {
 
   // If the reveal wasn't saved, a reload would offer the same wall as new. So it's taken back
   // before anything is drawn.
-  if step is :step_back and @saved.has_failed and is_stored_as_new(shown.wall) {
+  is_first_reveal = shown.stage == :first_try and @current.stage == :first_look
+  if is_first_reveal and @saved.has_failed and is_stored_as_new(shown.wall) {
     @saved.set(shown)
     toasts.show(
       "This browser has no room to save your result. Free some, and step back again.",
       kind: :error,
     )
   }
+
+  if @current != shown { back_up() }
 }
 
 fn is_stored_as_new(wall: Wall) -> Bool {
-  text = Storage.get(:local, storage_key) else return false
-  json.try_decode<Practice>(text) is some(stored)
-    and stored.wall == wall
-    and stored.stage == :first_try
+  [stored_practice(), backup.latest?.practice].any(kept => {
+    kept is some(stored) and stored.wall == wall and stored.stage == :first_try
+  })
+}
+
+fn stored_practice() -> Practice? {
+  json.try_decode<Practice>(try Storage.get(:local, storage_key))
 }
 
 pub fn move_lift(patches: Int) {
@@ -57,4 +93,7 @@ pub fn move_lift(patches: Int) {
 
 pub fn next_wall() { apply(:next_wall(new_seed())) }
 
-pub fn start_over() { @saved.set(Practice(new_seed())) }
+pub fn start_over() {
+  @saved.set(Practice(new_seed()))
+  back_up()
+}
