@@ -79,6 +79,8 @@ spec fn are_in_step(a: Practice, b: Practice) -> Bool {
     and a.stage == b.stage
     and a.patch == b.patch
     and a.marks == b.marks
+    and a.moves == b.moves
+    and a.settled_moves == b.settled_moves
 }
 
 // Nor can she find the design by trying things. Whatever she does on a wall, her marks are the same

@@ -30,6 +30,9 @@ pub type Step =
   | retry
   | next_wall(seed: Int)
 
+// The mark at `index` was moved away from `from`, while the wall had `mark_count` marks.
+pub data Move { index: Int, from: Point, mark_count: Int } where 0 <= index < mark_count
+
 pub type Practice {
   pub readonly level: Level = 1,
   pub readonly logbook: List<Entry> = [],
@@ -43,10 +46,19 @@ pub type Practice {
   pub readonly stage: Stage = :first_try,
   pub readonly patch: PatchIndex = 0,
   pub readonly marks: List<Point> = [],
+
+  // This try's moves that haven't been undone, oldest first. Placings need no record, since marks
+  // are placed in order. The first `settled_moves` came before an Undo, so nothing is added to
+  // them.
+  pub readonly moves: List<Move> = [],
+  pub readonly settled_moves: Int = 0,
 }
   claim @marks.size <= point_count
   claim if @stage.is_stepped_back { @marks.size == point_count }
   claim @patch * points_per_patch <= @marks.size
+  claim 0 <= @settled_moves <= @moves.size
+  claim every i in 1..@moves.size { @moves[i - 1].mark_count <= @moves[i].mark_count }
+  claim if @moves.last() is some(move) { move.mark_count <= @marks.size }
 
 pub Practice is Json
 
@@ -60,7 +72,7 @@ pub fn Practice.new(seed: Int) -> Practice {
 fn design_after(design: Design) -> Design { Design.all[(Int(design) + 1) % Design.all.size] }
 
 spec fn Practice.is_untouched(self) -> Bool {
-  @stage == :first_try and @patch == 0 and @marks.is_empty()
+  @stage == :first_try and @patch == 0 and @marks.is_empty() and @moves.is_empty()
 }
 
 // Whether the wall is the one that this seed gives for the level and the drill on its label.
@@ -160,12 +172,22 @@ pub fn Practice.apply(edit self, step: Step) {
     }
   }
 
-  // Undo takes off just the last mark, and returns to its patch.
+  // Undo puts back the latest move, unless she has placed a mark since, which it takes off instead.
+  // The lift goes to that mark.
   claim if step is :undo {
     if old @stage.is_stepped_back or old @marks.is_empty() {
       identical(self, old self)
+    } else if (old @moves).last() is some(move) and move.mark_count == old @marks.size {
+      @marks.size == old @marks.size
+        and every i, mark in old @marks {
+          @marks[i] == if i == move.index { move.from } else { mark }
+        }
+        and @moves == (old @moves)[..old @moves.size - 1]
+        and @patch == move.index / points_per_patch
     } else {
-      @marks == (old @marks)[..old @marks.size - 1] and @patch == @marks.size / points_per_patch
+      @marks == (old @marks)[..old @marks.size - 1]
+        and @moves == old @moves
+        and @patch == @marks.size / points_per_patch
     }
   }
 
@@ -177,12 +199,16 @@ pub fn Practice.apply(edit self, step: Step) {
 
   // A retry keeps none of her marks, so it can't tell her which were good.
   claim if step is :retry and old @stage.is_stepped_back {
-    @stage == :retry and @patch == 0 and @marks.is_empty()
+    @stage == :retry and @patch == 0 and @marks.is_empty() and @moves.is_empty()
   }
 
   // The steps have no other effects.
   claim if step is :mark(_, _) | :undo | :go_to(_) { @stage == old @stage }
   claim if step is :mark(_, _) | :step_back { @patch == old @patch }
+  claim if step is :go_to(_) {
+    @moves == old @moves and @settled_moves == old @settled_moves
+  }
+
   claim if step is :step_back and (old @stage.is_stepped_back or old @marks.size < point_count) {
     identical(self, old self)
   }
@@ -193,18 +219,15 @@ pub fn Practice.apply(edit self, step: Step) {
 
   match step {
     :mark(index, point) => if @can_mark(index, point) {
-      if index == @marks.size { @marks.push(point) } else { @marks[index] = point }
+      if index == @marks.size { @marks.push(point) } else { @move_mark(index, point) }
     }
-    :undo => if @can_undo() {
-      @marks.pop()
-      @patch = @marks.size / points_per_patch
-    }
+    :undo => if @can_undo() { @undo() }
     :go_to(patch) => if @can_go_to(patch) { @patch = patch }
     :step_back => if @can_step_back() {
       if @stage == :first_try { @record_first_try() }
       @stage = if @stage == :first_try { :first_look } else { :later_look }
     }
-    :retry => if @stage.is_stepped_back { (@stage, @patch, @marks) = (:retry, 0, []) }
+    :retry => if @stage.is_stepped_back { @begin_try(:retry) }
     :next_wall(seed) => if @stage.is_stepped_back { @replace_wall(seed) }
   }
 }
@@ -233,6 +256,51 @@ spec fn with_room_for_one(logbook: [Entry]) -> [Entry] {
   if logbook.size < logbook_limit { logbook } else { logbook[1..] }
 }
 
+// Her latest change, if that was a move.
+fn Practice.latest_move(self) -> Move? {
+  move = try @moves.last()
+  if move.mark_count == @marks.size { move } else { none }
+}
+
+// The move that she would be carrying on, if she moved this mark now.
+pub fn Practice.move_under_way(self, index: Int) -> Move? {
+  move = try @latest_move()
+  if move.index == index and @moves.size > @settled_moves { move } else { none }
+}
+
+fn Practice.move_mark(edit self, index: Int, point: Point) {
+  require 0 <= index < @marks.size
+
+  if @move_under_way(index) is some(move) {
+    if point == move.from { @moves.pop() }
+  } else if point != @marks[index] {
+    @moves.push(Move { index, from: @marks[index], mark_count: @marks.size })
+  }
+
+  @marks[index] = point
+}
+
+fn Practice.undo(edit self) {
+  require @can_undo()
+
+  if @latest_move() is some(move) {
+    @marks[move.index] = move.from
+    @patch = move.index / points_per_patch
+    @moves.pop()
+  } else {
+    @marks.pop()
+    @patch = @marks.size / points_per_patch
+  }
+
+  @settled_moves = @moves.size
+}
+
+fn Practice.begin_try(edit self, stage: Stage) {
+  require not stage.is_stepped_back
+
+  (@stage, @patch, @marks, @moves, @settled_moves) = (stage, 0, [], [], 0)
+}
+
 fn Practice.record_first_try(edit self) {
   require @marks.size == point_count
 
@@ -255,5 +323,5 @@ fn Practice.replace_wall(edit self, seed: Int) {
   @wall_level = @level
   @drill = next_drill(@logbook)
   @wall = build_wall(seed, design_after(@wall.motif.design), @level, @drill)
-  (@stage, @patch, @marks) = (:first_try, 0, [])
+  @begin_try(:first_try)
 }

@@ -1,4 +1,5 @@
 import json
+import ./sample { sample_wall }
 
 // Marks the whole wall, with each mark this far to the right of its point, and steps back.
 fn Practice.finish(edit self, lean: Int) {
@@ -61,4 +62,55 @@ test "she's given every design before one comes round again" {
   }
 
   expect designs == [:whale, :wren, :fox, :goldfish, :snail, :moth, :whale]
+}
+
+// A plain model of Undo, which keeps a copy of all the marks from before each change.
+data Change { before: List<Point>, index: Int, can_go_on: Bool }
+data Model { marks: List<Point> = [], changes: List<Change> = [] }
+
+fn Model.put(edit self, index: Int, point: Point) {
+  if index > @marks.size { return }
+  is_move = index < @marks.size
+  if not (@changes.last() is some(last) and last.can_go_on and last.index == index) {
+    @changes.push(Change { before: @marks, index, can_go_on: is_move })
+  }
+
+  if is_move { @marks[index] = point } else { @marks.push(point) }
+  if @changes.last()?.before == @marks { @changes.pop() }
+}
+
+// Returns the index of the mark.
+fn Model.undo(edit self) -> Int? {
+  change = try @changes.pop()
+  @marks = change.before
+  for edit earlier in @changes { earlier.can_go_on = false }
+  change.index
+}
+
+// There are few marks and spots, so that a mark is often moved twice, or back to where it was.
+type FewMarks = Int where 0 <= it < 5
+type Spot = Int where 0 <= it < 3
+type Deed = put(FewMarks, Spot) | undo | reload
+
+test "Undo agrees with a model that copies her marks, all the way back" (deeds: List<Deed>) {
+  var practice = Practice { wall: sample_wall() }, model = Model {}
+  opening = List.filled_by(4, index => Deed.put(index, 0))
+  for deed in opening + deeds + List.filled(deeds.size + 5, Deed.undo) {
+    match deed {
+      :put(index, spot) => {
+        point = Point { ..practice.wall.points[index], y: 600 + spot }
+        practice.apply(:go_to(index / 3))
+        practice.apply(:mark(index, point))
+        model.put(index, point)
+      }
+      :undo => {
+        expect practice.can_undo() == not model.changes.is_empty()
+        practice.apply(:undo)
+        if model.undo() is some(index) { expect practice.patch == index / 3 }
+      }
+      :reload => practice = json.decode<Practice>(json.encode(practice))
+    }
+
+    expect practice.marks == model.marks
+  }
 }

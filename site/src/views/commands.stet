@@ -5,7 +5,7 @@ import ../session
 pub type Action = undo | next_patch | previous_patch | step_back
 
 pub const all: List<Command<Action>> = [
-  Command { id: Action.undo, label: "Undo the last mark", keys: "mod+z" },
+  Command { id: Action.undo, label: "Undo your latest placing or move", keys: "mod+z" },
   Command { id: Action.next_patch, label: "Next patch", keys: "n" },
   Command { id: Action.previous_patch, label: "Previous patch", keys: "p" },
   Command { id: Action.step_back, label: "Step back", keys: "s" },

@@ -1,0 +1,150 @@
+import json
+import test_tabs { BrowserTab, css, open_blank_tab }
+import ./learner { click_at, open_sample, place_of, press_at, saved_in, words_in }
+import ./rules/geometry { Point }
+import ./rules/logbook { Entry }
+import ./rules/sample { sample_wall }
+import ./rules/wall { Wall }
+
+with test_tabs
+
+fn open_with_marks(count: Int) -> BrowserTab {
+  tab = open_sample()
+  mark_exactly(tab, 0, count)
+  tab
+}
+
+fn mark_exactly(tab: BrowserTab, from: Int, to: Int) {
+  for i in from..to {
+    if i > 0 and i % 3 == 0 { tab.click("Next patch") }
+    click_at(tab, sample_wall().points[i].x, sample_wall().points[i].y)
+  }
+}
+
+fn drag_down(tab: BrowserTab, x: Int, y: Int, distance: Int) {
+  press_at(tab, x, y)
+  tab.point_at(css(".patch"), F64(x), F64(y + distance))
+  tab.pointer_up()
+}
+
+fn press_keys(tab: BrowserTab, keys: Str) {
+  for key in keys.split(' ') { tab.press_in(css("#patch"), key) }
+}
+
+test "Undo takes back a move in another patch after a reload, and then the last mark" {
+  tab = open_with_marks(4)
+  tab.click("Patch A")
+  drag_down(tab, 1000, 1000, 300)
+  expect place_of(tab, 2) == "translate(1000 1300)"
+  tab.click("Patch B")
+  tab.reload()
+
+  tab.click("Undo")
+  expect place_of(tab, 2) == "translate(1000 1000)" and tab.has_text(css(".progress"), "4 of 18")
+  tab.click("Undo")
+  expect tab.texts(css(".target")) == ["4", "5", "6"] and tab.has_text(css(".progress"), "3 of 18")
+}
+
+test "moves of one mark in a row, by key and by drag, are undone together" {
+  tab = open_with_marks(3)
+  press_keys(tab, "m right right right")
+  drag_down(tab, 650, 600, 100)
+  drag_down(tab, 1000, 1000, 200)
+
+  tab.click("Undo")
+  expect place_of(tab, 1) == "translate(650 700)" and place_of(tab, 2) == "translate(1000 1000)"
+  tab.click("Undo")
+  expect place_of(tab, 1) == "translate(500 600)" and tab.texts(css(".mark")) == ["1", "2", "3"]
+  tab.click("Undo")
+  expect tab.texts(css(".mark")) == ["1", "2"]
+}
+
+test "a click on a mark, and a move that ends where it began, leave nothing to undo" {
+  tab = open_with_marks(3)
+  click_at(tab, 520, 610)
+  press_keys(tab, "m m right left")
+  tab.click("Undo")
+  expect saved_in(tab).marks == sample_wall().points[..2]
+}
+
+test "only a placing, another mark's move or an Undo parts two moves of a mark" {
+  (between, x) = each(
+    ("m m right left enter", 500),
+    ("n p", 500),
+    ("m m right enter", 550),
+    ("m m right enter ctrl+z", 550),
+    ("n left enter p", 550),
+    ("n left enter ctrl+z p", 550),
+  )
+  tab = open_sample(marks: sample_wall().points[..3])
+  press_keys(tab, "m right enter {between} m right enter")
+  expect place_of(tab, 1) == "translate(600 600)"
+  tab.click("Undo")
+  expect place_of(tab, 1) == "translate({x} 600)"
+}
+
+test "Undo does nothing while the answer shows, and the next try has nothing to undo" {
+  tab = open_sample(marks: sample_wall().points)
+  drag_down(tab, 500, 600, 100)
+  tab.click("Step Back")
+  revealed = saved_in(tab)
+  tab.press("ctrl+z")
+  expect saved_in(tab) == revealed and place_of(tab, 1) == "translate(500 700)"
+
+  tab.click(each("Retry this wall", "Next wall"))
+  expect tab.count(css(".mark")) == 0 and tab.is_disabled("Undo")
+}
+
+test "the manual's keys say what Undo does" {
+  tab = open_sample()
+  tab.click("Manual")
+  expect tab.is_visible("Undo your latest placing or move")
+}
+
+// Just the fields that a save had before moves were kept, part way into a retry of wall 3.
+data EarlySave is json.Json {
+  level: Int = 3,
+  logbook: List<Entry>,
+  wall: Wall,
+  wall_number: Int = 3,
+  wall_level: Int = 3,
+  stage: Text = "retry",
+  patch: Int = 2,
+  marks: List<Point>,
+}
+
+fn early_save() -> Text {
+  wall = sample_wall()
+  logbook = List.filled_by(3, i => Entry {
+    number: i + 1,
+    level: i + 1,
+    motif: wall.motif,
+    marks: wall.points,
+    average_miss: 60,
+    weaknesses: [],
+  })
+
+  json.encode(EarlySave { logbook, wall, marks: wall.points[..7] })
+}
+
+test "a save from before moves were kept opens as it was, and is gone once she starts over" {
+  set_time_limit(3m)
+  tab = open_blank_tab()
+  tab.store(:local, "practice", early_save())
+  tab.visit("/")
+  expect words_in(tab, ".level b, .logbook li b") == ["Apprentice", "Wall 3", "Wall 2", "Wall 1"]
+  expect tab.is_visible("Wall 3: the whale") and place_of(tab, 7) == "translate(4500 600)"
+
+  tab.click("Undo")
+  expect tab.texts(css(".target")) == ["7", "8", "9"] and tab.count(css(".mark")) == 0
+  tab.click("Undo")
+  expect tab.texts(css(".mark")) == ["4", "5"]
+
+  mark_exactly(tab, 5, 18)
+  tab.click("Step Back")
+  expect words_in(tab, ".level b, .result b") == ["Apprentice", "0.0 cm"]
+
+  for button in ["Start over", "Erase"] { tab.click(button) }
+  tab.reload()
+  expect words_in(tab, ".level b, .logbook li b") == ["Brush washer"]
+}
