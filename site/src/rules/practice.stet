@@ -191,6 +191,17 @@ pub fn Practice.apply(edit self, step: Step) {
     }
   }
 
+  // A move is over once she presses Undo, places a mark or starts on another.
+  claim if (step is :undo and not @stage.is_stepped_back) or @marks.size != old @marks.size {
+    every index: Int { @move_under_way(index) is none }
+  }
+
+  claim if step is :mark(moved, _)
+      and @marks != old @marks
+      and (old self).move_under_way(moved) is none {
+    every index: Int { index == moved or @move_under_way(index) is none }
+  }
+
   // The lift goes to any patch once the earlier ones are done, however well, and moves no mark.
   claim if step is :go_to(patch) {
     @marks == old @marks
