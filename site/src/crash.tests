@@ -152,3 +152,17 @@ test "a damaged backup leaves the save alone" {
   tab.reload()
   expect tab.has_text(css(".progress"), "18 of 18")
 }
+
+test "a crash doesn't bring back a save that couldn't be read, and its text is still kept" {
+  first = open_blank_tab()
+  first.store(:local, "practice", "\{")
+  on_disk = texts_in(first)
+  first.visit("/")
+  expect first.is_visible("Dismiss")
+  perform(first, :mark)
+
+  tab = crash(first, on_disk)
+  tab.visit("/")
+  expect tab.texts(css(".mark")) == ["1"] and not tab.is_visible("Dismiss")
+  expect tab.stored(:local, "practice.unread") == "\{"
+}

@@ -18,6 +18,9 @@ pub live current = @saved.value
 // Until the backup has been read, `current` may be out of date, so it mustn't be shown or changed.
 pub var is_ready = false
 
+// Her first mark or `accept_fresh_start` ends this, by saving over the unread text or failing to.
+pub live has_unread_save = @saved.is_unreadable and not @saved.has_failed
+
 fn new_seed() -> Int { Random.below(1_000_000_000) }
 
 task recover {
@@ -28,6 +31,11 @@ task recover {
     :backup(kept) if kept.is_newer_than_save() or not has_save => {
       @saved.set(kept.practice)
       if not @saved.has_failed { kept.stamp_save() }
+    }
+    // It's all that she has, so it's reported and kept like any other save that can't be read.
+    :unreadable(text) if not has_save => {
+      _ = Storage.set(:local, storage_key, text)
+      @saved.read_again()
     }
     :unavailable => toasts.show(
       "Your backup couldn’t be opened. If your latest steps are missing, reload before you go on.",
@@ -92,6 +100,17 @@ pub fn move_lift(patches: Int) {
 }
 
 pub fn next_wall() { apply(:next_wall(new_seed())) }
+
+pub fn accept_fresh_start() {
+  @saved.read_again()
+  if not @saved.is_unreadable { return }
+
+  // A slot won't save its own default over unread text, so it's given another.
+  shown = copy @current
+  @first_practice = Practice(new_seed())
+  @saved.set(shown)
+  back_up()
+}
 
 pub fn start_over() {
   @saved.set(Practice(new_seed()))
