@@ -56,6 +56,15 @@ test "a habit that kept coming back is tallied, and gets one more drill after a 
   expect tab.has_text(css(".up-next"), "one more to be sure")
 }
 
+test "the logbook gives its limit once it's full" {
+  set_time_limit(3m)
+  (tries, has_line, oldest) = each((23, false, 1), (24, true, 1), (25, true, 2))
+  tab = open_after(List.filled(tries, 0))
+  expect tab.is_visible("The logbook keeps your latest 24 walls.") == has_line
+  expect words_in(tab, ".logbook li b")
+    == List.filled_by(tries - oldest + 1, i => "Wall {tries - i}")
+}
+
 test "starting over asks first" {
   tab = open_after([0])
   tab.click("Start over")

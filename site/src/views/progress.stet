@@ -3,6 +3,7 @@ import widgets/dialog
 import ../rules/geometry { wall_height, wall_width }
 import ../rules/levels { Level, passes, standard_at, top_level }
 import ../rules/logbook { Entry, Habit, habit_of, recent, times_seen }
+import ../rules/practice { logbook_limit }
 import ../session
 import ./painting { Painting }
 import ./words { centimeters }
@@ -49,6 +50,9 @@ pub view Logbook(logbook: List<Entry>) {
       <h2>"Your walls, as you first painted them"</h2>
       <button class="ghost small" on.click={ask_to_start_over()}>"Start over"</button>
     </header>
+    if logbook.size >= logbook_limit {
+      <p class="muted">"The logbook keeps your latest {logbook_limit} walls."</p>
+    }
     <ol>
       for entry in logbook.reversed() { <LogEntry entry={entry}/> }
     </ol>
