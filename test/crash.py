@@ -22,23 +22,29 @@ indexedDB.open = (...names) => {
 };
 """
 
+REFUSE_DATABASES = """
+window.release = () => {};
+indexedDB.open = () => { throw new DOMException("refused", "SecurityError") };
+"""
+
 
 class Browser:
     """Chromium at the page. `early_keys` are pressed before the page can read its files."""
 
-    def __init__(self, profile, url, early_keys=()):
+    def __init__(self, profile, url, early_keys=(), setup=HOLD_DATABASES):
         self.process = subprocess.Popen(
             ["sh", "-c", 'exec "$@" 3<&0 4>&1 >/dev/null 2>&1', "sh",
              os.environ.get("CHROME_PATH", "chromium"), "--headless", "--no-sandbox",
              "--remote-debugging-pipe", "--window-size=1280,950", f"--user-data-dir={profile}"],
             stdin=subprocess.PIPE, stdout=subprocess.PIPE, start_new_session=True)
-        self.url, self.early_keys, self.calls, self.session = url, early_keys, 0, {}
+        self.url, self.early_keys, self.setup = url, early_keys, setup
+        self.calls, self.session = 0, {}
 
     def __enter__(self):
         tab = self.call("Target.createTarget", url="about:blank")
         self.session = self.call("Target.attachToTarget", flatten=True, **tab)
         self.call("Page.enable")
-        self.call("Page.addScriptToEvaluateOnNewDocument", source=HOLD_DATABASES)
+        self.call("Page.addScriptToEvaluateOnNewDocument", source=self.setup)
         self.call("Page.navigate", url=self.url)
         self.wait_for("h1")
         self.type(*self.early_keys)
@@ -112,7 +118,7 @@ class QuietHandler(http.server.SimpleHTTPRequestHandler):
         pass
 
 
-def check(profile, url):
+def check_crashes(profile, url):
     with Browser(profile, url) as browser:
         browser.type("ArrowLeft", "Enter")  # Its points can't be looked up until a wall is saved.
         browser.press("Undo")
@@ -139,11 +145,21 @@ def check(profile, url):
         assert browser.saved() == before
 
 
+def check_no_backup(profile, url):
+    """She can still practice, and is told that the backup can be neither read nor written."""
+    with Browser(profile, url, setup=REFUSE_DATABASES) as browser:
+        assert "backup couldn’t be opened" in "".join(browser.texts(".toast"))
+        browser.type("ArrowLeft", "Enter")
+        time.sleep(1)
+        browser.expect(".patch .mark", "1")
+        assert "couldn’t back up your practice" in "".join(browser.texts(".toast"))
+
+
 if __name__ == "__main__":
     signal.alarm(300)
     handler = functools.partial(QuietHandler, directory=os.environ["SITE"])
     server = http.server.ThreadingHTTPServer(("127.0.0.1", 0), handler)
     threading.Thread(target=server.serve_forever, daemon=True).start()
-    with tempfile.TemporaryDirectory(ignore_cleanup_errors=True) as profile:
-        check(profile, f"http://127.0.0.1:{server.server_port}/")
-    print("Her practice outlasted three crashes.")
+    for check in [check_crashes, check_no_backup]:
+        with tempfile.TemporaryDirectory(ignore_cleanup_errors=True) as profile:
+            check(profile, f"http://127.0.0.1:{server.server_port}/")
