@@ -39,8 +39,9 @@ test "the tip is for the costliest habit, and so is the next wall" {
     == ["Up next. A drill for similar scribbles, with twins in every patch."]
 
   tab.click("Next wall")
-  expect words_in(tab, ".brief")
-    == ["A drill for similar scribbles, with twins in every patch. To pass, average within 9.0 cm."]
+  expect words_in(tab, ".brief") == [
+    "A drill for similar scribbles, with twins in every patch. To pass, average within 9.0 cm, with no mark over 27.0 cm off.",
+  ]
 }
 
 test "a drift's tip is drawn and worded for its own direction" {
@@ -50,7 +51,7 @@ test "a drift's tip is drawn and worded for its own direction" {
 
   tab.click("Next wall")
   expect words_in(tab, ".brief") == [
-    "A drill for marks that land high, with points set halfway between two scribbles. To pass, average within 7.0 cm.",
+    "A drill for marks that land high, with points set halfway between two scribbles. To pass, average within 7.0 cm, with no mark over 21.0 cm off.",
   ]
 }
 

@@ -3,7 +3,7 @@ import json
 import test_tabs { BrowserTab, css, open_blank_tab }
 import ./rules/geometry { Point }
 import ./rules/practice { Practice }
-import ./rules/sample { marks_off_by, sample_wall }
+import ./rules/sample { marks_missing, marks_off_by, sample_wall }
 import ./rules/wall { Wall }
 
 // Opens the page at the sample wall, whose points are known.
@@ -24,6 +24,13 @@ data Saved is json.Json { wall: Wall, level: Int, wall_level: Int, marks: List<P
 // Steps back from the sample wall, with each mark off by what `error` gives for its index.
 pub fn step_back_with(error: fn(Int) -> (Int, Int), level: Int = 1) -> BrowserTab {
   tab = open_sample(level: level, marks: marks_off_by(sample_wall(), error))
+  tab.click("Step Back")
+  tab
+}
+
+// The same, with exact marks apart from `misses`, which are as `marks_missing` takes them.
+pub fn step_back_missing(misses: [(Int, Int)], level: Int = 1) -> BrowserTab {
+  tab = open_sample(level: level, marks: marks_missing(sample_wall(), misses))
   tab.click("Step Back")
   tab
 }

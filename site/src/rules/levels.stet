@@ -26,9 +26,12 @@ pub table standard_at(level: Level) -> Standard {
   7 => Standard { title: "Muralist", tolerance: 30, spacing: 160, cans: 1, shows_frame: false }
 }
 
-pub fn passes(average_miss: Int, level: Level) -> Bool {
-  average_miss <= standard_at(level).tolerance
+pub fn is_within_tolerance(miss: Int, level: Level) -> Bool {
+  miss <= standard_at(level).tolerance
 }
+
+// A mark that misses by more than this is a stray.
+pub fn stray_limit(level: Level) -> Int { 3 * standard_at(level).tolerance }
 
 pub proof fn each_level_is_stricter(lower: Level, higher: Level) {
   claim if lower < higher { standard_at(higher).tolerance < standard_at(lower).tolerance }
@@ -38,4 +41,5 @@ pub proof fn tolerance_goes_from_nine_centimeters_to_three() {
   claim standard_at(1).tolerance == 90 and standard_at(top_level).tolerance == 30
 }
 
-expect passes(90, 1) and not passes(91, 1)
+expect is_within_tolerance(90, 1) and not is_within_tolerance(91, 1)
+expect stray_limit(1) == 270 and stray_limit(top_level) == 90

@@ -1,6 +1,6 @@
 // The record of a learner's first tries, and the habits that show in it.
 import ./geometry { Point }
-import ./levels { Level }
+import ./levels { Level, is_within_tolerance }
 import ./mural { Motif }
 import ./review { Weakness }
 import ./wall { point_count }
@@ -13,7 +13,15 @@ pub data Entry {
   marks: List<Point>,
   average_miss: Int,
   weaknesses: List<Weakness>,
+
+  // The defaults are for an entry that was saved before strays counted.
+  strays: Int? = none,
+  allows_strays: Bool = true,
 } where marks.size == point_count
+
+pub fn Entry.has_passed(self) -> Bool {
+  is_within_tolerance(@average_miss, @level) and (@allows_strays or @strays == 0)
+}
 
 // How many of the latest walls a habit is judged by.
 pub const walls_remembered = 4

@@ -4,11 +4,12 @@ import json { Json }
 import ./builder { build_wall }
 import ./designs { Design }
 import ./geometry { Point, reach }
-import ./levels { Level, passes, standard_at, top_level }
+import ./levels { Level, standard_at, top_level }
 import ./logbook { Entry, next_drill }
 import ./promises { is_as_promised }
 import ./review { Weakness, review_marks, weakness_of }
 import ./score { average_miss }
+import ./strays { Stray, find_strays, is_stray }
 import ./wall { PatchIndex, Wall, patch_count, point_count, points_per_patch }
 
 // The logbook drops its oldest walls beyond this, so that it stays quick to save.
@@ -106,15 +107,24 @@ pub fn Practice.can_step_back(self) -> Bool {
   not @stage.is_stepped_back and @marks.size == point_count
 }
 
+// Strays are part of the answer, so there are none to show while that's hidden.
+pub fn Practice.shown_strays(self) -> List<Stray> {
+  if @stage.is_stepped_back { find_strays(@wall.points, @marks, @wall_level) } else { [] }
+}
+
 // A step that isn't possible now does nothing.
 pub fn Practice.apply(edit self, step: Step) {
   spec is_first_reveal =
     step is :step_back and old @stage == :first_try and old @marks.size == point_count
 
-  // The level goes up by one for a first try that's within tolerance, and nothing else changes it.
-  spec has_earned_level = is_first_reveal
-    and average_miss(old @wall.points, old @marks) <= standard_at(old @wall_level).tolerance
+  // The level goes up by one for a first try that passes, and nothing else changes it.
+  spec has_earned_level = is_first_reveal and (old self).is_good_enough()
   claim @level == if has_earned_level { min(old @level + 1, top_level) } else { old @level }
+
+  // She never goes up with a mark that's over 27 cm off, whatever the level and the other marks.
+  claim if @level > old @level {
+    every i, mark in @marks { @wall.points[i].distance_to(mark) <= 270 }
+  }
 
   // A first Step Back adds this wall to the logbook, and nothing else changes that.
   claim if is_first_reveal {
@@ -253,6 +263,12 @@ spec fn Practice.is_open_to(self, index: Int, point: Point) -> Bool {
     and patch.top <= point.y <= patch.top + reach
 }
 
+spec fn Practice.is_good_enough(self) -> Bool {
+  @marks.size == point_count
+    and average_miss(@wall.points, @marks) <= standard_at(@wall_level).tolerance
+    and every i, mark in @marks { not is_stray(@wall.points[i], mark, @wall_level) }
+}
+
 spec fn Practice.is_recorded_by(self, entry: Entry) -> Bool {
   @marks.size == point_count
     and entry.number == @wall_number
@@ -261,6 +277,8 @@ spec fn Practice.is_recorded_by(self, entry: Entry) -> Bool {
     and entry.marks == @marks
     and entry.average_miss == average_miss(@wall.points, @marks)
     and entry.weaknesses == review_marks(@wall, @marks).findings.map(weakness_of)
+    and entry.strays == find_strays(@wall.points, @marks, @wall_level).size
+    and entry.has_passed() == @is_good_enough()
 }
 
 spec fn with_room_for_one(logbook: [Entry]) -> [Entry] {
@@ -315,18 +333,20 @@ fn Practice.begin_try(edit self, stage: Stage) {
 fn Practice.record_first_try(edit self) {
   require @marks.size == point_count
 
-  miss = average_miss(@wall.points, @marks)
-  if passes(miss, @wall_level) and @level < top_level { @level += 1 }
-
-  if @logbook.size >= logbook_limit { @logbook.remove(0) }
-  @logbook.push(Entry {
+  entry = Entry {
     number: @wall_number,
     level: @wall_level,
     motif: @wall.motif,
     marks: @marks,
-    average_miss: miss,
+    average_miss: average_miss(@wall.points, @marks),
     weaknesses: review_marks(@wall, @marks).findings.map(weakness_of),
-  })
+    strays: find_strays(@wall.points, @marks, @wall_level).size,
+    allows_strays: false,
+  }
+
+  if entry.has_passed() and @level < top_level { @level += 1 }
+  if @logbook.size >= logbook_limit { @logbook.remove(0) }
+  @logbook.push(entry)
 }
 
 fn Practice.replace_wall(edit self, seed: Int) {

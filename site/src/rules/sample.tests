@@ -48,3 +48,12 @@ pub fn marks_off_by(wall: Wall, error: fn(Int) -> (Int, Int)) -> List<Point> {
     Point { x: wall.points[i].x + x, y: wall.points[i].y + y }
   })
 }
+
+// Marks that are exact, apart from `misses`. Each of those has a mark's number, counting from 1,
+// and how far it's off, sideways toward the middle of its patch.
+pub fn marks_missing(wall: Wall, misses: [(Int, Int)]) -> List<Point> {
+  marks_off_by(wall, i => {
+    miss = misses.filter(it => it.0 == i + 1).sum(it => it.1)
+    (if wall.points[i].x <= wall.patches[i / 3].center().x { miss } else { -miss }, 0)
+  })
+}

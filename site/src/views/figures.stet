@@ -1,7 +1,7 @@
 // The two figures, under the wall's heading and a tab for each of its patches.
 import widgets/tabs
 import ../rules/close_up { close_up_of }
-import ../rules/levels { standard_at }
+import ../rules/levels { standard_at, stray_limit }
 import ../rules/practice { Practice }
 import ../rules/wall { patch_count }
 import ../session
@@ -19,7 +19,8 @@ pub view Figures(practice: Practice) {
       </h2>
       <p class="muted brief">
         {describe_drill(practice.drill)}
-        " To pass, average within {centimeters(standard_at(practice.wall_level).tolerance)}."
+        " To pass, average within {centimeters(standard_at(practice.wall_level).tolerance)},"
+        " with no mark over {centimeters(stray_limit(practice.wall_level))} off."
       </p>
     </hgroup>
     <span class="eyebrow" aria-hidden="true">"Patch"</span>

@@ -1,7 +1,7 @@
 // What lasts from wall to wall: the learner's level, her habits and her murals.
 import widgets/dialog
 import ../rules/geometry { wall_height, wall_width }
-import ../rules/levels { Level, passes, standard_at, top_level }
+import ../rules/levels { Level, standard_at, top_level }
 import ../rules/logbook { Entry, Habit, habit_of, recent, times_seen }
 import ../rules/practice { logbook_limit }
 import ../session
@@ -73,7 +73,8 @@ view LogEntry(entry: Entry) {
     </svg>
     <p>
       <b>"Wall {entry.number}"</b>" {centimeters(entry.average_miss)}"
-      if passes(entry.average_miss, entry.level) { <span class="success">", passed"</span> }
+      if entry.has_passed() { <span class="success">", passed"</span> }
+      if entry.strays is some(count) and count > 0 { ", {count.with_noun("stray")}" }
     </p>
     <small class="muted">
       if @habits.is_empty() { "No pattern" } else { {@habits.join(" · ")} }

@@ -1,6 +1,6 @@
 // What's under the figures once she has stepped back: the result, and what it means for her level.
 import icons { Icon }
-import ../rules/levels { passes, standard_at }
+import ../rules/levels { is_within_tolerance, standard_at }
 import ../rules/practice { Practice }
 import ../rules/score { average_miss }
 import ../session
@@ -8,7 +8,7 @@ import ./words { centimeters }
 
 pub view Verdict(practice: Practice) {
   live miss = average_miss(practice.wall.points, practice.marks)
-  live has_passed = passes(@miss, practice.wall_level)
+  live has_passed = practice.logbook.last()?.has_passed() == true
   live is_retry = practice.stage == :later_look
 
   <div class="verdict">
@@ -20,7 +20,10 @@ pub view Verdict(practice: Practice) {
         "Your marks were "<b>{centimeters(@miss)}</b>
         " off on average. This wall allows {centimeters(standard_at(practice.wall_level).tolerance)}."
       </p>
-      <p class="muted outcome">{outcome(practice, @has_passed)}</p>
+      <p>
+        <span class="stray-count">{stray_count(practice, @miss, @has_passed)}</span>
+        " "<span class="muted outcome">{outcome(practice, @has_passed)}</span>
+      </p>
     </div>
     <div class="row">
       <button on.click={session.apply(:retry)}>
@@ -36,6 +39,22 @@ pub view Verdict(practice: Practice) {
 fn show_report() {
   Window.scroll_to("report")
   Window.focus("report")
+}
+
+fn stray_count(practice: Practice, average: Int, has_passed: Bool) -> Text {
+  count = practice.shown_strays().size
+  if count == 0 { return "No strays." }
+
+  strays = if count == 1 { "One stray" } else { "{count} strays" }
+  if not is_within_tolerance(average, practice.wall_level) {
+    "{strays} as well."
+  } else if practice.stage == :later_look {
+    "{strays} would have failed the wall, despite a good average."
+  } else if has_passed {
+    "{strays}, but this wall passed before strays counted."
+  } else {
+    "{strays} failed the wall, despite a good average."
+  }
 }
 
 fn outcome(practice: Practice, has_passed: Bool) -> Text {

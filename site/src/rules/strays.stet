@@ -1,0 +1,28 @@
+// The marks that are so far off that they spoil a wall, however good its average is.
+import ./geometry { Point }
+import ./levels { Level, standard_at, stray_limit }
+import ./wall { point_count }
+
+// `miss` is in millimeters.
+pub data Stray { key index: Int, miss: Int }
+
+// This doesn't call `stray_limit`, so that it can't share a mistake.
+pub spec fn is_stray(point: Point, mark: Point, level: Level) -> Bool {
+  point.distance_to(mark) > 3 * standard_at(level).tolerance
+}
+
+// They're in the order of their marks.
+pub fn find_strays(points: [Point], marks: [Point], level: Level) -> List<Stray> {
+  require points.size == point_count and marks.size == point_count
+  claim result.map(stray => stray.index)
+    == range_list(0, point_count).filter(i => is_stray(points[i], marks[i], level))
+  claim every stray in result { stray.miss == points[stray.index].distance_to(marks[stray.index]) }
+
+  var strays = List<Stray>()
+  for index in 0..point_count {
+    miss = points[index].distance_to(marks[index])
+    if miss > stray_limit(level) { strays.push(Stray { index, miss }) }
+  }
+
+  strays
+}
