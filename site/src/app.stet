@@ -59,6 +59,6 @@ view Workspace(practice: Practice) {
   if practice.logbook.is_empty() {
     <Introduction/>
   } else {
-    <Logbook logbook={practice.logbook}/>
+    <Logbook logbook={practice.shown_logbook()}/>
   }
 }

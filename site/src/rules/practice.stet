@@ -112,6 +112,27 @@ pub fn Practice.shown_strays(self) -> List<Stray> {
   if @stage.is_stepped_back { find_strays(@wall.points, @marks, @wall_level) } else { [] }
 }
 
+// The logbook as she's shown it. An entry from before strays counted can be given its number only
+// while she's on its wall, since the logbook doesn't keep the true points.
+pub fn Practice.shown_logbook(self) -> List<Entry> {
+  claim result.size == @logbook.size
+  claim every i, entry in @logbook {
+    if entry.strays is none and i == @logbook.size - 1 and @stage != :first_try {
+      result[i].strays == find_strays(@wall.points, entry.marks, entry.level).size
+        and Entry { ..result[i], strays: none } == entry
+    } else {
+      result[i] == entry
+    }
+  }
+
+  var entries = @logbook
+  if @stage != :first_try and edit entries.last() is some(entry) and entry.strays is none {
+    entry.strays = find_strays(@wall.points, entry.marks, entry.level).size
+  }
+
+  entries
+}
+
 // A step that isn't possible now does nothing.
 pub fn Practice.apply(edit self, step: Step) {
   spec is_first_reveal =
@@ -126,17 +147,22 @@ pub fn Practice.apply(edit self, step: Step) {
     every i, mark in @marks { @wall.points[i].distance_to(mark) <= 270 }
   }
 
-  // A first Step Back adds this wall to the logbook, and nothing else changes that.
+  // A first Step Back adds this wall to the logbook. Next wall keeps that just as she was shown it,
+  // and nothing else changes it.
   claim if is_first_reveal {
     @logbook.last() is some(entry)
       and @is_recorded_by(entry)
       and @logbook[..@logbook.size - 1] == with_room_for_one(old @logbook)
+  } else if step is :next_wall(_) and old @stage.is_stepped_back {
+    @logbook == (old self).shown_logbook()
   } else {
     @logbook == old @logbook
   }
 
   // Having seen the answer never helps: her level and her record of habits stay as they were.
-  claim if old @stage != :first_try { @level == old @level and @logbook == old @logbook }
+  claim if old @stage != :first_try {
+    @level == old @level and @shown_logbook() == (old self).shown_logbook()
+  }
 
   // A wall that has been revealed stays so, until it's replaced by a first try at another design.
   claim if step is :next_wall(_) and old @stage.is_stepped_back {
@@ -350,6 +376,7 @@ fn Practice.record_first_try(edit self) {
 }
 
 fn Practice.replace_wall(edit self, seed: Int) {
+  @logbook = @shown_logbook()
   @wall_number += 1
   @wall_level = @level
   @drill = next_drill(@logbook)

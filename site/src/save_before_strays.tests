@@ -1,0 +1,85 @@
+// Opens what the page saved before strays counted.
+import json
+import test_tabs { BrowserTab, open_blank_tab }
+import ./learner { words_in }
+import ./rules/geometry { Point }
+import ./rules/mural { Motif }
+import ./rules/sample { marks_missing, sample_wall }
+import ./rules/wall { Wall }
+
+with test_tabs
+
+// These have just the fields that there were then.
+data EarlyEntry {
+  number: Int,
+  level: Int,
+  motif: Motif,
+  marks: List<Point>,
+  average_miss: Int = 33,
+  weaknesses: List<Text> = [],
+}
+
+data EarlySave is json.Json {
+  level: Int,
+  logbook: List<EarlyEntry>,
+  wall: Wall,
+  wall_number: Int = 1,
+  wall_level: Int = 1,
+  stage: Text,
+  patch: Int = 5,
+  marks: List<Point>,
+  moves: List<Text> = [],
+  settled_moves: Int = 0,
+}
+
+// Wall 1 has just passed, with mark 8 60 cm off.
+fn passed() -> EarlySave {
+  wall = sample_wall()
+  marks = marks_missing(wall, [(8, 600)])
+  entry = EarlyEntry { number: 1, level: 1, motif: wall.motif, marks }
+  EarlySave { level: 2, logbook: [entry], wall, stage: "first_look", marks }
+}
+
+fn open(saved: EarlySave) -> BrowserTab {
+  tab = open_blank_tab()
+  tab.store(:local, "practice", json.encode(saved))
+  tab.visit("/")
+  tab
+}
+
+test "a wall that passed with a stray stays passed, though the stray shows" {
+  tab = open(passed())
+  expect words_in(tab, ".level b, .stamp, .result b") == ["Ladder holder", "Passed", "3.3 cm"]
+  expect words_in(tab, ".stray-count, .outcome") == [
+    "One stray, but this wall passed before strays counted.",
+    "You go up to level 2, Ladder holder.",
+  ]
+  expect words_in(tab, ".logbook li p") == ["Wall 1 3.3 cm, passed, 1 stray"]
+
+  tab.click("Next wall")
+  tab.reload()
+  expect words_in(tab, ".logbook li p") == ["Wall 1 3.3 cm, passed, 1 stray"]
+}
+
+test "a wall that wasn't yet revealed goes by the new rule" {
+  tab = open(EarlySave { ..passed(), level: 1, logbook: [], stage: "first_try" })
+  tab.click("Step Back")
+  expect words_in(tab, ".level b, .stamp, .result b") == ["Brush washer", "Not yet", "3.3 cm"]
+}
+
+test "the logbook counts the first try's strays, and not a retry's" {
+  tab = open(EarlySave {
+    ..passed(),
+    stage: each("retry", "later_look"),
+    marks: sample_wall().points,
+  })
+
+  expect words_in(tab, ".logbook li p") == ["Wall 1 3.3 cm, passed, 1 stray"]
+}
+
+test "a wall that she had left isn't measured against the next one's points" {
+  tab = open(EarlySave { ..passed(), wall_number: 2, wall_level: 2, stage: "first_try" })
+  expect words_in(tab, ".logbook li p") == ["Wall 1 3.3 cm, passed"]
+  tab.click("Step Back")
+  expect words_in(tab, ".logbook li p") == ["Wall 2 3.3 cm, 1 stray", "Wall 1 3.3 cm, passed"]
+}
