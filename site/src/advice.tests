@@ -13,6 +13,8 @@ fn step_back_with_every_habit() -> BrowserTab {
 
 test "the report names each habit, with its evidence" {
   expect words_in(step_back_with_every_habit(), ".findings li:not(.muted)") == [
+    "Mark 1 in patch A is 60.0 cm off.",
+    "Mark 4 in patch B is 60.0 cm off.",
     "You confused similar scribbles. 2 marks were measured from a look-alike, starting with the wrong spiral.",
     "You drift. Your marks tend to land low and to the left, by about 5.0 cm.",
     "You got lost in empty stretches. Leaving out any drift or mix-up, you were 12.6 cm off in the open, and 0.0 cm off beside a scribble.",

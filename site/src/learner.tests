@@ -44,6 +44,13 @@ pub fn words_in(tab: BrowserTab, selector: Str) -> List<Text> {
   tab.texts(css(selector)).map(text => text.replace("\u{a0}", " "))
 }
 
+// The letters of the patches whose tabs match `state`, such as ":has(.flag)".
+fn tabs_that(tab: BrowserTab, state: Str) -> Text {
+  words_in(tab, ".heading [role=tab]{state}").join("").replace("Patch ", "")
+}
+
+pub fn flagged_in(tab: BrowserTab) -> Text { tabs_that(tab, ":has(.flag)") }
+
 // Places are in millimeters on the wall.
 pub fn press_at(tab: BrowserTab, x: Int, y: Int) {
   tab.point_at(css(".patch"), F64(x), F64(y))

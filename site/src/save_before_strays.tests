@@ -1,7 +1,7 @@
 // Opens what the page saved before strays counted.
 import json
 import test_tabs { BrowserTab, open_blank_tab }
-import ./learner { words_in }
+import ./learner { flagged_in, words_in }
 import ./rules/geometry { Point }
 import ./rules/mural { Motif }
 import ./rules/sample { marks_missing, sample_wall }
@@ -55,6 +55,7 @@ test "a wall that passed with a stray stays passed, though the stray shows" {
     "You go up to level 2, Ladder holder.",
   ]
   expect words_in(tab, ".logbook li p") == ["Wall 1 3.3 cm, passed, 1 stray"]
+  expect flagged_in(tab) == "C"
 
   tab.click("Next wall")
   tab.reload()

@@ -26,7 +26,7 @@ test "each patch shows its own misses, and the twin that was used" {
   expect words_in(tab, ".miss") == ["1: 0.0 cm", "2: 0.5 cm", "3: 1.0 cm"]
   expect tab.attribute(css(".clearing"), "cx") == "1500"
 
-  tab.click("Patch B")
+  tab.click("Patch B has a stray")
   expect words_in(tab, ".miss") == ["4: 60.0 cm", "5: 2.0 cm", "6: 2.5 cm"]
   expect tab.attribute(css(".twin text", text: "the right one"), "x") == "2500"
   expect tab.attribute(css(".twin text", text: "its twin"), "x") == "3100"

@@ -1,5 +1,6 @@
-import test_tabs
-import ./learner { step_back_missing, step_back_with, words_in }
+import test_tabs { css }
+import ./learner { flagged_in, open_sample, step_back_missing, step_back_with, words_in }
+import ./rules/sample { marks_missing, sample_wall }
 
 with test_tabs
 
@@ -40,4 +41,51 @@ test "at the top level, a mark over 9 cm off is a stray" {
 test "strays aren't blamed for a wall whose average fails too" {
   tab = step_back_with(i => if i < 2 { (300, 0) } else { (100, 0) })
   expect words_in(tab, ".stamp, .stray-count") == ["Not yet", "2 strays as well."]
+}
+
+test "the worst three are listed, a tie goes to the lower mark, and all four are flagged" {
+  tab = step_back_missing(top_level_misses, level: 7)
+  expect words_in(tab, ".stray") == [
+    "Mark 5 in patch B is 12.0 cm off.",
+    "Mark 14 in patch E is 12.0 cm off.",
+    "Mark 13 in patch E is 11.0 cm off.",
+  ]
+  expect flagged_in(tab) == "ABE" and tab.count(css(".wall .stray-ring")) == 4
+}
+
+test "a mark is listed, ringed and flagged only if it's over the limit" {
+  (miss, listed) = each<(Int, List<Text>)>((270, []), (271, ["Mark 8 in patch C is 27.1 cm off."]))
+  tab = step_back_missing([(8, miss)])
+  expect words_in(tab, ".stray") == listed
+  expect tab.count(css(".wall .stray-ring, .flag")) == 2 * listed.size
+}
+
+test "each figure rings a stray where it stands, and only while the answer shows" {
+  tab = open_sample(marks: marks_missing(sample_wall(), [(8, 600), (16, 300)]))
+  expect tab.count(css(".stray-ring, .flag")) == 0
+
+  tab.click("Step Back")
+  tab.click("Patch F has a stray")
+  expect tab.attribute(css(".patch .stray-ring"), "transform") == "translate(4800 2600)"
+  expect tab.count(css(`.wall .stray-ring[transform="translate(4800 2600)"]`)) == 1
+  expect tab.count(css(`.wall .stray-ring[transform="translate(5600 1000)"]`)) == 1
+  tab.click("Patch A")
+  expect tab.count(css(".patch .stray-ring")) == 0
+
+  tab.click("Retry this wall")
+  expect tab.count(css(".stray-ring, .flag")) == 0
+}
+
+test "two marks that have changed places each name the other's point" {
+  tab = step_back_with(i => match i {
+    0 => (1000, 800)
+    2 => (-1000, -800)
+    else => (0, 0)
+  })
+
+  expect words_in(tab, ".stamp, .stray-count") == ["Not yet", "2 strays as well."]
+  expect words_in(tab, ".stray") == [
+    "Mark 1 in patch A is 128.1 cm off. It’s on point 3.",
+    "Mark 3 in patch A is 128.1 cm off. It’s on point 1.",
+  ]
 }

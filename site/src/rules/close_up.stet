@@ -3,6 +3,7 @@
 import ./geometry { Patch, Point }
 import ./practice { Practice, Step }
 import ./review { Miss, review_marks }
+import ./strays { Stray }
 import ./wall { Scribble, points_per_patch }
 
 // `marks` are this patch's, and `first_index` is the place of the first among the whole wall's.
@@ -15,7 +16,7 @@ pub data CloseUp {
 }
 
 // The two lines are SVG paths. There's a point and a miss for each of the patch's marks.
-pub data Answer { true_line: Text, marked_line: Text, points: List<Point>, misses: List<Miss> }
+pub data Answer { true_line: Text, marked_line: Text, points: List<Point>, misses: List<Miss>, strays: List<Stray> }
 
 pub fn close_up_of(practice: Practice) -> CloseUp {
   claim (result.answer is not none) == practice.stage.is_stepped_back
@@ -36,6 +37,7 @@ pub fn close_up_of(practice: Practice) -> CloseUp {
     answer.points == practice.wall.points[first..first + points_per_patch]
       and answer.true_line == practice.wall.motif.through(practice.wall.points).outline
       and answer.marked_line == practice.wall.motif.through(practice.marks).outline
+      and answer.strays == practice.shown_strays().filter(it => practice.is_in_patch(it.index))
       and answer.misses.size == points_per_patch
       and every i, miss in answer.misses {
         miss.offset == answer.points[i].offset_to(result.marks[i])
@@ -61,6 +63,7 @@ fn answer_for(practice: Practice, from: Int, to: Int) -> Answer {
     marked_line: wall.motif.through(practice.marks).outline,
     points: wall.points[from..to],
     misses: review_marks(wall, practice.marks).misses[from..to],
+    strays: practice.shown_strays().filter(it => practice.is_in_patch(it.index)),
   }
 }
 

@@ -1,7 +1,7 @@
 // The marks that are so far off that they spoil a wall, however good its average is.
 import ./geometry { Point }
-import ./levels { Level, standard_at, stray_limit }
-import ./wall { point_count }
+import ./levels { Level, is_within_tolerance, standard_at, stray_limit }
+import ./wall { point_count, points_per_patch }
 
 // `miss` is in millimeters.
 pub data Stray { key index: Int, miss: Int }
@@ -16,7 +16,9 @@ pub fn find_strays(points: [Point], marks: [Point], level: Level) -> List<Stray>
   require points.size == point_count and marks.size == point_count
   claim result.map(stray => stray.index)
     == range_list(0, point_count).filter(i => is_stray(points[i], marks[i], level))
-  claim every stray in result { stray.miss == points[stray.index].distance_to(marks[stray.index]) }
+  claim every stray in result {
+    stray.miss == points[stray.index].distance_to(marks[stray.index])
+  }
 
   var strays = List<Stray>()
   for index in 0..point_count {
@@ -25,4 +27,18 @@ pub fn find_strays(points: [Point], marks: [Point], level: Level) -> List<Stray>
   }
 
   strays
+}
+
+// The worst is first. The sort is stable, so a tie goes to the lower mark.
+pub fn worst_three(strays: [Stray]) -> List<Stray> {
+  strays.sorted_by(stray => -stray.miss)[..min(3, strays.size)]
+}
+
+// The nearest other point of its patch, if the mark at `index` is within the allowance of one.
+pub fn point_taken_for(points: [Point], index: Int, mark: Point, level: Level) -> Int? {
+  first = index - index % points_per_patch
+  List
+    .filled_by(points_per_patch, i => first + i)
+    .filter(other => other != index and is_within_tolerance(points[other].distance_to(mark), level))
+    .min_by(other => points[other].distance_to(mark))
 }

@@ -3,6 +3,7 @@ import ../rules/close_up { Answer }
 import ../rules/geometry { Offset, Patch, Point, reach }
 import ../rules/review { MixUp }
 import ../rules/wall { empty_distance }
+import ./stray_ring { StrayRing }
 import ./words { centimeters }
 
 pub view AnswerOverlay(answer: Answer, marks: List<Point>, first_index: Int, patch: Patch) {
@@ -10,27 +11,30 @@ pub view AnswerOverlay(answer: Answer, marks: List<Point>, first_index: Int, pat
   <path class="true-line" d={answer.true_line}/>
   for i, miss in answer.misses key i {
     (point, mark) = (answer.points[i], marks[i])
+    is_stray = answer.strays.any(stray => stray.index == first_index + i)
     match miss.cause {
       :mixed_up(mix_up) => <Twins mix_up={mix_up} patch={patch}/>
       :in_gap => <Clearing point={point} patch={patch}/>
       :plain => {}
     }
+    if is_stray { <StrayRing mark={mark} radius={60}/> }
     <line x1={point.x} y1={point.y} x2={mark.x} y2={mark.y}/>
     <circle class="true-point" cx={point.x} cy={point.y} r="15"/>
     <g class="miss">
       <Label
         text="{first_index + i + 1}: {centimeters(miss.offset.length())}"
         x={mark.x}
-        y={mark.y + label_drop(miss.offset)}
+        y={mark.y + label_drop(miss.offset, is_stray)}
         patch={patch}
       />
     </g>
   }
 }
 
-// A miss is written under its mark, and lower still if it would cover the true point there.
-fn label_drop(miss: Offset) -> Int {
-  if -130 < miss.y < 0 { 85 - miss.y } else { 85 }
+// A miss is written under its mark and any ring, and lower still if it would cover the true point.
+fn label_drop(miss: Offset, is_ringed: Bool) -> Int {
+  drop = if is_ringed { 120 } else { 85 }
+  if -drop - 45 < miss.y < 0 { max(drop, 85 - miss.y) } else { drop }
 }
 
 view Twins(mix_up: MixUp, patch: Patch) {

@@ -10,6 +10,24 @@ hgroup { flex: 1 1 20rem }
 h2 { margin: 0; font-size: 1.25rem; outline: none }
 hgroup p { margin: 0 }
 
+/* A flag sits on its tab's corner, so the tabs stay where they are as it comes and goes. */
+.heading :global([role="tablist"]) { overflow: visible }
+.heading :global([role="tab"]) { position: relative }
+
+.flag {
+  position: absolute;
+  top: -0.5rem;
+  right: -0.15rem;
+  display: grid;
+  padding: 0.15rem;
+  border: 1px solid var(--paper);
+  border-radius: 50%;
+  background: var(--marked);
+  color: white;
+}
+
+.flag :global(svg) { width: 0.7rem; height: 0.7rem; fill: currentColor }
+
 /* These are the two pictures' widths at the same height. */
 .figures { display: grid; grid-template-columns: 60fr 44fr; gap: 0.5rem 1rem; align-items: end; padding: 0 }
 

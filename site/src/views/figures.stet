@@ -1,17 +1,20 @@
 // The two figures, under the wall's heading and a tab for each of its patches.
+import icons { Icon }
 import widgets/tabs
 import ../rules/close_up { close_up_of }
 import ../rules/levels { standard_at, stray_limit }
 import ../rules/practice { Practice }
-import ../rules/wall { patch_count }
+import ../rules/wall { patch_count, points_per_patch }
 import ../session
 import ./patch_figure { PatchFigure }
 import ./wall_figure { WallFigure }
-import ./words { centimeters, describe_drill }
+import ./words { centimeters, describe_drill, patch_letter }
 
 const patches = List.filled_by(patch_count, patch => Int(patch))
 
 pub view Figures(practice: Practice) {
+  live flagged = practice.shown_strays().map(stray => stray.index / points_per_patch)
+
   <div class="heading">
     <hgroup>
       <h2 id="wall-title" tabindex="-1">
@@ -32,7 +35,12 @@ pub view Figures(practice: Practice) {
       disabled={patches.filter(patch => not practice.can_go_to(patch))}
       on.select={session.apply(:go_to(value))}
     >
-      view label(patch) { <span class="sr-only">"Patch "</span>{patch_letter(patch)} }
+      view label(patch) {
+        <span class="sr-only">"Patch "</span>{patch_letter(patch)}
+        if @flagged.has(patch) {
+          <span class="flag" role="img" aria-label="has a stray"><Icon name={icons.flag}/></span>
+        }
+      }
     </tabs.Tabs>
   </div>
   <tabs.Panel id="patches" class="figures">
@@ -60,6 +68,3 @@ pub view Figures(practice: Practice) {
     </figure>
   </tabs.Panel>
 }
-
-// Patches have letters, since points have numbers.
-fn patch_letter(patch: Int) -> Str { "ABCDEF"[patch..patch + 1] }

@@ -2,8 +2,10 @@
 import ../rules/levels { standard_at }
 import ../rules/practice { Practice }
 import ../rules/review { Finding, review_marks }
+import ../rules/strays { Stray, point_taken_for, worst_three }
+import ../rules/wall { points_per_patch }
 import ./grouping { Grouping }
-import ./words { centimeters }
+import ./words { centimeters, patch_letter }
 
 pub view Findings(practice: Practice) {
   live review = review_marks(practice.wall, practice.marks)
@@ -12,6 +14,9 @@ pub view Findings(practice: Practice) {
     <h2>"What your marks show"</h2>
     <Grouping misses={@review.misses} tolerance={standard_at(practice.wall_level).tolerance}/>
     <ul>
+      for stray in worst_three(practice.shown_strays()) {
+        <StrayItem stray={stray} practice={practice}/>
+      }
       for i, finding in @review.findings key i {
         <li><b>{headline(finding)}</b>" {evidence(finding)}"</li>
       }
@@ -21,6 +26,18 @@ pub view Findings(practice: Practice) {
       <li class="muted">"Choose a patch above, from A to F, to see its misses up close."</li>
     </ul>
   </section>
+}
+
+view StrayItem(stray: Stray, practice: Practice) {
+  live letter = patch_letter(stray.index / points_per_patch)
+  live mark = practice.marks[stray.index]
+
+  <li class="stray">
+    <b>"Mark {stray.index + 1} in patch {@letter} is {centimeters(stray.miss)} off."</b>
+    if point_taken_for(practice.wall.points, stray.index, @mark, practice.wall_level) is some(other) {
+      " It’s on point {other + 1}."
+    }
+  </li>
 }
 
 table headline(finding: Finding) -> Str {

@@ -7,6 +7,7 @@ import ../rules/wall { Wall }
 import ./lift { Lift }
 import ./painting { Painting }
 import ./scribbles { Scribbles }
+import ./stray_ring { StrayRing }
 
 const sidewalk_height = 400
 
@@ -73,6 +74,9 @@ view Outcome(practice: Practice) {
   <path class="marked-line" d={@painted.outline} pathLength="1"/>
   <path class="true-line" d={@intended}/>
   for i, mark in practice.marks key i { <circle class="mark" cx={mark.x} cy={mark.y} r="30"/> }
+  for stray in practice.shown_strays() {
+    <StrayRing mark={practice.marks[stray.index]} radius={130}/>
+  }
 }
 
 view Overlay(practice: Practice) {

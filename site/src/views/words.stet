@@ -6,6 +6,9 @@ pub fn centimeters(millimeters: Int) -> Text { "{millimeters / 10}.{millimeters 
 
 expect centimeters(1205) == "120.5\u{a0}cm" and centimeters(4) == "0.4\u{a0}cm"
 
+// Patches have letters, since points have numbers.
+pub fn patch_letter(patch: Int) -> Str { "ABCDEF"[patch..patch + 1] }
+
 pub fn describe_drill(drill: Weakness?) -> Text {
   match drill {
     none => "A mixed wall, with a little of everything, to see how you work."
