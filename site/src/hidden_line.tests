@@ -107,8 +107,8 @@ test "the design doesn't show on a full wall, or on a retry" {
 
 test "the comparison does see the design once she has stepped back" {
   set_time_limit(3m)
-  wall = each(sample_wall(), other_wall())
+  (wall, worst) = each((sample_wall(), 0), (other_wall(), 17))
   tab = open_wall(wall, marks: good_marks(18))
   tab.click("Step Back")
-  expect drawing_in(tab).has("cx={wall.points[0].x}")
+  expect drawing_in(tab).has("cx={wall.points[worst].x}")
 }

@@ -51,6 +51,8 @@ fn tabs_that(tab: BrowserTab, state: Str) -> Text {
 
 pub fn flagged_in(tab: BrowserTab) -> Text { tabs_that(tab, ":has(.flag)") }
 
+pub fn selected_in(tab: BrowserTab) -> Text { tabs_that(tab, "[aria-selected=true]") }
+
 // Places are in millimeters on the wall.
 pub fn press_at(tab: BrowserTab, x: Int, y: Int) {
   tab.point_at(css(".patch"), F64(x), F64(y))

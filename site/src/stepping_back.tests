@@ -23,6 +23,7 @@ test "neither figure compares her marks with the truth until she steps back" {
 
 test "each patch shows its own misses, and the twin that was used" {
   tab = step_back_with(i => if i == 3 { (600, 0) } else { (3 * i, 4 * i) })
+  tab.click("Patch A")
   expect words_in(tab, ".miss") == ["1: 0.0 cm", "2: 0.5 cm", "3: 1.0 cm"]
   expect tab.attribute(css(".clearing"), "cx") == "1500"
 

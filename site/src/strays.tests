@@ -1,5 +1,7 @@
 import test_tabs { css }
-import ./learner { flagged_in, open_sample, step_back_missing, step_back_with, words_in }
+import ./learner {
+  flagged_in, open_sample, selected_in, step_back_missing, step_back_with, words_in,
+}
 import ./rules/sample { marks_missing, sample_wall }
 
 with test_tabs
@@ -88,4 +90,17 @@ test "two marks that have changed places each name the other's point" {
     "Mark 1 in patch A is 128.1 cm off. It’s on point 3.",
     "Mark 3 in patch A is 128.1 cm off. It’s on point 1.",
   ]
+}
+
+test "Step Back selects the patch with the largest miss, stray or not, or the first of them" {
+  (misses, level, patch) = each<(List<(Int, Int)>, Int, Text)>(
+    ([], 1, "A"),
+    ([(18, 1)], 1, "F"),
+    ([(8, 270), (1, 200), (2, 200)], 1, "C"),
+    (top_level_misses, 7, "B"),
+  )
+  tab = step_back_missing(misses, level: level)
+  expect selected_in(tab) == patch
+  tab.reload()
+  expect selected_in(tab) == patch
 }

@@ -8,7 +8,7 @@ import ./levels { Level, standard_at, top_level }
 import ./logbook { Entry, next_drill }
 import ./promises { is_as_promised }
 import ./review { Weakness, review_marks, weakness_of }
-import ./score { average_miss }
+import ./score { average_miss, worst_mark }
 import ./strays { Stray, find_strays, is_stray }
 import ./wall { PatchIndex, Wall, patch_count, point_count, points_per_patch }
 
@@ -197,6 +197,11 @@ pub fn Practice.apply(edit self, step: Step) {
     (@stage == :first_look) == (old @stage is :first_try | :first_look)
   }
 
+  // Step Back selects the patch with the largest miss.
+  claim if step is :step_back and @stage != old @stage {
+    @patch == worst_mark(@wall.points, @marks) / points_per_patch
+  }
+
   // A mark goes exactly where she puts it, anywhere within reach, and the others stay put.
   claim if step is :mark(index, point) {
     if (old self).is_open_to(index, point) {
@@ -251,7 +256,7 @@ pub fn Practice.apply(edit self, step: Step) {
 
   // The steps have no other effects.
   claim if step is :mark(_, _) | :undo | :go_to(_) { @stage == old @stage }
-  claim if step is :mark(_, _) | :step_back { @patch == old @patch }
+  claim if step is :mark(_, _) { @patch == old @patch }
   claim if step is :go_to(_) {
     @moves == old @moves and @settled_moves == old @settled_moves
   }
@@ -273,6 +278,7 @@ pub fn Practice.apply(edit self, step: Step) {
     :step_back => if @can_step_back() {
       if @stage == :first_try { @record_first_try() }
       @stage = if @stage == :first_try { :first_look } else { :later_look }
+      @patch = worst_mark(@wall.points, @marks) / points_per_patch
     }
     :retry => if @stage.is_stepped_back { @begin_try(:retry) }
     :next_wall(seed) => if @stage.is_stepped_back { @replace_wall(seed) }
