@@ -85,10 +85,13 @@ spec fn are_in_step(a: Practice, b: Practice) -> Bool {
     and a.marks == b.marks
     and a.moves == b.moves
     and a.settled_moves == b.settled_moves
+    and a.touch_up?.patch == b.touch_up?.patch
+    and a.later_marks == b.later_marks
 }
 
 // Nor can she find the design by trying things. Whatever she does on a wall, her marks are the same
-// as with any other design, and so is the close-up on a first try or a retry. This is never run.
+// as with any other design, and so is the close-up on a first try, a retry or a touch-up. This is
+// never run.
 pub fn no_steps_give_the_design_away(
   edit a: Practice,
   edit b: Practice,

@@ -8,14 +8,15 @@ import ./levels { Level, standard_at, top_level }
 import ./logbook { Entry, next_drill }
 import ./promises { is_as_promised }
 import ./review { Weakness, review_marks, weakness_of }
-import ./score { average_miss, worst_mark }
+import ./score { average_miss, patch_miss, worst_mark }
 import ./strays { Stray, find_strays, is_stray }
 import ./wall { PatchIndex, Wall, patch_count, point_count, points_per_patch }
 
 // The logbook drops its oldest walls beyond this, so that it stays quick to save.
 pub const logbook_limit = 24
 
-// A wall goes from `first_try` to `first_look`, and then back and forth between the other two.
+// A wall goes from `first_try` to `first_look`, and then back and forth between the other two. A
+// touch-up is a retry of one patch.
 pub table Stage | is_stepped_back: Bool {
   first_try     | false
   first_look    | true
@@ -29,10 +30,14 @@ pub type Step =
   | go_to(PatchIndex)
   | step_back
   | retry
+  | touch_up(PatchIndex)
   | next_wall(seed: Int)
 
 // The mark at `index` was moved away from `from`, while the wall had `mark_count` marks.
 pub data Move { index: Int, from: Point, mark_count: Int } where 0 <= index < mark_count
+
+// The wiped marks aren't kept, but only their average miss.
+pub data TouchUp { patch: PatchIndex, miss_before: Int }
 
 pub type Practice {
   pub readonly level: Level = 1,
@@ -53,6 +58,12 @@ pub type Practice {
   // them.
   pub readonly moves: List<Move> = [],
   pub readonly settled_moves: Int = 0,
+
+  // The touch-up that's under way, or whose answer shows. While she works on it, the later patches'
+  // marks are set aside, so that its own are placed and undone at the end of `marks` like any
+  // others.
+  pub readonly touch_up: TouchUp? = none,
+  pub readonly later_marks: List<Point> = [],
 }
   claim @marks.size <= point_count
   claim if @stage.is_stepped_back { @marks.size == point_count }
@@ -60,6 +71,15 @@ pub type Practice {
   claim 0 <= @settled_moves <= @moves.size
   claim every i in 1..@moves.size { @moves[i - 1].mark_count <= @moves[i].mark_count }
   claim if @moves.last() is some(move) { move.mark_count <= @marks.size }
+  claim if @touch_up is not none { @stage is :retry | :later_look }
+  claim if @touch_up is some(touch_up) and not @stage.is_stepped_back {
+    @patch == touch_up.patch
+      and @marks.size <= (@patch + 1) * points_per_patch
+      and @later_marks.size == point_count - (@patch + 1) * points_per_patch
+      and every move in @moves { move.index >= @patch * points_per_patch }
+  } else {
+    @later_marks.is_empty()
+  }
 
 pub Practice is Json
 
@@ -85,6 +105,12 @@ pub fn Practice.is_in_patch(self, index: Int) -> Bool {
   @patch * points_per_patch <= index < (@patch + 1) * points_per_patch
 }
 
+pub fn Practice.is_touching_up(self) -> Bool {
+  @touch_up is not none and not @stage.is_stepped_back
+}
+
+pub fn Practice.mark_count(self) -> Int { @marks.size + @later_marks.size }
+
 // The index of the point to place now, or none if this patch has all its marks.
 pub fn Practice.next_point(self) -> Int? {
   if @is_in_patch(@marks.size) { @marks.size } else { none }
@@ -97,14 +123,18 @@ pub fn Practice.can_mark(self, index: Int, point: Point) -> Bool {
     and @wall.patches[@patch].has(point)
 }
 
-pub fn Practice.can_undo(self) -> Bool { not @stage.is_stepped_back and not @marks.is_empty() }
+pub fn Practice.can_undo(self) -> Bool {
+  kept = if @is_touching_up() { @patch * points_per_patch } else { 0 }
+  not @stage.is_stepped_back and @marks.size > kept
+}
 
 pub fn Practice.can_go_to(self, patch: Int) -> Bool {
+  if @is_touching_up() { return patch == @patch }
   0 <= patch < patch_count and patch * points_per_patch <= @marks.size
 }
 
 pub fn Practice.can_step_back(self) -> Bool {
-  not @stage.is_stepped_back and @marks.size == point_count
+  not @stage.is_stepped_back and @mark_count() == point_count
 }
 
 // Strays are part of the answer, so there are none to show while that's hidden.
@@ -187,19 +217,24 @@ pub fn Practice.apply(edit self, step: Step) {
 
   // Only Step Back shows the true line, and no mark can move while it shows.
   claim if @stage.is_stepped_back {
-    (old @stage.is_stepped_back or step is :step_back) and @marks == old @marks
+    (old @stage.is_stepped_back or step is :step_back) and @marks == old @marks + old @later_marks
   }
 
-  claim if step is :step_back and old @marks.size == point_count { @stage.is_stepped_back }
+  claim if step is :step_back and old @mark_count() == point_count { @stage.is_stepped_back }
 
   // The verdict goes by the stage to say whether this try counted.
-  claim if step is :step_back and old @marks.size == point_count {
+  claim if step is :step_back and old @mark_count() == point_count {
     (@stage == :first_look) == (old @stage is :first_try | :first_look)
   }
 
-  // Step Back selects the patch with the largest miss.
+  // Step Back selects the patch with the largest miss, or keeps the one that she touched up.
   claim if step is :step_back and @stage != old @stage {
-    @patch == worst_mark(@wall.points, @marks) / points_per_patch
+    @patch
+      == if old @is_touching_up() {
+        old @patch
+      } else {
+        worst_mark(@wall.points, @marks) / points_per_patch
+      }
   }
 
   // A mark goes exactly where she puts it, anywhere within reach, and the others stay put.
@@ -214,9 +249,10 @@ pub fn Practice.apply(edit self, step: Step) {
   }
 
   // Undo puts back the latest move, unless she has placed a mark since, which it takes off instead.
-  // The lift goes to that mark.
+  // The lift goes to that mark. It goes back no further than the start of a try or a touch-up.
+  spec marks_at_start = if old @touch_up is none { 0 } else { old @patch * points_per_patch }
   claim if step is :undo {
-    if old @stage.is_stepped_back or old @marks.is_empty() {
+    if old @stage.is_stepped_back or old @marks.size == marks_at_start {
       identical(self, old self)
     } else if (old @moves).last() is some(move) and move.mark_count == old @marks.size {
       @marks.size == old @marks.size
@@ -244,28 +280,50 @@ pub fn Practice.apply(edit self, step: Step) {
   }
 
   // The lift goes to any patch once the earlier ones are done, however well, and moves no mark.
+  // In a touch-up, it stays where it is.
   claim if step is :go_to(patch) {
     @marks == old @marks
-      and @patch == if @marks.size >= patch * points_per_patch { patch } else { old @patch }
+      and @patch
+        == if @marks.size >= patch * points_per_patch and not @is_touching_up() {
+          patch
+        } else {
+          old @patch
+        }
   }
 
   // A retry keeps none of her marks, so it can't tell her which were good.
   claim if step is :retry and old @stage.is_stepped_back {
-    @stage == :retry and @patch == 0 and @marks.is_empty() and @moves.is_empty()
+    @stage == :retry
+      and @patch == 0
+      and @mark_count() == 0
+      and @moves.is_empty()
+      and @touch_up is none
+  }
+
+  // A touch-up hides the answer, and wipes just its own patch's marks.
+  claim if step is :touch_up(patch) and old @stage.is_stepped_back {
+    @stage == :retry
+      and @patch == patch
+      and @marks == (old @marks)[..patch * points_per_patch]
+      and @later_marks == (old @marks)[(patch + 1) * points_per_patch..]
+      and @moves.is_empty()
+      and @touch_up?.miss_before == patch_miss(@wall.points, old @marks, patch)
   }
 
   // The steps have no other effects.
   claim if step is :mark(_, _) | :undo | :go_to(_) { @stage == old @stage }
+  claim if step is :mark(_, _) | :undo | :go_to(_) { @later_marks == old @later_marks }
+  claim if step is :mark(_, _) | :undo | :go_to(_) | :step_back { @touch_up == old @touch_up }
   claim if step is :mark(_, _) { @patch == old @patch }
   claim if step is :go_to(_) {
     @moves == old @moves and @settled_moves == old @settled_moves
   }
 
-  claim if step is :step_back and (old @stage.is_stepped_back or old @marks.size < point_count) {
+  claim if step is :step_back and (old @stage.is_stepped_back or old @mark_count() < point_count) {
     identical(self, old self)
   }
 
-  claim if step is :retry | :next_wall(_) and not old @stage.is_stepped_back {
+  claim if step is :retry | :touch_up(_) | :next_wall(_) and not old @stage.is_stepped_back {
     identical(self, old self)
   }
 
@@ -275,12 +333,9 @@ pub fn Practice.apply(edit self, step: Step) {
     }
     :undo => if @can_undo() { @undo() }
     :go_to(patch) => if @can_go_to(patch) { @patch = patch }
-    :step_back => if @can_step_back() {
-      if @stage == :first_try { @record_first_try() }
-      @stage = if @stage == :first_try { :first_look } else { :later_look }
-      @patch = worst_mark(@wall.points, @marks) / points_per_patch
-    }
+    :step_back => if @can_step_back() { @step_back() }
     :retry => if @stage.is_stepped_back { @begin_try(:retry) }
+    :touch_up(patch) => if @stage.is_stepped_back { @begin_touch_up(patch) }
     :next_wall(seed) => if @stage.is_stepped_back { @replace_wall(seed) }
   }
 }
@@ -356,10 +411,29 @@ fn Practice.undo(edit self) {
   @settled_moves = @moves.size
 }
 
+fn Practice.step_back(edit self) {
+  require @can_step_back()
+
+  if @stage == :first_try { @record_first_try() }
+  @stage = if @stage == :first_try { :first_look } else { :later_look }
+  (@marks, @later_marks) = (@marks + @later_marks, [])
+  if @touch_up is none { @patch = worst_mark(@wall.points, @marks) / points_per_patch }
+}
+
 fn Practice.begin_try(edit self, stage: Stage) {
   require not stage.is_stepped_back
 
   (@stage, @patch, @marks, @moves, @settled_moves) = (stage, 0, [], [], 0)
+  (@touch_up, @later_marks) = (none, [])
+}
+
+fn Practice.begin_touch_up(edit self, patch: PatchIndex) {
+  require @stage.is_stepped_back
+
+  @touch_up = TouchUp { patch, miss_before: patch_miss(@wall.points, @marks, patch) }
+  @later_marks = @marks[(patch + 1) * points_per_patch..]
+  @marks.truncate(patch * points_per_patch)
+  (@stage, @patch, @moves, @settled_moves) = (:retry, patch, [], 0)
 }
 
 fn Practice.record_first_try(edit self) {

@@ -114,3 +114,46 @@ test "Undo agrees with a model that copies her marks, all the way back" (deeds: 
     expect practice.marks == model.marks
   }
 }
+
+type InPatch = Int where 0 <= it < 3
+type Touch = put(InPatch, Spot) | undo | go_to(PatchIndex) | touch_up(PatchIndex) | reload
+data Visit { patch: PatchIndex, touches: List<Touch> }
+
+test "each touch-up agrees with the model, as a wall of three marks" (visits: List<Visit>) {
+  var practice = Practice { wall: sample_wall() }
+  practice.finish(100)
+  first = copy practice
+
+  for visit in visits {
+    (before, from) = (copy practice.marks, 3 * visit.patch)
+    var model = Model {}
+    practice.apply(:touch_up(visit.patch))
+    for touch in visit.touches + [Touch.put(0, 0), Touch.put(1, 1), Touch.put(2, 1)] {
+      match touch {
+        :put(index, spot) => {
+          point = Point {
+            ..first.wall.points[from + index],
+            x: first.wall.points[from + index].x + spot,
+          }
+
+          practice.apply(:mark(from + index, point))
+          model.put(index, point)
+        }
+        :undo => {
+          expect practice.can_undo() == (model.undo() is not none)
+          practice.apply(:undo)
+        }
+        :go_to(patch) => practice.apply(:go_to(patch))
+        :touch_up(patch) => practice.apply(:touch_up(patch))
+        :reload => practice = json.decode<Practice>(json.encode(practice))
+      }
+
+      expect practice.marks[from..] == model.marks and practice.patch == visit.patch
+      expect practice.can_step_back() == (model.marks.size == 3)
+    }
+
+    practice.apply(:step_back)
+    expect practice.marks == before[..from] + model.marks + before[from + 3..]
+    expect practice.level == first.level and practice.logbook == first.logbook
+  }
+}
