@@ -64,6 +64,17 @@ pub fn click_at(tab: BrowserTab, x: Int, y: Int) {
   tab.pointer_up()
 }
 
+pub fn drag_down(tab: BrowserTab, x: Int, y: Int, distance: Int) {
+  press_at(tab, x, y)
+  tab.point_at(css(".patch"), F64(x), F64(y + distance))
+  tab.pointer_up()
+}
+
+// Marks a patch of the sample wall, with each mark `lean` to the right of its point.
+pub fn mark_patch(tab: BrowserTab, patch: Int, lean: Int = 0) {
+  for point in sample_wall().points[3 * patch..3 * patch + 3] { click_at(tab, point.x + lean, point.y) }
+}
+
 // Where the close-up draws the mark with this number.
 pub fn place_of(tab: BrowserTab, number: Int) -> Text? {
   tab.attribute(css(".patch .mark", text: "{number}"), "transform")

@@ -1,7 +1,7 @@
 // Opens what the page saved before strays counted.
 import json
 import test_tabs { BrowserTab, open_blank_tab }
-import ./learner { flagged_in, words_in }
+import ./learner { flagged_in, mark_patch, words_in }
 import ./rules/geometry { Point }
 import ./rules/mural { Motif }
 import ./rules/sample { marks_missing, sample_wall }
@@ -83,4 +83,16 @@ test "a wall that she had left isn't measured against the next one's points" {
   expect words_in(tab, ".logbook li p") == ["Wall 1 3.3 cm, passed"]
   tab.click("Step Back")
   expect words_in(tab, ".logbook li p") == ["Wall 2 3.3 cm, 1 stray", "Wall 1 3.3 cm, passed"]
+}
+
+test "a wall that passed with a stray can be touched up, and its entry stays as it was" {
+  tab = open(passed())
+  for button in ["Patch C has a stray", "Touch up patch C"] { tab.click(button) }
+  mark_patch(tab, 2)
+  tab.click("Step Back")
+  expect words_in(tab, ".stamp, .change") == ["Touched up", "Patch C went from 20.0 cm to 0.0 cm."]
+
+  tab.click("Next wall")
+  expect words_in(tab, ".level b, .logbook li p")
+    == ["Ladder holder", "Wall 1 3.3 cm, passed, 1 stray"]
 }

@@ -1,6 +1,6 @@
 import json
 import test_tabs { BrowserTab, css, open_blank_tab }
-import ./learner { click_at, open_sample, place_of, press_at, saved_in, words_in }
+import ./learner { click_at, drag_down, open_sample, place_of, saved_in, words_in }
 import ./rules/geometry { Point }
 import ./rules/logbook { Entry }
 import ./rules/sample { sample_wall }
@@ -19,12 +19,6 @@ fn mark_exactly(tab: BrowserTab, from: Int, to: Int) {
     if i > 0 and i % 3 == 0 { tab.click("Next patch") }
     click_at(tab, sample_wall().points[i].x, sample_wall().points[i].y)
   }
-}
-
-fn drag_down(tab: BrowserTab, x: Int, y: Int, distance: Int) {
-  press_at(tab, x, y)
-  tab.point_at(css(".patch"), F64(x), F64(y + distance))
-  tab.pointer_up()
 }
 
 fn press_keys(tab: BrowserTab, keys: Str) {

@@ -9,7 +9,7 @@ pub view Controls(practice: Practice) {
     <div>
       <p class="prompt" role="status">{prompt_for(practice)}</p>
       <p class="muted progress">
-        "{practice.marks.size} of {point_count} points marked. Drag a mark to move it."
+        "{practice.mark_count()} of {point_count} points marked. Drag a mark to move it."
       </p>
     </div>
     <div class="row">
@@ -44,6 +44,7 @@ fn prompt_for(practice: Practice) -> Text {
   match practice.next_point() {
     some(0) => "Find blue point 1 in Fig. 1, and mark the same spot in Fig. 2."
     some(index) => "Mark point {index + 1}. Which scribbles is it near?"
+    none if practice.is_touching_up() => "That’s all three. Step back and see how you did."
     none if practice.can_step_back() => "That’s the whole line. Step back and see how you did."
     none => "This patch is done. Move the lift when you’re happy with it."
   }

@@ -61,7 +61,9 @@ pub view Figures(practice: Practice) {
         <b>"Fig. 2"</b>" The 1.6 m within your reach"
         if practice.next_point() is some(index) { ". Mark point {index + 1} here." }
       </figcaption>
+      // It starts afresh for each touch-up, or its crosshairs could be left on a wiped mark.
       <PatchFigure
+        key={if practice.is_touching_up() { practice.touch_up } else { none }}
         seen={close_up_of(practice)}
         on.mark={session.apply(:mark(value.index, value.point))}
       />

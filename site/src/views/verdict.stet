@@ -1,10 +1,11 @@
 // What's under the figures once she has stepped back: the result, and what it means for her level.
 import icons { Icon }
 import ../rules/levels { is_within_tolerance, standard_at }
-import ../rules/practice { Practice }
-import ../rules/score { average_miss }
+import ../rules/practice { Practice, TouchUp }
+import ../rules/score { average_miss, patch_miss }
 import ../session
-import ./words { centimeters }
+import ./commands
+import ./words { centimeters, patch_letter }
 
 pub view Verdict(practice: Practice) {
   live miss = average_miss(practice.wall.points, practice.marks)
@@ -13,13 +14,14 @@ pub view Verdict(practice: Practice) {
 
   <div class="verdict">
     <p class="stamp" class.passed={@has_passed and not @is_retry} class.practice={@is_retry}>
-      if @is_retry { "Retry" } else if @has_passed { "Passed" } else { "Not yet" }
+      if practice.touch_up is not none { "Touched up" } else if @is_retry { "Retry" } else if @has_passed { "Passed" } else { "Not yet" }
     </p>
     <div class="summary" tabindex="-1" autofocus>
       <p class="result">
         "Your marks were "<b>{centimeters(@miss)}</b>
         " off on average. This wall allows {centimeters(standard_at(practice.wall_level).tolerance)}."
       </p>
+      if practice.touch_up is some(touch_up) { <p class="change">{change(practice, touch_up)}</p> }
       <p>
         <span class="stray-count">{stray_count(practice, @miss, @has_passed)}</span>
         " "<span class="muted outcome">{outcome(practice, @has_passed)}</span>
@@ -28,6 +30,9 @@ pub view Verdict(practice: Practice) {
     <div class="row">
       <button on.click={session.apply(:retry)}>
         <Icon name={icons.rotate_ccw}/>"Retry this wall"
+      </button>
+      <button on.click={commands.touch_up()}>
+        <Icon name={icons.paintbrush}/>"Touch up patch {patch_letter(practice.patch)}"
       </button>
       <button class="primary" on.click={show_report()}>
         "Your tip and next wall"<Icon name={icons.arrow_down}/>
@@ -39,6 +44,12 @@ pub view Verdict(practice: Practice) {
 fn show_report() {
   Window.scroll_to("report")
   Window.focus("report")
+}
+
+fn change(practice: Practice, touch_up: TouchUp) -> Text {
+  before = centimeters(touch_up.miss_before)
+  after = centimeters(patch_miss(practice.wall.points, practice.marks, touch_up.patch))
+  "Patch {patch_letter(touch_up.patch)} went from {before} to {after}."
 }
 
 fn stray_count(practice: Practice, average: Int, has_passed: Bool) -> Text {
