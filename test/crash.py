@@ -135,6 +135,22 @@ def check_crashes(profile, url):
 
     with Browser(profile, url, early_keys="ps") as browser:
         browser.expect(".level b, .stamp, .result b", "Brush washer", "Retry", "0.0 cm")
+        browser.press("Patch B")
+        browser.press("Touch up patch B")
+        browser.type("ArrowLeft", "Enter", "ArrowUp", "Enter", "m", "ArrowDown", "Enter")
+        before = browser.saved()
+        time.sleep(GRACE)
+
+    with Browser(profile, url, early_keys="pst") as browser:
+        browser.expect(".patch .mark, .target.next", "6", "4", "5")
+        assert browser.saved() == before
+        browser.type("ArrowRight", "Enter", "s")
+        before = browser.saved()
+        time.sleep(GRACE)
+
+    with Browser(profile, url, early_keys="pst") as browser:
+        browser.expect(".level b, .stamp", "Brush washer", "Touched up")
+        assert browser.saved() == before
         browser.press("Start over")
         browser.press("Erase")
         before = browser.saved()

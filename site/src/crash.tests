@@ -1,7 +1,7 @@
 // A browser that's killed loses its latest writes to `:local`, and keeps its files. These tests act
 // that out, and slow/crash.py kills a real one.
 import test_tabs { BrowserTab, css, open_blank_tab, open_tab, wait }
-import ./learner { click_at, open_sample, saved_in, words_in }
+import ./learner { click_at, drag_down, open_sample, place_of, saved_in, selected_in, words_in }
 import ./rules/sample { marks_off_by, sample_wall }
 
 with test_tabs
@@ -42,6 +42,34 @@ test "a wall that was revealed just before a crash stays revealed, and can't rai
   expect tab.is_visible("Retry")
 }
 
+test "a touch-up that a crash interrupts goes on, and can be undone just to its start" {
+  set_time_limit(3m)
+  first = open_sample(marks: sample_wall().points)
+  first.click("Patch F")
+  drag_down(first, 5500, 3400, 200)
+  first.click("Step Back")
+  (revealed, on_disk) = (saved_in(first).marks, texts_in(first))
+  for button in ["Patch B", "Touch up patch B"] { first.click(button) }
+  expect first.is_disabled("Undo")
+  click_at(first, 2500, 600)
+  click_at(first, 3000, 1000)
+  drag_down(first, 2500, 600, 100)
+
+  tab = crash(first, on_disk)
+  tab.visit("/")
+  expect selected_in(tab) == "B" and tab.has_text(css(".progress"), "17 of 18")
+  expect tab.has_text(css(".prompt"), "Mark point 6.") and place_of(tab, 4) == "translate(2500 700)"
+
+  tab.click("Undo")
+  expect place_of(tab, 4) == "translate(2500 600)" and tab.texts(css(".mark")) == ["4", "5"]
+  tab.click("Undo")
+  expect tab.texts(css(".mark")) == ["4"]
+  tab.click("Undo")
+  tab.press("ctrl+z")
+  expect tab.is_disabled("Undo") and selected_in(tab) == "B"
+  expect saved_in(tab).marks == revealed[..3] and saved_in(tab).later_marks == revealed[6..]
+}
+
 type Deed =
   | mark
   | move_mark
@@ -49,6 +77,8 @@ type Deed =
   | move_lift
   | step_back
   | retry
+  | touch_up
+  | whole_touch_up
   | next_wall
   | start_over
   | reload
@@ -62,6 +92,8 @@ fn perform(tab: BrowserTab, deed: Deed) {
     :move_lift => tab.press("n")
     :step_back => tab.press("s")
     :retry => if tab.is_visible("Retry this wall") { tab.click("Retry this wall") }
+    :touch_up => tab.press("t")
+    :whole_touch_up => for key in "t up enter up enter up enter s".split(' ') { tab.press(key) }
     :next_wall => if tab.is_visible("Next wall") { tab.click("Next wall") }
     :start_over => if tab.is_visible("Start over") {
       tab.click("Start over")

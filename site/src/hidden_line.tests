@@ -1,7 +1,7 @@
 // Does the same work on two walls that differ only in their design, and compares what the close-up
 // draws. So a hint is caught whatever it's called, and so is a pull toward a true point.
 import test_tabs { BrowserTab, css }
-import ./learner { click_at, open_wall, place_of, press_at }
+import ./learner { click_at, mark_patch, open_wall, place_of, press_at }
 import ./rules/geometry { Point }
 import ./rules/mural { Motif }
 import ./rules/sample { marks_off_by, sample_wall }
@@ -103,6 +103,23 @@ test "the design doesn't show on a full wall, or on a retry" {
     click_at(tab, 503, 604)
     seen + drawing_in(tab)
   })
+}
+
+test "neither the design nor her wiped marks show in a touch-up" {
+  set_time_limit(3m)
+  seen = [(sample_wall(), 9), (other_wall(), -80)].map(((wall, lean)) => {
+    tab = open_wall(wall, marks: marks_off_by(sample_wall(), _ => (lean, 0)))
+    tab.click("Step Back")
+    tab.click(css(".heading [role=tab]:nth-child(3)"))
+    tab.click("Touch up patch C")
+    var lines = drawing_in(tab)
+    mark_patch(tab, 2, lean: 4)
+    lines += drawing_in(tab)
+    tab.close()
+    lines
+  })
+
+  expect seen[0] == seen[1] and seen[0].has("transform=translate(5504 1400)")
 }
 
 test "the comparison does see the design once she has stepped back" {

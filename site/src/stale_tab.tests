@@ -43,18 +43,19 @@ test "Step Back in a stale tab doesn't hand in another wall" {
 }
 
 type MarkCount = Int where 0 <= it <= 18
-type Progress = marked(MarkCount) | full | revealed | retrying
+type Progress = marked(MarkCount) | full | revealed | retrying | touching_up
 data Place { is_second_wall: Bool, progress: Progress }
 
 fn Place.practice(self) -> Practice {
   marks = if @progress is :marked(count) { count } else { 18 }
   var practice = practice_at(if @is_second_wall { 2 } else { 1 }, marks)
-  if @progress is :revealed | :retrying { practice.apply(:step_back) }
+  if @progress is :revealed | :retrying | :touching_up { practice.apply(:step_back) }
   if @progress is :retrying { practice.apply(:retry) }
+  if @progress is :touching_up { practice.apply(:touch_up(2)) }
   practice
 }
 
-type Deed = mark | undo | move_lift | step_back | retry | next_wall
+type Deed = mark | undo | move_lift | step_back | retry | touch_up | next_wall
 
 test "whatever she does in a stale tab only brings it up to date" (
   shown: Place,
@@ -70,12 +71,13 @@ test "whatever she does in a stale tab only brings it up to date" (
     :undo => tab.press("ctrl+z")
     :move_lift => tab.press(if seen.patch == 0 { "n" } else { "p" })
     :retry if seen.stage.is_stepped_back => tab.click("Retry this wall")
+    :touch_up if seen.stage.is_stepped_back => tab.press("t")
     :next_wall if seen.stage.is_stepped_back => tab.click("Next wall")
     else => tab.press("s")
   }
 
   expect saved_in(tab) == saved
   expect tab.has_text(css("#wall-title"), "Wall {saved.wall_number}:")
-  expect tab.count(css(".patch .mark")) == saved.marks.size - 3 * saved.patch
+  expect tab.count(css(".patch .mark")) == min(3, saved.marks.size - 3 * saved.patch)
   expect tab.has_text(css(".toast"), "out of date")
 }
