@@ -74,3 +74,15 @@ test "the manual opens at this wall's tip, and has the others too" {
   tab.press("escape")
   expect tab.count(css("dialog")) == 0
 }
+
+test "the manual has a page on strays and touching up, and lists the key" {
+  tab = step_back_with(_ => (0, 0))
+  for button in ["Manual", "Strays"] { tab.click(button) }
+  expect words_in(tab, "dialog h2") == ["Find the stray, and touch it up"]
+  expect tab.count(css("dialog .plate svg")) == 2 and tab.count(css("dialog .ring")) == 1
+  expect words_in(tab, "dialog dt").last() == "Touch up the selected patch"
+  expect words_in(tab, "dialog dd").last() == "T"
+
+  tab.press("t")
+  expect words_in(tab, ".stamp") == ["Passed"]
+}

@@ -6,19 +6,21 @@ import ../rules/geometry { Direction }
 import ../rules/review { Weakness }
 import ./commands
 import ./manual { ManualPage }
+import ./topics { Topic, topic_for }
 
-table tab_label(topic: Weakness?) -> Str {
-  none            => "Basics"
-  some(:drift(_)) => "Drift"
-  some(:twins)    => "Twins"
-  some(:gaps)     => "Gaps"
+table tab_label(topic: Topic) -> Str {
+  :basics            => "Basics"
+  :drift(_) => "Drift"
+  :twins    => "Twins"
+  :gaps     => "Gaps"
+  :strays => "Strays"
 }
 
 pub view ManualDialog(drill: Weakness?, on.close) {
-  var topic = drill
+  var topic = topic_for(drill)
 
   live way = if drill is some(:drift(way)) { way } else { Direction.right }
-  live topics: List<Weakness?> = [none, :drift(@way), :twins, :gaps]
+  live topics: List<Topic> = [:basics, :drift(@way), :twins, :gaps, :strays]
 
   <dialog.Dialog class="manual" aria-label="The manual" on.close={on.close()}>
     <div class="contents">

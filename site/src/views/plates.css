@@ -11,6 +11,8 @@ b { color: var(--marked); font-style: normal }
 .guide { fill: none; stroke: var(--intended); stroke-dasharray: 3 3.5 }
 .dot { fill: var(--intended) }
 .cross { stroke: var(--marked); stroke-width: 2.2 }
+.line { fill: none; stroke: var(--marked) }
+.ring { fill: none; stroke: var(--marked); stroke-width: 2.2 }
 .dimension { fill: none; stroke: var(--intended); stroke-width: 0.8 }
 
 text { fill: var(--intended); font: italic 12px var(--font-heading); text-anchor: middle; dominant-baseline: central }

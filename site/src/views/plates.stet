@@ -1,15 +1,16 @@
 // The manual's illustrations. Each has the mistake on the left, and the remedy on the right.
 import ../rules/geometry { Direction }
 import ../rules/glyphs { Glyph }
-import ../rules/review { Weakness }
+import ./topics { Topic }
 
-pub view Plate(topic: Weakness?) {
+pub view Plate(topic: Topic) {
   <div class="plate">
     match topic {
-      none => <FixPlate/>
-      some(:drift(way)) => <DriftPlate way={way}/>
-      some(:twins) => <TwinsPlate/>
-      some(:gaps) => <GapsPlate/>
+      :basics => <FixPlate/>
+      :drift(way) => <DriftPlate way={way}/>
+      :twins => <TwinsPlate/>
+      :gaps => <GapsPlate/>
+      :strays => <StraysPlate/>
     }
   </div>
 }
@@ -75,6 +76,29 @@ view GapsPlate() {
 view Clearing() {
   <Doodle glyph={:heart} x={-66} y={-33}/><Doodle glyph={:letter_k} x={66} y={33}/>
   <Doodle glyph={:triangle} x={-58} y={38}/><Doodle glyph={:moon} x={58} y={-38}/>
+}
+
+view StraysPlate() {
+  <Panel is_right={false} caption="A good average, with one stray.">
+    <Arch/>
+    <path class="line" d="M-24-30Q-10-30 0 12Q10-30 24-30"/>
+    <circle class="ring" cy="12" r="11"/>
+    <Dot x={0} y={-35}/><Cross x={0} y={12}/>
+  </Panel>
+  <Panel is_right={true} caption="Just that patch, marked again.">
+    <Arch/>
+    <path class="line" d="M-24-30Q0-40 24-30"/>
+    <Cross x={0} y={-35}/>
+  </Panel>
+}
+
+// A line that's sound on both sides of one patch.
+view Arch() {
+  <rect class="guide" x="-40" y="-50" width="80" height="80"/>
+  <path class="line" d="M-78 48Q-66-14-24-30M78 48Q66-14 24-30"/>
+  for side in [-1, 1] {
+    <Cross x={78 * side} y={48}/><Cross x={58 * side} y={-3}/><Cross x={24 * side} y={-30}/>
+  }
 }
 
 view Panel(is_right: Bool, caption: Str, children: view()) {

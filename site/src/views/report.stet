@@ -7,6 +7,7 @@ import ../session
 import ./findings { Findings }
 import ./manual { ManualPage }
 import ./progress { Habits }
+import ./topics { topic_for }
 import ./words { describe_drill }
 
 pub view Report(practice: Practice) {
@@ -17,7 +18,7 @@ pub view Report(practice: Practice) {
       <Findings practice={practice}/>
       <Habits logbook={practice.logbook}/>
     </div>
-    <ManualPage topic={@drill}>
+    <ManualPage topic={topic_for(@drill)}>
       <footer>
         <p class="up-next">
           <b>"Up next. "</b>{describe_drill(@drill)}{reason_for(@drill, practice)}
