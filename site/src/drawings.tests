@@ -46,3 +46,8 @@ test "a photo that's zoomed in goes back to the whole wall when she steps back" 
   tab.click("Step Back")
   expect wall_pixels(tab) == whole
 }
+
+test "the lift is drawn in front of the sidewalk, and behind every scribble" {
+  tab = open_sample()
+  expect tab.count(css(".sidewalk ~ .lift ~ .doodles .scribble")) == sample_wall().scribbles.size
+}

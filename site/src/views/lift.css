@@ -1,7 +1,10 @@
 .lift, .platform, .arms { transition: translate 0.6s ease-in-out, d 0.6s ease-in-out }
 
-.arms { fill: none; stroke: #d99a1c; stroke-width: 38 }
-.rails { fill: none; stroke: var(--ink); stroke-width: 16 }
+/* No can is violet. What's against the wall is also too broad to be a scribble, and pale enough for
+   one to be read over it. */
+.arms { fill: none; stroke: #dbcaf5; stroke-width: 85 }
+.rails { fill: none; stroke: #c9a8f7; stroke-width: 55 }
+rect { fill: #c9a8f7 }
 
-rect { fill: #f2b632; stroke: var(--ink); stroke-width: 14 }
+.chassis { stroke: var(--ink); stroke-width: 14 }
 circle { fill: #d8d2c4; stroke: var(--ink); stroke-width: 44 }

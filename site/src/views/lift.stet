@@ -13,9 +13,9 @@ pub view Lift(patch: Patch) {
     <path class="arms" d={arms_from(@deck)}/>
     <g class="platform" style.translate="0 {@rail}px">
       <path class="rails" d="M-520 110V0H520V110M-175 0V110M175 0V110"/>
-      <rect x="-550" y="100" width="1100" height="55" rx="14"/>
+      <rect x="-550" y="100" width="1100" height="90" rx="14"/>
     </g>
-    <rect x="-500" y={chassis_top} width="1000" height="105" rx="24"/>
+    <rect class="chassis" x="-500" y={chassis_top} width="1000" height="105" rx="24"/>
     <circle cx="-340" cy={chassis_top + 105} r="52"/>
     <circle cx="340" cy={chassis_top + 105} r="52"/>
   </g>

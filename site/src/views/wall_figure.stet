@@ -36,8 +36,10 @@ pub view WallFigure(practice: Practice) {
           class.receding={practice.stage.is_stepped_back}
           style.transform-origin="{@stance.x}px {@stance.y}px"
         >
-          <g class="doodles"><Scribbles scribbles={practice.wall.scribbles}/></g>
           <Sidewalk/>
+          // The lift goes behind the scribbles, since she may need any of them.
+          if not practice.stage.is_stepped_back { <Lift patch={@patch}/> }
+          <g class="doodles"><Scribbles scribbles={practice.wall.scribbles}/></g>
           if practice.stage.is_stepped_back {
             <Outcome practice={practice}/>
           } else {
@@ -82,7 +84,6 @@ view Outcome(practice: Practice) {
 view Overlay(practice: Practice) {
   live wall = practice.wall
 
-  <Lift patch={@wall.patches[practice.patch]}/>
   <path class="sketch" d={@wall.motif.through(@wall.points).outline}/>
   for i, point in @wall.points key i {
     if not practice.is_in_patch(i) { continue }
