@@ -23,6 +23,7 @@ h1 { margin: 0 auto 0 0; font-size: 1.6rem }
 @media (max-width: 44rem) {
   .page { padding-inline: 0.75rem }
   h1 { font-size: 1.25rem }
-  header { gap: 0 1rem; padding: 0.4rem 0 }
-  header :global(.level) { order: 1; flex-basis: 100% }
+  header { display: grid; grid-template-columns: 1fr auto; gap: 0 0.5rem; padding: 0.25rem 0 }
+  header button { grid-area: 1 / 2 / span 2 }
+  header :global(.level) { font-size: 0.85rem }
 }

@@ -12,5 +12,6 @@ p { margin: 0 }
 
 /* On a phone the figures fill the screen, so the buttons come straight after them. */
 @media (max-width: 44rem) {
+  .controls { padding-top: 0.4rem }
   .row { order: -1; flex: 1 0 100%; justify-content: space-between }
 }

@@ -40,7 +40,15 @@ figcaption b { margin-right: 0.3em; font-style: normal }
 .marked { color: var(--marked); text-decoration: underline 2px }
 .intended { color: var(--intended); text-decoration: underline dashed 2px }
 
+/* On a phone, the tabs go beside the title, to leave the height for the figures. */
 @media (max-width: 44rem) {
-  .figures { grid-template-columns: 1fr }
-  figcaption { font-size: 0.85rem }
+  .heading { display: grid; grid-template-columns: 1fr auto; gap: 0.2rem 0.4rem; padding: 0.55rem 0 0.25rem }
+  .heading :global([role="tab"]) { min-width: 1.9rem }
+  .eyebrow { display: none }
+  hgroup { display: contents }
+  h2 { font-size: 1rem; line-height: 1.05 }
+  .brief { grid-area: 2 / 1 / auto / -1; font-size: 0.8rem; line-height: 1.25 }
+
+  .figures { grid-template-columns: 1fr; gap: 0.3rem }
+  figcaption { margin-bottom: 0.2rem; font-size: 0.85rem }
 }

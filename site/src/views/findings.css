@@ -7,3 +7,4 @@ li { margin: 0 0 0.8rem }
 b { display: block; font: 600 1.05rem/1.4 var(--font-heading) }
 
 .stray { padding-left: 0.6rem; border-left: 3px solid var(--marked) }
+.stray b { font-size: 0.95rem }

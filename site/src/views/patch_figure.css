@@ -24,7 +24,8 @@
 
 .arriving { animation: fade-in 0.5s }
 
-/* On a phone the figures are stacked, and she has to see both at once. */
+/* On a phone the figures are stacked, and she has to see both at once, with the buttons. Fig. 1
+   takes 73vw of the height, and the rest takes up to 15rem. */
 @media (max-width: 44rem) {
-  .frame { max-width: max(16rem, 44svh); margin: 0 auto }
+  .frame { max-width: clamp(16rem, 100svh - 73vw - 15rem, 44svh); margin: 0 auto }
 }

@@ -20,6 +20,11 @@ p { margin: 0 }
 .passed { color: #1f7146 }
 .practice { color: var(--muted-foreground) }
 
+@media (max-width: 44rem) {
+  .summary { font-size: 0.875rem }
+  .result { font-size: 1.05rem }
+}
+
 @keyframes stamp {
   from { scale: 2; opacity: 0 }
 }

@@ -28,7 +28,7 @@ pub view Verdict(practice: Practice) {
       </p>
     </div>
     <div class="row">
-      <button on.click={session.apply(:retry)}>
+      <button on.click={retry()}>
         <Icon name={icons.rotate_ccw}/>"Retry this wall"
       </button>
       <button on.click={commands.touch_up()}>
@@ -39,6 +39,11 @@ pub view Verdict(practice: Practice) {
       </button>
     </div>
   </div>
+}
+
+fn retry() {
+  session.apply(:retry)
+  Window.scroll_to("top")
 }
 
 fn show_report() {

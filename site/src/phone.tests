@@ -1,0 +1,65 @@
+import test_tabs { BrowserTab, css, open_blank_tab, wait }
+import ./learner { open_sample, step_back_missing, step_back_with }
+
+with test_tabs
+
+// Opens the same practice on a phone. Text and buttons are larger with a touch screen.
+fn on_phone(first: BrowserTab) -> BrowserTab {
+  first.close()
+  tab = open_blank_tab()
+  if each(false, true) { tab.add_touch_screen() }
+  tab.resize(390, 800)
+  tab.visit("/")
+  tab
+}
+
+fn expect_work_in_view(tab: BrowserTab) {
+  wait(2s)
+  for target in [css("h1"), css(".wall"), css(".patch"), "Undo", "Next patch", "Step Back"] {
+    box = tab.bounding_box(target)
+    expect 0.0 <= box.x and box.x + box.width <= 390.0
+    expect 0.0 <= box.y and box.y + box.height <= 800.0
+  }
+}
+
+test "both figures and the buttons fit on wall 1" {
+  set_time_limit(3m)
+  tab = on_phone(open_sample())
+  expect_work_in_view(tab)
+}
+
+test "they fit on a twins drill, and under the longest heading" {
+  set_time_limit(3m)
+  is_twins = each(true, false)
+  tab = on_phone(
+    if is_twins { step_back_missing([(1, 600)]) } else { step_back_with(_ => (90, -90)) }
+  )
+  tab.click("Next wall")
+  expect tab.has_text(css(".brief"), if is_twins { "twins" } else { "high and to the right" })
+  expect_work_in_view(tab)
+}
+
+test "the answer doesn't scroll sideways, and a touch-up or a retry goes back to the figures" {
+  set_time_limit(3m)
+  tab = on_phone(step_back_missing(List.filled_by(6, patch => (3 * patch + 1, 500))))
+  wait(3s)
+  expect tab.count(css(".flag")) == 6 and not tab.overflows_horizontally(css("html"))
+
+  tab.click("Your tip and next wall")
+  wait(2s)
+  match each<Text?>("Touch up patch A", "Retry this wall", none) {
+    some(button) => tab.click(button)
+    none => tab.press("t")
+  }
+
+  expect_work_in_view(tab)
+}
+
+test "all the manual's tabs fit beside Close" {
+  set_time_limit(3m)
+  tab = on_phone(open_sample())
+  tab.click("Manual")
+  for part in ["dialog", "dialog [role=tablist]"] {
+    expect not tab.overflows_horizontally(css(part))
+  }
+}
