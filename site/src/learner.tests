@@ -72,7 +72,9 @@ pub fn drag_down(tab: BrowserTab, x: Int, y: Int, distance: Int) {
 
 // Marks a patch of the sample wall, with each mark `lean` to the right of its point.
 pub fn mark_patch(tab: BrowserTab, patch: Int, lean: Int = 0) {
-  for point in sample_wall().points[3 * patch..3 * patch + 3] { click_at(tab, point.x + lean, point.y) }
+  for point in sample_wall().points[3 * patch..3 * patch + 3] {
+    click_at(tab, point.x + lean, point.y)
+  }
 }
 
 // Where the close-up draws the mark with this number.

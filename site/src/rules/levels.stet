@@ -26,9 +26,7 @@ pub table standard_at(level: Level) -> Standard {
   7 => Standard { title: "Muralist", tolerance: 30, spacing: 160, cans: 1, shows_frame: false }
 }
 
-pub fn is_within_tolerance(miss: Int, level: Level) -> Bool {
-  miss <= standard_at(level).tolerance
-}
+pub fn is_within_tolerance(miss: Int, level: Level) -> Bool { miss <= standard_at(level).tolerance }
 
 // A mark that misses by more than this is a stray.
 pub fn stray_limit(level: Level) -> Int { 3 * standard_at(level).tolerance }

@@ -34,7 +34,8 @@ view StrayItem(stray: Stray, practice: Practice) {
 
   <li class="stray">
     <b>"Mark {stray.index + 1} in patch {@letter} is {centimeters(stray.miss)} off."</b>
-    if point_taken_for(practice.wall.points, stray.index, @mark, practice.wall_level) is some(other) {
+    if point_taken_for(practice.wall.points, stray.index, @mark, practice.wall_level)
+        is some(other) {
       " It’s on point {other + 1}."
     }
   </li>

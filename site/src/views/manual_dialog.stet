@@ -9,11 +9,11 @@ import ./manual { ManualPage }
 import ./topics { Topic, topic_for }
 
 table tab_label(topic: Topic) -> Str {
-  :basics            => "Basics"
+  :basics   => "Basics"
   :drift(_) => "Drift"
   :twins    => "Twins"
   :gaps     => "Gaps"
-  :strays => "Strays"
+  :strays   => "Strays"
 }
 
 pub view ManualDialog(drill: Weakness?, on.close) {

@@ -14,7 +14,15 @@ pub view Verdict(practice: Practice) {
 
   <div class="verdict">
     <p class="stamp" class.passed={@has_passed and not @is_retry} class.practice={@is_retry}>
-      if practice.touch_up is not none { "Touched up" } else if @is_retry { "Retry" } else if @has_passed { "Passed" } else { "Not yet" }
+      if practice.touch_up is not none {
+        "Touched up"
+      } else if @is_retry {
+        "Retry"
+      } else if @has_passed {
+        "Passed"
+      } else {
+        "Not yet"
+      }
     </p>
     <div class="summary" tabindex="-1" autofocus>
       <p class="result">
