@@ -4,7 +4,7 @@ import ./geometry { Patch, Point }
 import ./practice { Practice, Step }
 import ./review { Miss, review_marks }
 import ./strays { Stray }
-import ./wall { Scribble, points_per_patch }
+import ./wall { PatchIndex, Scribble, points_per_patch }
 
 // `marks` are this patch's, and `first_index` is the place of the first among the whole wall's.
 pub data CloseUp {
@@ -16,7 +16,13 @@ pub data CloseUp {
 }
 
 // The two lines are SVG paths. There's a point and a miss for each of the patch's marks.
-pub data Answer { true_line: Text, marked_line: Text, points: List<Point>, misses: List<Miss>, strays: List<Stray> }
+pub data Answer {
+  true_line: Text,
+  marked_line: Text,
+  points: List<Point>,
+  misses: List<Miss>,
+  strays: List<Stray>,
+}
 
 pub fn close_up_of(practice: Practice) -> CloseUp {
   claim (result.answer is not none) == practice.stage.is_stepped_back
@@ -110,6 +116,25 @@ pub fn no_steps_give_the_design_away(
   proof_only(
     a.marks == b.marks and if a.stage is :first_try | :retry { close_up_of(a) == close_up_of(b) },
   )
+}
+
+// In a touch-up, the close-up would also be the same whatever marks she had wiped. This is never
+// run either.
+pub fn no_steps_give_her_wiped_marks_away(
+  edit a: Practice,
+  edit b: Practice,
+  patch: PatchIndex,
+  steps: [Step],
+) -> ProofOnly<Bool> {
+  proved require a.stage.is_stepped_back and b.stage.is_stepped_back
+  proved require a.wall.scribbles == b.wall.scribbles and a.wall.patches == b.wall.patches
+  proved require every i, mark in a.marks { i / points_per_patch == patch or b.marks[i] == mark }
+  proved require every step in steps { step is not :next_wall(_) }
+  claim result
+
+  a.apply(:touch_up(patch))
+  b.apply(:touch_up(patch))
+  no_steps_give_the_design_away(edit a, edit b, steps)
 }
 
 test "a close-up has its own patch's marks, and no answer" {

@@ -139,6 +139,11 @@ pub fn Practice.can_step_back(self) -> Bool {
 
 // Strays are part of the answer, so there are none to show while that's hidden.
 pub fn Practice.shown_strays(self) -> List<Stray> {
+  claim every i in 0..point_count {
+    result.any(stray => stray.index == i)
+      == (@stage.is_stepped_back and is_stray(@wall.points[i], @marks[i], @wall_level))
+  }
+
   if @stage.is_stepped_back { find_strays(@wall.points, @marks, @wall_level) } else { [] }
 }
 
@@ -385,7 +390,7 @@ pub fn Practice.move_under_way(self, index: Int) -> Move? {
 }
 
 fn Practice.move_mark(edit self, index: Int, point: Point) {
-  require 0 <= index < @marks.size
+  require 0 <= index < @marks.size and @is_in_patch(index)
 
   if @move_under_way(index) is some(move) {
     if point == move.from { @moves.pop() }
@@ -450,6 +455,7 @@ fn Practice.record_first_try(edit self) {
     allows_strays: false,
   }
 
+  prove @is_recorded_by(entry)  // Without this, the proof of `apply` takes a long search.
   if entry.has_passed() and @level < top_level { @level += 1 }
   if @logbook.size >= logbook_limit { @logbook.remove(0) }
   @logbook.push(entry)

@@ -16,6 +16,7 @@ pub fn find_strays(points: [Point], marks: [Point], level: Level) -> List<Stray>
   require points.size == point_count and marks.size == point_count
   claim result.map(stray => stray.index)
     == range_list(0, point_count).filter(i => is_stray(points[i], marks[i], level))
+  claim result.is_empty() == every i, mark in marks { not is_stray(points[i], mark, level) }
   claim every stray in result {
     stray.miss == points[stray.index].distance_to(marks[stray.index])
   }
