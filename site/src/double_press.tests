@@ -1,6 +1,7 @@
 // A button that scrolls the page or closes a dialog can leave the patch under the pointer.
 import test_tabs { BoundingBox, BrowserTab, css, wait }
-import ./learner { saved_in, step_back_with }
+import ./learner { open_sample, saved_in, step_back_with }
+import ./rules/sample { sample_wall }
 
 with test_tabs
 
@@ -54,4 +55,13 @@ fn press_patch_at(tab: BrowserTab, spot: (F64, F64), is_touch: Bool) {
     tab.pointer_down()
     tab.pointer_up()
   }
+}
+
+test "a double click on Step Back doesn't start a touch-up" {
+  set_time_limit(3m)
+  tab = open_sample(marks: sample_wall().points)
+  tab.resize(768, 1000)  // In this window, one button takes the other's place.
+  spot = tab.bounding_box("Step Back")
+  tab.double_click("Step Back")
+  expect saved_in(tab).stage == :first_look and tab.bounding_box("Touch up patch A").overlaps(spot)
 }
