@@ -172,6 +172,8 @@ pub fn Practice.shown_logbook(self) -> List<Entry> {
 pub fn Practice.apply(edit self, step: Step) {
   spec is_first_reveal =
     step is :step_back and old @stage == :first_try and old @marks.size == point_count
+  spec was_full = old @marks.size + old @later_marks.size == point_count
+  spec was_touching_up = old @stage == :retry and old @touch_up is not none
 
   // The level goes up by one for a first try that passes, and nothing else changes it.
   spec has_earned_level = is_first_reveal and (old self).is_good_enough()
@@ -225,17 +227,17 @@ pub fn Practice.apply(edit self, step: Step) {
     (old @stage.is_stepped_back or step is :step_back) and @marks == old @marks + old @later_marks
   }
 
-  claim if step is :step_back and old @mark_count() == point_count { @stage.is_stepped_back }
+  claim if step is :step_back and was_full { @stage.is_stepped_back }
 
   // The verdict goes by the stage to say whether this try counted.
-  claim if step is :step_back and old @mark_count() == point_count {
+  claim if step is :step_back and was_full {
     (@stage == :first_look) == (old @stage is :first_try | :first_look)
   }
 
   // Step Back selects the patch with the largest miss, or keeps the one that she touched up.
   claim if step is :step_back and @stage != old @stage {
     @patch
-      == if old @is_touching_up() {
+      == if was_touching_up {
         old @patch
       } else {
         worst_mark(@wall.points, @marks) / points_per_patch
@@ -289,7 +291,7 @@ pub fn Practice.apply(edit self, step: Step) {
   claim if step is :go_to(patch) {
     @marks == old @marks
       and @patch
-        == if @marks.size >= patch * points_per_patch and not @is_touching_up() {
+        == if @marks.size >= patch * points_per_patch and not was_touching_up {
           patch
         } else {
           old @patch
@@ -300,7 +302,7 @@ pub fn Practice.apply(edit self, step: Step) {
   claim if step is :retry and old @stage.is_stepped_back {
     @stage == :retry
       and @patch == 0
-      and @mark_count() == 0
+      and @marks.is_empty()
       and @moves.is_empty()
       and @touch_up is none
   }
@@ -324,7 +326,7 @@ pub fn Practice.apply(edit self, step: Step) {
     @moves == old @moves and @settled_moves == old @settled_moves
   }
 
-  claim if step is :step_back and (old @stage.is_stepped_back or old @mark_count() < point_count) {
+  claim if step is :step_back and (old @stage.is_stepped_back or not was_full) {
     identical(self, old self)
   }
 
