@@ -77,16 +77,20 @@ test "only a placing, another mark's move or an Undo parts two moves of a mark" 
   expect place_of(tab, 1) == "translate({x} 600)"
 }
 
-test "Undo does nothing while the answer shows, and the next try has nothing to undo" {
+test "Undo moves no mark while the answer shows, and the next try has nothing to undo" {
   tab = open_sample(marks: sample_wall().points)
   drag_down(tab, 500, 600, 100)
   tab.click("Step Back")
   revealed = saved_in(tab)
   tab.press("ctrl+z")
-  expect saved_in(tab) == revealed and place_of(tab, 1) == "translate(500 700)"
+  expect saved_in(tab).marks == revealed.marks and place_of(tab, 1) == "translate(500 700)"
 
-  tab.click(each("Retry this wall", "Next wall"))
+  tab.click("Step Back")
+  tab.click(each("Retry this wall", "Touch up patch A", "Next wall"))
   expect tab.count(css(".mark")) == 0 and tab.is_disabled("Undo")
+  started = saved_in(tab)
+  tab.press("ctrl+z")
+  expect saved_in(tab) == started
 }
 
 test "the manual's keys say what Undo does" {

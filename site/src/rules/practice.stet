@@ -16,7 +16,7 @@ import ./wall { PatchIndex, Wall, patch_count, point_count, points_per_patch }
 pub const logbook_limit = 24
 
 // A wall goes from `first_try` to `first_look`, and then back and forth between the other two. A
-// touch-up is a retry of one patch.
+// touch-up is a retry of one patch, and a Step Back that's taken back leads to a retry too.
 pub table Stage | is_stepped_back: Bool {
   first_try     | false
   first_look    | true
@@ -64,6 +64,9 @@ pub type Practice {
   // others.
   pub readonly touch_up: TouchUp? = none,
   pub readonly later_marks: List<Point> = [],
+
+  // While the answer shows, the patch that she stepped back from. Older saves don't say.
+  pub readonly stepped_back_from: PatchIndex? = none,
 }
   claim @marks.size <= point_count
   claim if @stage.is_stepped_back { @marks.size == point_count }
@@ -72,14 +75,20 @@ pub type Practice {
   claim every i in 1..@moves.size { @moves[i - 1].mark_count <= @moves[i].mark_count }
   claim if @moves.last() is some(move) { move.mark_count <= @marks.size }
   claim if @touch_up is not none { @stage is :retry | :later_look }
+  claim if @touch_up is some(touch_up) {
+    every move in @moves {
+      move.index >= touch_up.patch * points_per_patch
+        and move.mark_count <= (touch_up.patch + 1) * points_per_patch
+    }
+  }
   claim if @touch_up is some(touch_up) and not @stage.is_stepped_back {
     @patch == touch_up.patch
       and @marks.size <= (@patch + 1) * points_per_patch
       and @later_marks.size == point_count - (@patch + 1) * points_per_patch
-      and every move in @moves { move.index >= @patch * points_per_patch }
   } else {
     @later_marks.is_empty()
   }
+  claim @stage.is_stepped_back or @stepped_back_from is none
 
 pub Practice is Json
 
@@ -125,7 +134,7 @@ pub fn Practice.can_mark(self, index: Int, point: Point) -> Bool {
 
 pub fn Practice.can_undo(self) -> Bool {
   kept = if @is_touching_up() { @patch * points_per_patch } else { 0 }
-  not @stage.is_stepped_back and @marks.size > kept
+  @stage.is_stepped_back or @marks.size > kept
 }
 
 pub fn Practice.can_go_to(self, patch: Int) -> Bool {
@@ -174,6 +183,7 @@ pub fn Practice.apply(edit self, step: Step) {
     step is :step_back and old @stage == :first_try and old @marks.size == point_count
   spec was_full = old @marks.size + old @later_marks.size == point_count
   spec was_touching_up = old @stage == :retry and old @touch_up is not none
+  spec is_taking_back = step is :undo and old @stage.is_stepped_back
 
   // The level goes up by one for a first try that passes, and nothing else changes it.
   spec has_earned_level = is_first_reveal and (old self).is_good_enough()
@@ -258,8 +268,8 @@ pub fn Practice.apply(edit self, step: Step) {
   // Undo puts back the latest move, unless she has placed a mark since, which it takes off instead.
   // The lift goes to that mark. It goes back no further than the start of a try or a touch-up.
   spec marks_at_start = if old @touch_up is none { 0 } else { old @patch * points_per_patch }
-  claim if step is :undo {
-    if old @stage.is_stepped_back or old @marks.size == marks_at_start {
+  claim if step is :undo and not is_taking_back {
+    if old @marks.size == marks_at_start {
       identical(self, old self)
     } else if (old @moves).last() is some(move) and move.mark_count == old @marks.size {
       @marks.size == old @marks.size
@@ -275,8 +285,18 @@ pub fn Practice.apply(edit self, step: Step) {
     }
   }
 
-  // A move is over once she presses Undo, places a mark or starts on another.
-  claim if (step is :undo and not @stage.is_stepped_back) or @marks.size != old @marks.size {
+  // While the answer shows, Undo hides it, and moves and loses no mark. The lift goes back to the
+  // patch that she touched up or stepped back from, and stays put if the save doesn't say.
+  claim if is_taking_back {
+    @stage == :retry
+      and @marks + @later_marks == old @marks
+      and @moves == old @moves
+      and @settled_moves == old @settled_moves
+      and @patch == (@touch_up?.patch else old @stepped_back_from else old @patch)
+  }
+
+  // A move is over once she undoes a placing or a move, places a mark or starts on another.
+  claim if not is_taking_back and (step is :undo or @marks.size != old @marks.size) {
     every index: Int { @move_under_way(index) is none }
   }
 
@@ -318,8 +338,12 @@ pub fn Practice.apply(edit self, step: Step) {
   }
 
   // The steps have no other effects.
-  claim if step is :mark(_, _) | :undo | :go_to(_) { @stage == old @stage }
-  claim if step is :mark(_, _) | :undo | :go_to(_) { @later_marks == old @later_marks }
+  claim if step is :mark(_, _) | :undo | :go_to(_) and not is_taking_back {
+    @stage == old @stage
+      and @later_marks == old @later_marks
+      and @stepped_back_from == old @stepped_back_from
+  }
+
   claim if step is :mark(_, _) | :undo | :go_to(_) | :step_back { @touch_up == old @touch_up }
   claim if step is :mark(_, _) { @patch == old @patch }
   claim if step is :go_to(_) {
@@ -338,7 +362,7 @@ pub fn Practice.apply(edit self, step: Step) {
     :mark(index, point) => if @can_mark(index, point) {
       if index == @marks.size { @marks.push(point) } else { @move_mark(index, point) }
     }
-    :undo => if @can_undo() { @undo() }
+    :undo => if @stage.is_stepped_back { @undo_step_back() } else if @can_undo() { @undo() }
     :go_to(patch) => if @can_go_to(patch) { @patch = patch }
     :step_back => if @can_step_back() { @step_back() }
     :retry => if @stage.is_stepped_back { @begin_try(:retry) }
@@ -404,7 +428,7 @@ fn Practice.move_mark(edit self, index: Int, point: Point) {
 }
 
 fn Practice.undo(edit self) {
-  require @can_undo()
+  require not @stage.is_stepped_back and @can_undo()
 
   if @latest_move() is some(move) {
     @marks[move.index] = move.from
@@ -424,14 +448,30 @@ fn Practice.step_back(edit self) {
   if @stage == :first_try { @record_first_try() }
   @stage = if @stage == :first_try { :first_look } else { :later_look }
   (@marks, @later_marks) = (@marks + @later_marks, [])
+  @stepped_back_from = @patch
   if @touch_up is none { @patch = worst_mark(@wall.points, @marks) / points_per_patch }
+}
+
+// She has seen the answer, so even a first try goes on as a retry, and its result stands.
+fn Practice.undo_step_back(edit self) {
+  require @stage.is_stepped_back
+
+  if @touch_up is some(touch_up) {
+    @patch = touch_up.patch
+    @later_marks = @marks[(@patch + 1) * points_per_patch..]
+    @marks.truncate((@patch + 1) * points_per_patch)
+  } else if @stepped_back_from is some(patch) {
+    @patch = patch
+  }
+
+  (@stage, @stepped_back_from) = (:retry, none)
 }
 
 fn Practice.begin_try(edit self, stage: Stage) {
   require not stage.is_stepped_back
 
   (@stage, @patch, @marks, @moves, @settled_moves) = (stage, 0, [], [], 0)
-  (@touch_up, @later_marks) = (none, [])
+  (@touch_up, @later_marks, @stepped_back_from) = (none, [], none)
 }
 
 fn Practice.begin_touch_up(edit self, patch: PatchIndex) {
@@ -440,7 +480,7 @@ fn Practice.begin_touch_up(edit self, patch: PatchIndex) {
   @touch_up = TouchUp { patch, miss_before: patch_miss(@wall.points, @marks, patch) }
   @later_marks = @marks[(patch + 1) * points_per_patch..]
   @marks.truncate(patch * points_per_patch)
-  (@stage, @patch, @moves, @settled_moves) = (:retry, patch, [], 0)
+  (@stage, @patch, @moves, @settled_moves, @stepped_back_from) = (:retry, patch, [], 0, none)
 }
 
 fn Practice.record_first_try(edit self) {

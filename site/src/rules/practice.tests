@@ -33,6 +33,18 @@ test "a perfect retry changes neither the level nor the next drill" {
   expect practice.wall == build_wall(7, :wren, 1, :drift(:right))
 }
 
+test "a first try that's taken back and mended changes neither the level nor the logbook" {
+  var practice = Practice(1)
+  practice.finish(each(50, 120))
+  first = copy practice
+  practice.apply(:undo)
+  expect practice.stage == :retry and practice.marks == first.marks and practice.patch == 5
+
+  practice.finish(0)
+  expect practice.stage == :later_look and practice.marks == practice.wall.points
+  expect practice.level == first.level and practice.logbook == first.logbook
+}
+
 test "nothing can be skipped, and no mark made out of reach" {
   var practice = Practice(1)
   practice.apply(each(Step.step_back, Step.retry, Step.next_wall(2), Step.undo, Step.go_to(1)))
@@ -113,6 +125,51 @@ test "Undo agrees with a model that copies her marks, all the way back" (deeds: 
 
     expect practice.marks == model.marks
   }
+}
+
+// She steps back, selects a patch, reloads and presses Undo.
+fn Practice.peek(edit self, selected: PatchIndex) {
+  @apply(:step_back)
+  expect @stage.is_stepped_back and @can_undo()
+  @apply(:go_to(selected))
+  self = json.decode<Practice>(json.encode(self))
+  @apply(:undo)
+}
+
+type MarkIndex = Int where 0 <= it < 18
+type Chore = move(MarkIndex, Spot) | undo | peek(PatchIndex)
+
+test "she carries on like someone who never stepped back" (
+  touched_up: PatchIndex?,
+  chores: List<Chore>,
+) {
+  var peeker = Practice { wall: sample_wall() }
+  peeker.finish(100)
+  peeker.apply(if touched_up is some(patch) { :touch_up(patch) } else { :retry })
+  for index in 0..18 { peeker.put(index, 0) }
+
+  var other = copy peeker
+  for chore in chores {
+    match chore {
+      :move(index, spot) => {
+        peeker.put(index, spot)
+        other.put(index, spot)
+      }
+      :undo => {
+        peeker.apply(:undo)
+        other.apply(:undo)
+      }
+      :peek(selected) => if peeker.can_step_back() { peeker.peek(selected) }
+    }
+
+    expect peeker == other
+  }
+}
+
+fn Practice.put(edit self, index: MarkIndex, spot: Spot) {
+  point = copy @wall.points[index]
+  @apply(:go_to(index / 3))
+  @apply(:mark(index, Point { ..point, x: point.x + spot }))
 }
 
 type InPatch = Int where 0 <= it < 3
