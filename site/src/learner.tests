@@ -35,6 +35,18 @@ pub fn step_back_missing(misses: [(Int, Int)], level: Int = 1) -> BrowserTab {
   tab
 }
 
+// Retries the sample wall, and places all 18 marks, which are exact apart from `misses`.
+pub fn retry_missing(misses: [(Int, Int)]) -> BrowserTab {
+  tab = step_back_with(_ => (150, 0))
+  tab.click("Retry this wall")
+  for i, mark in marks_missing(sample_wall(), misses) {
+    if i > 0 and i % 3 == 0 { tab.press("n") }
+    click_at(tab, mark.x, mark.y)
+  }
+
+  tab
+}
+
 pub fn saved_in(tab: BrowserTab) -> Practice {
   json.decode<Practice>(tab.stored(:local, "practice") else panic("nothing is saved"))
 }
@@ -65,8 +77,12 @@ pub fn click_at(tab: BrowserTab, x: Int, y: Int) {
 }
 
 pub fn drag_down(tab: BrowserTab, x: Int, y: Int, distance: Int) {
-  press_at(tab, x, y)
-  tab.point_at(css(".patch"), F64(x), F64(y + distance))
+  drag_to(tab, Point { x, y }, Point { x, y: y + distance })
+}
+
+pub fn drag_to(tab: BrowserTab, from: Point, to: Point) {
+  press_at(tab, from.x, from.y)
+  tab.point_at(css(".patch"), F64(to.x), F64(to.y))
   tab.pointer_up()
 }
 

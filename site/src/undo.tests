@@ -96,7 +96,7 @@ test "Undo moves no mark while the answer shows, and the next try has nothing to
 test "the manual's keys say what Undo does" {
   tab = open_sample()
   tab.click("Manual")
-  expect tab.is_visible("Undo your latest placing or move")
+  expect tab.is_visible("Undo your latest placing, move or Step Back")
 }
 
 // Just the fields that a save had before moves were kept, part way into a retry of wall 3.

@@ -42,5 +42,9 @@ pub view ManualDialog(drill: Weakness?, on.close) {
       "To move a mark, press M until the crosshairs are on it, use the arrows, and let go with Enter."
     </p>
     <shortcuts.Sheet commands={commands.all}/>
+    <p>
+      "Undoing a Step Back hides the answer and keeps your marks. "
+      "You’ve seen the answer by then, so a first try’s result stands, and you go on as a retry."
+    </p>
   </dialog.Dialog>
 }

@@ -36,6 +36,7 @@ pub view Verdict(practice: Practice) {
       </p>
     </div>
     <div class="row">
+      <button on.click={commands.undo()}><Icon name={icons.undo_2}/>"Undo"</button>
       <button on.click={retry()}>
         <Icon name={icons.rotate_ccw}/>"Retry this wall"
       </button>
