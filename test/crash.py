@@ -79,6 +79,13 @@ class Browser:
         while not self.texts(selector):
             time.sleep(0.1)
 
+    def reload(self):
+        self.run("document.querySelector('h1').remove()")  # This tells the old page from the new.
+        self.call("Page.reload")
+        self.wait_for("h1")
+        self.run("release()")
+        self.wait_for("#wall-title")
+
     def press(self, label):
         self.run("[...document.querySelectorAll('button')]"
                  f".find(it => it.textContent == {label!r}).click()")
@@ -135,6 +142,17 @@ def check_crashes(profile, url):
 
     with Browser(profile, url, early_keys="ps") as browser:
         browser.expect(".level b, .stamp, .result b", "Brush washer", "Retry", "0.0 cm")
+        for button in ["Undo", "Patch D", "Step Back"]:
+            browser.press(button)
+        browser.reload()
+        browser.press("Undo")
+        before = browser.saved()
+        time.sleep(GRACE)
+
+    with Browser(profile, url, early_keys="ps") as browser:
+        browser.expect(".stamp, .true-line, .patch .mark", "10", "11", "12")
+        assert browser.saved() == before and len(before["marks"]) == 18
+        browser.press("Step Back")
         browser.press("Patch B")
         browser.press("Touch up patch B")
         browser.type("ArrowLeft", "Enter", "ArrowUp", "Enter", "m", "ArrowDown", "Enter")

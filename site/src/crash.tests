@@ -1,7 +1,9 @@
 // A browser that's killed loses its latest writes to `:local`, and keeps its files. These tests act
 // that out, and slow/crash.py kills a real one.
 import test_tabs { BrowserTab, css, open_blank_tab, open_tab, wait }
-import ./learner { click_at, drag_down, open_sample, place_of, saved_in, selected_in, words_in }
+import ./learner {
+  click_at, drag_down, open_sample, place_of, retry_missing, saved_in, selected_in, words_in,
+}
 import ./rules/sample { marks_off_by, sample_wall }
 
 with test_tabs
@@ -68,6 +70,20 @@ test "a touch-up that a crash interrupts goes on, and can be undone just to its 
   tab.press("ctrl+z")
   expect tab.is_disabled("Undo") and selected_in(tab) == "B"
   expect saved_in(tab).marks == revealed[..3] and saved_in(tab).later_marks == revealed[6..]
+}
+
+test "a Step Back that's taken back after a reload stays so through a crash" {
+  set_time_limit(3m)
+  first = retry_missing([])
+  for button in ["Patch D", "Step Back"] { first.click(button) }
+  first.reload()
+  on_disk = texts_in(first)
+  first.click("Undo")
+
+  tab = crash(first, on_disk)
+  tab.visit("/")
+  expect selected_in(tab) == "D" and tab.has_text(css(".progress"), "18 of 18")
+  expect tab.count(css(".stamp, .true-line")) == 0 and saved_in(tab).marks == sample_wall().points
 }
 
 type Deed =

@@ -105,6 +105,19 @@ test "the design doesn't show on a full wall, or on a retry" {
   })
 }
 
+test "the design doesn't show once a Step Back is taken back" {
+  set_time_limit(3m)
+  expect_same_on_both(good_marks(18), tab => {
+    tab.click("Patch C")
+    before = drawing_in(tab)
+    for button in ["Step Back", "Undo"] { tab.click(button) }
+
+    // A class that's turned back on goes to the end of the list.
+    expect drawing_in(tab).map(line => line.replace("full open", "open full")) == before
+    before
+  })
+}
+
 test "neither the design nor her wiped marks show in a touch-up" {
   set_time_limit(3m)
   seen = [(sample_wall(), 9), (other_wall(), -80)].map(((wall, lean)) => {

@@ -42,6 +42,17 @@ test "Step Back in a stale tab doesn't hand in another wall" {
   expect saved_in(tab).stage == :first_try
 }
 
+test "Undo in a tab that still shows the answer doesn't take off a mark" {
+  var shown = practice_at(1, 18)
+  shown.apply(:step_back)
+  var newest = copy shown
+  newest.apply(:undo)
+
+  tab = open_stale(shown, newest)
+  tab.click("Undo")
+  expect saved_in(tab) == newest and tab.has_text(css(".progress"), "18 of 18")
+}
+
 type MarkCount = Int where 0 <= it <= 18
 type Progress = marked(MarkCount) | full | revealed | retrying | touching_up
 data Place { is_second_wall: Bool, progress: Progress }

@@ -1,5 +1,5 @@
 // Undo takes back a Step Back.
-import test_tabs { BrowserTab, css }
+import test_tabs { BrowserTab, css, open_tab }
 import ./learner {
   drag_down, drag_to, flagged_in, mark_patch, open_sample, place_of, retry_missing, saved_in,
   selected_in, step_back_missing, words_in,
@@ -124,5 +124,48 @@ test "a pass that's taken back still stands, and counts only once" {
     tab.press("s")
     expect verdict_in(tab) == ["Retry", "1.0 cm", "No strays."]
     expect words_in(tab, ".level b, .logbook li p") == ["Ladder holder", "Wall 1 1.0 cm, passed"]
+  }
+}
+
+test "either of two tabs can take back the other's Step Back" {
+  first = open_sample(marks: sample_wall().points)
+  second = open_tab("/")
+  for (stepper, undoer, patch) in [(first, second, "D"), (second, first, "B")] {
+    for button in ["Patch {patch}", "Step Back"] { stepper.click(button) }
+    undoer.click("Undo")
+    expect is_at_work(first, patch, 18) and is_at_work(second, patch, 18)
+  }
+}
+
+// Leaves the save as the page from before this wrote it, without the lift's place.
+fn forget_lift(tab: BrowserTab, patch: Int) {
+  (saved, field) = (tab.stored(:local, "practice") else "", ",\"stepped_back_from\":{patch}")
+  expect saved.contains(field)
+  tab.store(:local, "practice", saved.replace(field, ""))
+  tab.reload()
+}
+
+test "in an older save of a retry, the lift stays at the selected patch" {
+  set_time_limit(3m)
+  tab = retry_missing([(8, 600)])
+  tab.click("Step Back")
+  forget_lift(tab, 5)
+  tab.click("Undo")
+  expect is_at_work(tab, "C", 18)
+    and saved_in(tab).marks == marks_missing(sample_wall(), [(8, 600)])
+}
+
+test "in an older save of a touch-up, the lift goes to the patch that she touched up" {
+  set_time_limit(3m)
+  tab = step_back_missing([(8, 600)])
+  tab.click("Touch up patch C")
+  mark_patch(tab, 2)
+  drag_down(tab, 4500, 600, 100)
+  for button in ["Step Back", "Patch E"] { tab.click(button) }
+  forget_lift(tab, 2)
+
+  for y in [700, 600] {
+    tab.click("Undo")
+    expect is_at_work(tab, "C", 18) and place_of(tab, 7) == "translate(4500 {y})"
   }
 }
