@@ -65,3 +65,13 @@ test "a double click on Step Back doesn't start a touch-up" {
   tab.double_click("Step Back")
   expect saved_in(tab).stage == :first_look and tab.bounding_box("Touch up patch A").overlaps(spot)
 }
+
+test "a double click on Undo takes back the Step Back, and no mark" {
+  set_time_limit(3m)
+  tab = step_back_with(_ => (0, 0))
+  tab.resize(768, 1000)  // In this window, one Undo takes the other's place.
+  spot = tab.bounding_box("Undo")
+  tab.double_click("Undo")
+  expect saved_in(tab).stage == :retry and saved_in(tab).marks == sample_wall().points
+  expect tab.bounding_box("Undo").overlaps(spot)
+}

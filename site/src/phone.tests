@@ -1,5 +1,5 @@
 import test_tabs { BrowserTab, css, open_blank_tab, wait }
-import ./learner { open_sample, step_back_missing, step_back_with }
+import ./learner { open_sample, retry_missing, step_back_missing, step_back_with }
 
 with test_tabs
 
@@ -52,6 +52,19 @@ test "the answer doesn't scroll sideways, and a touch-up or a retry goes back to
     none => tab.press("t")
   }
 
+  expect_work_in_view(tab)
+}
+
+test "a double click on Step Back leaves the answer showing, and Undo goes back to the figures" {
+  set_time_limit(3m)
+  tab = on_phone(retry_missing([(8, 600)]))
+  tab.double_click("Step Back")
+  wait(3s)
+  expect tab.is_visible("Retry") and not tab.overflows_horizontally(css("html"))
+
+  tab.click("Your tip and next wall")
+  wait(2s)
+  if each(true, false) { tab.click("Undo") } else { tab.press("ctrl+z") }
   expect_work_in_view(tab)
 }
 
