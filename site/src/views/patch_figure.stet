@@ -66,7 +66,7 @@ pub view PatchFigure(seen: CloseUp, on.mark: Mark) {
   }
 
   fn press(event: PointerEvent) {
-    if event.button != 0 or seen.answer is not none { return }
+    if event.button != 0 or seen.answer is not none or presses.began_off_patch(event) { return }
     if @drag is some(drag) and drag.pointer != event.id { return }
     point = point_under(event) else return
     @keyed_point = none
@@ -93,6 +93,7 @@ pub view PatchFigure(seen: CloseUp, on.mark: Mark) {
   }
 
   fn release(event: PointerEvent) {
+    presses.note_patch_release(event)
     held = @drag else return
     if held.pointer != event.id { return }
     if held.point is some(point) { on.mark(Mark { index: held.index, point }) }

@@ -6,8 +6,15 @@ const longest_pause = 500.0
 const farthest_move = 24.0
 
 var last_release: PointerEvent? = none
+var last_patch_release_time: F64? = none
 
 pub fn note_release(event: PointerEvent) { @last_release = event }
+
+pub fn note_patch_release(event: PointerEvent) { @last_patch_release_time = event.time_stamp }
+
+pub fn began_off_patch(press: PointerEvent) -> Bool {
+  is_second_half(press) and @last_release?.time_stamp != @last_patch_release_time
+}
 
 pub fn is_second_half(press: PointerEvent) -> Bool {
   release = @last_release else return false
