@@ -82,12 +82,13 @@ pub proof fn the_design_does_not_show(a: Practice, b: Practice) {
 }
 
 // Two learners are at the same place in the same work, though their designs may be anywhere. The
-// answer opens at each one's own worst patch.
+// answer opens at each one's own worst patch, and Undo leaves it for the one that they both left.
 spec fn are_in_step(a: Practice, b: Practice) -> Bool {
   a.wall.scribbles == b.wall.scribbles
     and a.wall.patches == b.wall.patches
     and a.stage == b.stage
-    and (a.stage.is_stepped_back or a.patch == b.patch)
+    and a.stepped_back_from == b.stepped_back_from
+    and (a.stepped_back_from is not none or a.patch == b.patch)
     and a.marks == b.marks
     and a.moves == b.moves
     and a.settled_moves == b.settled_moves

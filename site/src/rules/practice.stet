@@ -416,7 +416,7 @@ pub fn Practice.move_under_way(self, index: Int) -> Move? {
 }
 
 fn Practice.move_mark(edit self, index: Int, point: Point) {
-  require 0 <= index < @marks.size and @is_in_patch(index)
+  require not @stage.is_stepped_back and 0 <= index < @marks.size and @is_in_patch(index)
 
   if @move_under_way(index) is some(move) {
     if point == move.from { @moves.pop() }

@@ -3,7 +3,9 @@ import ./practice { Practice, Step }
 import ./score { patch_miss }
 import ./wall { PatchIndex, point_count, points_per_patch }
 
-// She touches up a patch, and takes any steps at all, until the answer shows again.
+// She touches up a patch, and takes any steps at all, until she leaves its answer by Retry, Touch
+// up or Next wall. So she may step back, select other patches and take that back, any number of
+// times.
 pub fn a_touch_up_changes_only_its_patch(
   edit practice: Practice,
   patch: PatchIndex,
@@ -17,7 +19,7 @@ pub fn a_touch_up_changes_only_its_patch(
   for step in steps {
     invariant is_touch_up_of(practice, before, patch)
 
-    if practice.stage.is_stepped_back { break }
+    if practice.stage.is_stepped_back and step is :retry | :touch_up(_) | :next_wall(_) { break }
     practice.apply(step)
   }
 
@@ -36,7 +38,7 @@ spec fn is_touch_up_of(practice: Practice, before: Practice, patch: PatchIndex) 
     and practice.level == before.level
     and practice.logbook == before.logbook
     and practice.wall == before.wall
-    and practice.patch == patch
+    and (practice.stage.is_stepped_back or practice.patch == patch)
     and practice.marks[..from] == before.marks[..from]
     and later_marks == before.marks[to..]
     and practice.touch_up?.patch == patch
