@@ -71,6 +71,7 @@ pub fn a_look_at_the_answer_never_pays(edit practice: Practice, steps: [Step]) -
 
   before = copy practice
   for step in steps {
+    // The wall never becomes a first try again, and only a first try changes her record.
     invariant practice.stage != :first_try
     invariant practice.level == before.level and practice.logbook == before.logbook
 

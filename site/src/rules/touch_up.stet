@@ -17,6 +17,7 @@ pub fn a_touch_up_changes_only_its_patch(
   before = copy practice
   practice.apply(:touch_up(patch))
   for step in steps {
+    // This holds after every step, and not only at the end.
     invariant is_touch_up_of(practice, before, patch)
 
     if practice.stage.is_stepped_back and step is :retry | :touch_up(_) | :next_wall(_) { break }
