@@ -4,6 +4,7 @@ import test_tabs { BrowserTab, open_blank_tab }
 import ./learner { flagged_in, mark_patch, words_in }
 import ./rules/geometry { Point }
 import ./rules/mural { Motif }
+import ./rules/review { Weakness }
 import ./rules/sample { marks_missing, sample_wall }
 import ./rules/wall { Wall }
 
@@ -16,7 +17,7 @@ data EarlyEntry {
   motif: Motif,
   marks: List<Point>,
   average_miss: Int = 33,
-  weaknesses: List<Text> = [],
+  weaknesses: List<Weakness> = [],
 }
 
 data EarlySave is json.Json {
@@ -30,6 +31,12 @@ data EarlySave is json.Json {
   marks: List<Point>,
   moves: List<Text> = [],
   settled_moves: Int = 0,
+}
+
+// A tab that's still running that page saves the practice, and drops the fields that it doesn't know.
+pub fn save_from_early_tab(tab: BrowserTab) {
+  saved = tab.stored(:local, "practice") else panic("nothing is saved")
+  tab.store(:local, "practice", json.encode(json.decode<EarlySave>(saved)))
 }
 
 // Wall 1 has just passed, with mark 8 60 cm off.
