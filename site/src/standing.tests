@@ -1,6 +1,7 @@
 // What the heading and the verdict tell her about her level.
 import test_tabs
-import ./learner { step_back_missing, step_back_with, words_in }
+import ./learner { saved_in, step_back_missing, step_back_with, words_in }
+import ./rules/practice { Practice }
 import ./save_before_strays { save_from_early_tab }
 
 with test_tabs
@@ -32,4 +33,63 @@ test "a wall that a stray failed leaves her at level 1, after a tab from before 
   save_from_early_tab(tab)
   expect words_in(tab, ".outcome")
     == ["You stay at level 1. Pass a new wall at the first try to move on."]
+}
+
+type Marks = exact | one_stray | all_wide
+
+test "at any level, the verdict promises only what she has earned, whichever tab saved it" {
+  set_time_limit(3m)
+  (level, marks, is_saved_early) =
+    (each(1..8), each(Marks.exact, :one_stray, :all_wide), each(false, true))
+  tab = match marks {
+    :exact => step_back_missing([], level: level)
+    :one_stray => step_back_missing([(18, 300)], level: level)
+    :all_wide => step_back_with(_ => (91, 0), level: level)
+  }
+
+  if is_saved_early { save_from_early_tab(tab) }
+
+  (told, has_passed) = (words_in(tab, ".outcome")[0], marks == :exact)
+  expect told.contains("go up to level {level + 1}") == (has_passed and level < 7)
+  expect told.contains("hire the lift") == (has_passed and level == 7)
+  expect told.contains("stay at level {level}") == not has_passed
+  expect told.contains("move on") == (not has_passed and level < 7)
+  expect told.contains("top level") == (level == 7)
+}
+
+// Finishes the wall with exact marks, and says whether that took her up a level.
+fn could_go_up(practice: Practice) -> Bool {
+  var finished = copy practice
+  for i, point in practice.wall.points {
+    finished.apply(:go_to(i / 3))
+    finished.apply(:mark(i, point))
+  }
+
+  finished.apply(:step_back)
+  finished.level > practice.level
+}
+
+table Deed  | button: Str {
+  step_back | "Step Back"
+  undo      | "Undo"
+  retry     | "Retry this wall"
+  touch_up  | "Touch up patch A"
+  next_wall | "Next wall"
+}
+
+type Deeds = List<Deed> where it.size <= 5
+
+test "while she marks, the heading says how to pass just if she can, and else warns her" (
+  deeds: Deeds,
+) {
+  set_time_limit(3m)
+  tab = step_back_with(_ => (0, 0))
+  for deed in deeds {
+    if not tab.is_visible(deed.button) or tab.is_disabled(deed.button) { continue }
+    tab.click(deed.button)
+    if saved_in(tab).stage.is_stepped_back { continue }
+
+    (heading, counts) = (words_in(tab, ".brief")[0], could_go_up(saved_in(tab)))
+    expect heading.contains("To pass") == counts and heading.contains("doesn’t count") != counts
+  }
 }
