@@ -1,5 +1,7 @@
+import json
 import test_tabs { BrowserTab, css, open_blank_tab, wait }
-import ./learner { open_sample, retry_missing, step_back_missing, step_back_with }
+import ./learner { open_sample, retry_missing, saved_in, step_back_missing, step_back_with }
+import ./rules/geometry { Point }
 
 with test_tabs
 
@@ -36,6 +38,25 @@ test "they fit on a twins drill, and under the longest heading" {
   )
   tab.click("Next wall")
   expect tab.has_text(css(".brief"), if is_twins { "twins" } else { "high and to the right" })
+  expect_work_in_view(tab)
+}
+
+test "they fit under the longest heading when it warns that the try doesn't count" {
+  set_time_limit(3m)
+  first = step_back_with(_ => (90, -90))
+  first.click("Next wall")
+  var practice = saved_in(first)
+  for i, point in copy practice.wall.points {
+    practice.apply(:go_to(i / 3))
+    practice.apply(:mark(i, Point { ..point, x: point.x + 80 }))
+  }
+
+  first.store(:local, "practice", json.encode(practice))
+  first.click("Step Back")
+  tab = on_phone(first)
+  tab.click("Undo")
+  expect tab.has_text(css(".brief"), "high and to the right, with points")
+  expect tab.has_text(css(".brief"), "doesn’t count")
   expect_work_in_view(tab)
 }
 

@@ -33,7 +33,8 @@ data EarlySave is json.Json {
   settled_moves: Int = 0,
 }
 
-// A tab that's still running that page saves the practice, and drops the fields that it doesn't know.
+// A tab that's still running that page saves the practice, and drops the fields that it doesn't
+// know.
 pub fn save_from_early_tab(tab: BrowserTab) {
   saved = tab.stored(:local, "practice") else panic("nothing is saved")
   tab.store(:local, "practice", json.encode(json.decode<EarlySave>(saved)))

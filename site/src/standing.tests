@@ -25,7 +25,8 @@ test "the next wall's heading says what it takes to pass again" {
 
 test "failing at level 7 leaves her at the top level, with nowhere to move on to" {
   tab = step_back_with(_ => (50, 0), level: 7)
-  expect words_in(tab, ".stamp, .outcome") == ["Not yet", "You stay at level 7, the top level."]
+  expect words_in(tab, ".stamp, .outcome")
+    == ["Not yet", "You stay at level 7. It’s the top level."]
 }
 
 test "a wall that a stray failed leaves her at level 1, after a tab from before strays saves it" {

@@ -9,6 +9,7 @@
 hgroup { flex: 1 1 20rem }
 h2 { margin: 0; font-size: 1.25rem; outline: none }
 hgroup p { margin: 0 }
+.uncounted { color: var(--marked) }
 
 /* A flag sits on its tab's corner, so the tabs stay where they are as it comes and goes. */
 .heading :global([role="tablist"]) { overflow: visible }

@@ -20,11 +20,7 @@ pub view Figures(practice: Practice) {
       <h2 id="wall-title" tabindex="-1">
         "Wall {practice.wall_number}: the {practice.wall.motif.design.name}"
       </h2>
-      <p class="muted brief">
-        {describe_drill(practice.drill)}
-        " To pass, average within {centimeters(standard_at(practice.wall_level).tolerance)},"
-        " with no mark over {centimeters(stray_limit(practice.wall_level))} off."
-      </p>
+      <p class="muted brief">{describe_drill(practice.drill)}" "<Limits practice={practice}/></p>
     </hgroup>
     <span class="eyebrow" aria-hidden="true">"Patch"</span>
     <tabs.Tabs
@@ -69,4 +65,15 @@ pub view Figures(practice: Practice) {
       />
     </figure>
   </tabs.Panel>
+}
+
+view Limits(practice: Practice) {
+  average = centimeters(standard_at(practice.wall_level).tolerance)
+  worst = centimeters(stray_limit(practice.wall_level))
+  if practice.stage is :first_try | :first_look {
+    "To pass, average within {average}, with no mark over {worst} off."
+  } else {
+    <span class="uncounted">"This doesn’t count toward your level."</span>
+    " Limits: {average} average, {worst} a mark."
+  }
 }

@@ -1,6 +1,6 @@
 // What's under the figures once she has stepped back: the result, and what it means for her level.
 import icons { Icon }
-import ../rules/levels { is_within_tolerance, standard_at }
+import ../rules/levels { is_within_tolerance, standard_at, top_level }
 import ../rules/practice { Practice, TouchUp }
 import ../rules/score { average_miss, patch_miss }
 import ../session
@@ -87,9 +87,12 @@ fn outcome(practice: Practice, has_passed: Bool) -> Text {
     "You’d already seen the answer, so this doesn’t count toward your level."
   } else if practice.level > practice.wall_level {
     "You go up to level {practice.level}, {standard_at(practice.level).title}."
-  } else if has_passed {
+  } else if practice.level < top_level {
+    "You stay at level {practice.level}. Pass a new wall at the first try to move on."
+  } else if has_passed and practice.shown_strays().is_empty() {
+    // The strays are checked too, since an older tab's save can make a failed wall read as passed.
     "That’s the top level’s standard. Go and hire the lift."
   } else {
-    "You stay at level {practice.level}. Pass a new wall at the first try to move on."
+    "You stay at level {top_level}. It’s the top level."
   }
 }
