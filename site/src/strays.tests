@@ -1,4 +1,4 @@
-import test_tabs { css }
+import test_tabs { BrowserTab, css }
 import ./learner {
   flagged_in, open_sample, selected_in, step_back_missing, step_back_with, words_in,
 }
@@ -90,6 +90,51 @@ test "two marks that have changed places each name the other's point" {
     "Mark 1 in patch A is 128.1 cm off. It’s on point 3.",
     "Mark 3 in patch A is 128.1 cm off. It’s on point 1.",
   ]
+}
+
+// Marks 2 and 3 are on each other's points, and point 3 is in the open. The rest are `lean` off.
+fn step_back_swapped(lean: Int) -> BrowserTab {
+  step_back_with(i => match i {
+    1 => (500, 400)
+    2 => (-500, -400)
+    else => (lean, 0)
+  })
+}
+
+const swapped_strays: List<Text> = [
+  "Mark 2 in patch A is 64.0 cm off. It’s on point 3.",
+  "Mark 3 in patch A is 64.0 cm off. It’s on point 2.",
+]
+
+test "two marks that have changed places fail the wall, but aren't called getting lost" {
+  tab = step_back_swapped(0)
+  expect words_in(tab, ".stamp, .result b, .logbook li")
+    == ["Not yet", "7.1 cm", "Wall 1 7.1 cm, 2 strays No pattern"]
+  expect words_in(tab, ".findings li:not(.muted)")
+    == swapped_strays + ["No pattern. No drift, mix-up or empty stretch stands out on this wall."]
+
+  tab.click("Next wall")
+  expect tab.has_text(css(".brief"), "A mixed wall")
+}
+
+test "beside two marks that have changed places, a drift is only a drift" {
+  expect words_in(step_back_swapped(60), ".findings li:not(.muted)")
+    == swapped_strays + ["You drift. Your marks tend to land to the right, by about 6.0 cm."]
+}
+
+test "a stray in the open that's on no other point is still getting lost" {
+  expect words_in(step_back_missing([(3, 300)]), ".findings li:not(.muted)") == [
+    "Mark 3 in patch A is 30.0 cm off.",
+    "You got lost in empty stretches. Leaving out any drift or mix-up, you were 10.0 cm off in the open, and 0.0 cm off beside a scribble.",
+  ]
+}
+
+test "an entry that called two swapped marks getting lost keeps its weakness" {
+  tab = step_back_swapped(0)
+  saved = tab.stored(:local, "practice") else panic("nothing is saved")
+  tab.store(:local, "practice", saved.replace(`"weaknesses":[]`, `"weaknesses":["gaps"]`))
+  tab.click("Next wall")
+  expect words_in(tab, ".logbook small") == ["Empty stretches"]
 }
 
 test "Step Back selects the patch with the largest miss, stray or not, or the first of them" {
