@@ -68,7 +68,7 @@ fn answer_for(practice: Practice, from: Int, to: Int) -> Answer {
     true_line: wall.motif.through(wall.points).outline,
     marked_line: wall.motif.through(practice.marks).outline,
     points: wall.points[from..to],
-    misses: review_marks(wall, practice.marks).misses[from..to],
+    misses: review_marks(wall, practice.marks, practice.wall_level).misses[from..to],
     strays: practice.shown_strays().filter(it => practice.is_in_patch(it.index)),
   }
 }

@@ -1,7 +1,7 @@
 import random
 import ./builder { build_wall }
 import ./designs { Design }
-import ./levels { Level }
+import ./levels { Level, standard_at }
 import ./review { review_marks, weakness_of }
 import ./wall { Wall }
 
@@ -57,7 +57,7 @@ test "a drill has more of its own difficulty than a mixed wall" (
 }
 
 // Each patch has a look-alike to go wrong by, and that one slip alone is noticed.
-fn expect_twins_in_every_patch(wall: Wall) {
+fn expect_twins_in_every_patch(wall: Wall, level: Level) {
   for patch in 0..6 {
     twinned = List.filled_by(3, i => 3 * patch + i).filter(i => decoy_of(wall, i) is not none)
     expect not twinned.is_empty()
@@ -65,17 +65,17 @@ fn expect_twins_in_every_patch(wall: Wall) {
     for index in twinned {
       var marks = wall.points
       marks[index] = decoy_of(wall, index) else panic("it has a twin")
-      expect review_marks(wall, marks).findings.map(weakness_of) == [:twins]
+      expect review_marks(wall, marks, level).findings.map(weakness_of) == [:twins]
     }
   }
 }
 
 test "a twins drill has twins in every patch" (seed: u32, design: Design, level: Level) {
-  expect_twins_in_every_patch(build_wall(seed, design, level, :twins))
+  expect_twins_in_every_patch(build_wall(seed, design, level, :twins), level)
 }
 
 test "a twins drill is sprayed again if both pairs that didn't fit were one patch's" {
-  expect_twins_in_every_patch(build_wall(8300, :goldfish, 1, :twins))
+  expect_twins_in_every_patch(build_wall(8300, :goldfish, 1, :twins), 1)
 }
 
 test "a learner who has one habit and a slight wobble is told of just that habit" (
@@ -98,7 +98,7 @@ test "a learner who has one habit and a slight wobble is told of just that habit
     marks.push(aim?.moved(wobble) else panic("a mark is off the wall"))
   }
 
-  expect review_marks(wall, marks).findings.map(weakness_of) == [habit]
+  expect review_marks(wall, marks, level).findings.map(weakness_of) == [habit]
 }
 
 test "on a twins drill, a learner who takes every twin and is lost in the open is told of both" (
@@ -113,7 +113,7 @@ test "on a twins drill, a learner who takes every twin and is lost in the open i
     marks.push(if wall.is_empty_at(point) { lost } else { decoy_of(wall, i) else point })
   }
 
-  expect review_marks(wall, marks).findings.map(weakness_of) == [:twins, :gaps]
+  expect review_marks(wall, marks, level).findings.map(weakness_of) == [:twins, :gaps]
 }
 
 test "a mark that's measured from a twin is traced to that pair" (
@@ -124,7 +124,7 @@ test "a mark that's measured from a twin is traced to that pair" (
 ) {
   wall = build_wall(seed, design, level, drill)
   marks = List.filled_by(18, i => decoy_of(wall, i) else wall.points[i])
-  for miss in review_marks(wall, marks).misses {
+  for miss in review_marks(wall, marks, level).misses {
     traced = match miss.cause {
       :mixed_up(pair) => pair.meant.center.offset_to(pair.used.center)
       else => Offset {}
@@ -167,5 +167,47 @@ test "a learner who has any mix of habits is told of just those, on any drill" (
   }
 
   if lean is not none { habits.add(:drift(way)) }
-  expect Set.of(review_marks(wall, marks).findings.map(weakness_of)) == habits
+  expect Set.of(review_marks(wall, marks, level).findings.map(weakness_of)) == habits
+}
+
+// Puts the mark at `index` anywhere within the allowance of another point of its patch. Returns
+// none if it wouldn't be a stray there.
+fn on_other_point(wall: Wall, index: Int, level: Level, edit rng: random.Rng) -> Point? {
+  allowance = standard_at(level).tolerance
+  other = wall.points[index / 3 * 3 + (index + 1 + rng.below(2)) % 3]
+  mark = try other.moved(Direction.all[rng.below(8)].times(rng.between(0, allowance)))
+  is_near = other.distance_to(mark) <= allowance
+  if is_near and wall.points[index].distance_to(mark) > 3 * allowance { mark } else { none }
+}
+
+type MarkIndex = Int where 0 <= it < 18
+
+test "strays on other points show no weakness, and change no figure by where they are" (
+  seed: u32,
+  design: Design,
+  level: Level,
+  drill: Weakness?,
+  misplaced: List<MarkIndex>,
+  is_rest_exact: Bool,
+) {
+  wall = build_wall(seed, design, level, drill)
+  var rng = random.new(seed), marks = copy wall.points
+  if not is_rest_exact {
+    for i, point in wall.points {
+      aim = if rng.chance(0.5) { decoy_of(wall, i) else point } else { point }
+      slip = Offset { x: rng.between(30, 70), y: if wall.is_empty_at(point) { 150 } else { 0 } }
+      marks[i] = aim.moved(slip) else aim
+    }
+  }
+
+  var others = copy marks
+  for index in misplaced {
+    one = on_other_point(wall, index, level, edit rng) else continue
+    another = on_other_point(wall, index, level, edit rng) else continue
+    (marks[index], others[index]) = (one, another)
+  }
+
+  findings = review_marks(wall, marks, level).findings
+  expect findings == review_marks(wall, others, level).findings
+  if is_rest_exact { expect findings == [] }
 }

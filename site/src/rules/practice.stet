@@ -394,7 +394,7 @@ spec fn Practice.is_recorded_by(self, entry: Entry) -> Bool {
     and entry.motif == @wall.motif
     and entry.marks == @marks
     and entry.average_miss == average_miss(@wall.points, @marks)
-    and entry.weaknesses == review_marks(@wall, @marks).findings.map(weakness_of)
+    and entry.weaknesses == review_marks(@wall, @marks, @wall_level).findings.map(weakness_of)
     and entry.strays == find_strays(@wall.points, @marks, @wall_level).size
     and entry.has_passed() == @is_good_enough()
 }
@@ -492,7 +492,7 @@ fn Practice.record_first_try(edit self) {
     motif: @wall.motif,
     marks: @marks,
     average_miss: average_miss(@wall.points, @marks),
-    weaknesses: review_marks(@wall, @marks).findings.map(weakness_of),
+    weaknesses: review_marks(@wall, @marks, @wall_level).findings.map(weakness_of),
     strays: find_strays(@wall.points, @marks, @wall_level).size,
     allows_strays: false,
   }

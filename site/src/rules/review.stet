@@ -1,6 +1,8 @@
 // Looks for a pattern in a finished wall's misses. Lengths are in millimeters.
 import ./geometry { Direction, Offset, Point }
 import ./glyphs { Glyph }
+import ./levels { Level }
+import ./strays { is_on_other_point }
 import ./wall { Scribble, Wall, empty_distance, point_count, points_per_patch }
 
 // A mark was measured from a twin if it's this close to where the twin would have put it.
@@ -44,7 +46,7 @@ fn Miss.slip(self) -> Offset {
 // There's a miss for each point. The finding that cost the most distance is first.
 pub data Review { misses: List<Miss>, findings: List<Finding> }
 
-pub fn review_marks(wall: Wall, marks: [Point]) -> Review {
+pub fn review_marks(wall: Wall, marks: [Point], level: Level) -> Review {
   require marks.size == wall.points.size
 
   // Each miss is the way from a point to its own mark, and is in the open just if that point is.
@@ -58,6 +60,21 @@ pub fn review_marks(wall: Wall, marks: [Point]) -> Review {
 
   // She's only called lost if a mark in the open really was 8 cm off, and as far off as she's told.
   claim every finding in result.findings { is_fair_about_gaps(finding, result.misses) }
+
+  // A stray on another point is never why she's called lost, or said to have used a look-alike.
+  claim every finding in result.findings {
+    if finding is :gaps(told, _) {
+      any i, miss in result.misses {
+        miss.cause is :in_gap
+          and miss.offset.length() >= told
+          and not is_on_other_point(wall.points, i, marks[i], level)
+      }
+    }
+  }
+
+  claim every i, miss in result.misses {
+    if miss.cause is :mixed_up(_) { not is_on_other_point(wall.points, i, marks[i], level) }
+  }
 
   // A drift can carry a mark to a twin or away from one, so the causes depend on the drift, just as
   // it depends on them. A guess at it breaks the circle.

@@ -2,7 +2,7 @@ import random
 import ./sample { is_gap, marks_off_by, sample_wall, twinned_wall }
 
 fn findings_with(error: fn(Int) -> (Int, Int)) -> List<Finding> {
-  review_marks(sample_wall(), marks_off_by(sample_wall(), error)).findings
+  review_marks(sample_wall(), marks_off_by(sample_wall(), error), 1).findings
 }
 
 test "exact marks, or a lean that's too small to matter, show no habit" {
@@ -61,7 +61,7 @@ test "misses in the open count from 8 cm, and from twice the others" {
 // On the twinned wall, with the marks in the open this far to the left of their points.
 fn findings_among_twins(open_miss: Int, error: fn(Int) -> (Int, Int)) -> List<Finding> {
   marks = marks_off_by(twinned_wall(), i => if is_gap(i) { (-open_miss, 0) } else { error(i) })
-  review_marks(twinned_wall(), marks).findings
+  review_marks(twinned_wall(), marks, 1).findings
 }
 
 test "misses in the open are noticed when every other mark went to a twin" {
@@ -112,7 +112,7 @@ test "a look-alike that's out of her reach isn't blamed for a wild mark" {
   var wall = sample_wall()
   wall.scribbles.push(Scribble { glyph: :star, center: Point { x: 1000, y: 60 }, radius: 120 })
   marks = marks_off_by(wall, i => if i == 1 { (0, -790) } else { (0, 0) })
-  expect review_marks(wall, marks).findings == []
+  expect review_marks(wall, marks, 1).findings == []
 }
 
 test "of two pairs of look-alikes, the one that fits her mark better is named" {
@@ -122,7 +122,7 @@ test "of two pairs of look-alikes, the one that fits her mark better is named" {
   }
 
   marks = marks_off_by(wall, i => if i == 3 { (600, 0) } else { (0, 0) })
-  expect review_marks(wall, marks).findings == [:twins(1, :zigzag)]
+  expect review_marks(wall, marks, 1).findings == [:twins(1, :zigzag)]
 }
 
 test "exact marks in the open aren't lost, though the others drift" {

@@ -11,6 +11,15 @@ pub spec fn is_stray(point: Point, mark: Point, level: Level) -> Bool {
   point.distance_to(mark) > 3 * standard_at(level).tolerance
 }
 
+// A stray that found the spot of another point of its patch.
+pub spec fn is_on_other_point(points: [Point], index: Int, mark: Point, level: Level) -> Bool {
+  is_stray(points[index], mark, level)
+    and any other in 0..point_count {
+      other / points_per_patch == index / points_per_patch
+        and points[other].distance_to(mark) <= standard_at(level).tolerance
+    }
+}
+
 // They're in the order of their marks.
 pub fn find_strays(points: [Point], marks: [Point], level: Level) -> List<Stray> {
   require points.size == point_count and marks.size == point_count

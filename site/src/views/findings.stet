@@ -8,7 +8,7 @@ import ./grouping { Grouping }
 import ./words { centimeters, patch_letter }
 
 pub view Findings(practice: Practice) {
-  live review = review_marks(practice.wall, practice.marks)
+  live review = review_marks(practice.wall, practice.marks, practice.wall_level)
 
   <section class="findings">
     <h2>"What your marks show"</h2>
