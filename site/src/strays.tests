@@ -112,6 +112,8 @@ test "two marks that have changed places fail the wall, but aren't called gettin
     == ["Not yet", "7.1 cm", "Wall 1 7.1 cm, 2 strays No pattern"]
   expect words_in(tab, ".findings li:not(.muted)")
     == swapped_strays + ["No pattern. No drift, mix-up or empty stretch stands out on this wall."]
+  expect tab.count(css(".shot.misplaced")) == 2 and tab.is_visible("Wrong point")
+  expect tab.count(css(".shot")) == 18 and tab.count(css(".clearing")) == 0
 
   tab.click("Next wall")
   expect tab.has_text(css(".brief"), "A mixed wall")

@@ -3,6 +3,7 @@ import ./builder { build_wall }
 import ./designs { Design }
 import ./levels { Level, standard_at }
 import ./review { review_marks, weakness_of }
+import ./strays { point_taken_for }
 import ./wall { Wall }
 
 // Where a point's mark would go if it were measured from a look-alike in the same patch.
@@ -160,7 +161,9 @@ test "a learner who has any mix of habits is told of just those, on any drill" (
 
     if rng.below(4) < twins_taken and decoy_of(wall, i)?.moved(slip) is some(mark) {
       marks.push(mark)
-      habits.add(:twins)
+
+      // A drift can carry it on to another point, where it's left out.
+      if point_taken_for(wall.points, i, mark, level) is none { habits.add(:twins) }
     } else {
       marks.push(point.moved(slip) else panic("a mark is off the wall"))
     }

@@ -2,7 +2,7 @@
 import ./geometry { Direction, Offset, Point }
 import ./glyphs { Glyph }
 import ./levels { Level }
-import ./strays { is_on_other_point }
+import ./strays { is_misplaced, is_on_other_point }
 import ./wall { Scribble, Wall, empty_distance, point_count, points_per_patch }
 
 // A mark was measured from a twin if it's this close to where the twin would have put it.
@@ -34,9 +34,12 @@ pub data MixUp { meant: Scribble, used: Scribble }
 // The part of a miss that the mix-up doesn't account for.
 fn MixUp.rest_of(self, miss: Offset) -> Offset { miss.minus(@meant.center.offset_to(@used.center)) }
 
-pub type Cause = mixed_up(MixUp) | in_gap | plain
+// A mark is `misplaced` if it's a stray on another point of its patch. No finding goes by those.
+pub type Cause = mixed_up(MixUp) | in_gap | plain | misplaced
 
 pub data Miss { offset: Offset, cause: Cause }
+
+fn Miss.is_by_scribble(self) -> Bool { @cause is :plain | :mixed_up(_) }
 
 // How far her hand was off, from whichever scribble she measured.
 fn Miss.slip(self) -> Offset {
@@ -49,9 +52,10 @@ pub data Review { misses: List<Miss>, findings: List<Finding> }
 pub fn review_marks(wall: Wall, marks: [Point], level: Level) -> Review {
   require marks.size == wall.points.size
 
-  // Each miss is the way from a point to its own mark, and is in the open just if that point is.
+  // Each miss is the way from a point to its own mark. It's misplaced just if it's a stray on
+  // another point, and otherwise it's in the open just if its own point is.
   claim result.misses.size == marks.size
-  claim every i, miss in result.misses { is_miss_of(miss, wall, wall.points[i], marks[i]) }
+  claim every i, miss in result.misses { is_miss_of(miss, wall, i, marks[i], level) }
 
   // She's only said to have used a look-alike that she could see from the lift.
   claim every i, miss in result.misses {
@@ -78,13 +82,14 @@ pub fn review_marks(wall: Wall, marks: [Point], level: Level) -> Review {
 
   // A drift can carry a mark to a twin or away from one, so the causes depend on the drift, just as
   // it depends on them. A guess at it breaks the circle.
-  guess = guess_lean(wall, marks)
-  drift = find_drift(List.filled_by(marks.size, i => miss_of(wall, i, marks[i], guess)))
-  misses = List.filled_by(marks.size, i => miss_of(wall, i, marks[i], drift else Offset {}))
+  guess = guess_lean(wall, marks, level)
+  drift = find_drift(List.filled_by(marks.size, i => miss_of(wall, i, marks[i], level, guess)))
+  misses = List.filled_by(marks.size, i => miss_of(wall, i, marks[i], level, drift else Offset {}))
 
   var costed = List<(Finding, Int)>()
   if drift is some(lean) {
-    costed.push((:drift(lean), lean.length() * misses.count(miss => agrees(miss.slip(), lean))))
+    leaning = misses.count(miss => miss.cause is not :misplaced and agrees(miss.slip(), lean))
+    costed.push((:drift(lean), lean.length() * leaning))
   }
 
   if find_twins(misses) is some(found) { costed.push(found) }
@@ -94,8 +99,12 @@ pub fn review_marks(wall: Wall, marks: [Point], level: Level) -> Review {
   Review { misses, findings: costed.map(found => found.0) }
 }
 
-spec fn is_miss_of(miss: Miss, wall: Wall, point: Point, mark: Point) -> Bool {
-  miss.offset == point.offset_to(mark) and (miss.cause is :in_gap) == wall.is_empty_at(point)
+spec fn is_miss_of(miss: Miss, wall: Wall, index: Int, mark: Point, level: Level) -> Bool {
+  0 <= index < point_count
+    and miss.offset == wall.points[index].offset_to(mark)
+    and (miss.cause is :misplaced) == is_on_other_point(wall.points, index, mark, level)
+    and (miss.cause is :misplaced
+      or (miss.cause is :in_gap) == wall.is_empty_at(wall.points[index]))
 }
 
 spec fn could_happen(mix_up: MixUp, wall: Wall, index: Int) -> Bool {
@@ -114,13 +123,14 @@ spec fn is_fair_about_gaps(finding: Finding, misses: [Miss]) -> Bool {
   told >= 80 and misses.any(miss => miss.cause is :in_gap and miss.offset.length() >= told)
 }
 
-fn miss_of(wall: Wall, index: Int, mark: Point, drift: Offset) -> Miss {
+fn miss_of(wall: Wall, index: Int, mark: Point, level: Level, drift: Offset) -> Miss {
   require 0 <= index < point_count
-  claim is_miss_of(result, wall, wall.points[index], mark)
+  claim is_miss_of(result, wall, index, mark, level)
   claim if result.cause is :mixed_up(mix_up) { could_happen(mix_up, wall, index) }
 
   point = wall.points[index]
   offset = point.offset_to(mark)
+  if is_misplaced(wall.points, index, mark, level) { return Miss { offset, cause: :misplaced } }
   if wall.is_empty_at(point) { return Miss { offset, cause: :in_gap } }
   if length_without(drift, offset) <= twin_slack { return Miss { offset, cause: :plain } }
 
@@ -155,10 +165,10 @@ fn possible_mix_ups(wall: Wall, index: Int) -> List<MixUp> {
 
 // Each mark has a slip for every scribble that it might have been measured from. This returns the
 // slip that the marks come nearest to having in common, and in a tie the shortest.
-fn guess_lean(wall: Wall, marks: [Point]) -> Offset {
+fn guess_lean(wall: Wall, marks: [Point], level: Level) -> Offset {
   var choices = List<List<Offset>>()
   for i, point in wall.points {
-    if wall.is_empty_at(point) { continue }
+    if wall.is_empty_at(point) or is_misplaced(wall.points, i, marks[i], level) { continue }
     offset = point.offset_to(marks[i])
     choices.push([offset] + possible_mix_ups(wall, i).map(mix_up => mix_up.rest_of(offset)))
   }
@@ -179,11 +189,11 @@ fn misfit(guess: Offset, slips: [Offset]) -> Int {
 // How her hand does beside the scribbles. On a twins drill, mix-ups can leave few other marks or
 // none, and then they count too.
 fn usual_slips(misses: [Miss]) -> List<Offset> {
-  claim if misses.any(miss => miss.cause is not :in_gap) { not result.is_empty() }
+  claim if misses.any(miss => miss.is_by_scribble()) { not result.is_empty() }
 
   plain = misses.filter(miss => miss.cause is :plain)
   if plain.size >= least_witnesses { return plain.map(miss => miss.offset) }
-  misses.filter(miss => miss.cause is not :in_gap).map(miss => miss.slip())
+  misses.filter(miss => miss.is_by_scribble()).map(miss => miss.slip())
 }
 
 // This goes by the median, so that a few wild marks can neither fake a drift nor hide one.
@@ -213,11 +223,12 @@ fn find_gaps(misses: [Miss], drift: Offset) -> (Finding, Int)? {
       :in_gap => miss.offset.length() >= 200 and miss.offset.minus(drift).length() >= 200
       :plain | :mixed_up(_) =>
         miss.slip().length() <= 100 or miss.slip().minus(drift).length() <= 100
+      :misplaced => true
     }
   }
 
-  spec has_both_kinds =
-    misses.any(miss => miss.cause is :in_gap) and misses.any(miss => miss.cause is not :in_gap)
+  spec has_both_kinds = misses.any(miss => miss.cause is :in_gap)
+    and misses.any(miss => miss.cause is :plain | :mixed_up(_))
   claim if has_both_kinds and is_lost_in_the_open { result is some((:gaps(_, _), _)) }
   claim if result is some((finding, _)) { is_fair_about_gaps(finding, misses) }
 

@@ -108,6 +108,18 @@ test "a hand that only wobbles is seldom told that it has a habit" {
   expect false_alarms <= 30
 }
 
+test "a mark is left out only if it's a stray, and within the allowance of another point" {
+  // Point 2 is in the open, and point 1 is 500 to the left of it and 400 above.
+  expect findings_with(i => if i == 2 { (-590, -400) } else { (0, 0) }) == []
+  expect findings_with(i => if i == 2 { (-591, -400) } else { (0, 0) }) == [:gaps(238, 0)]
+
+  var wall = sample_wall()
+  wall.points[1] = Point { x: 1230, y: 1400 }
+  marks = marks_off_by(wall, i => if is_gap(i) { (-270, 0) } else { (0, 0) })
+  expect review_marks(wall, marks, 1).misses[2].cause == :in_gap
+  expect review_marks(wall, marks, 2).misses[2].cause == :misplaced
+}
+
 test "a look-alike that's out of her reach isn't blamed for a wild mark" {
   var wall = sample_wall()
   wall.scribbles.push(Scribble { glyph: :star, center: Point { x: 1000, y: 60 }, radius: 120 })

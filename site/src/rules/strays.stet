@@ -44,6 +44,15 @@ pub fn worst_three(strays: [Stray]) -> List<Stray> {
   strays.sorted_by(stray => -stray.miss)[..min(3, strays.size)]
 }
 
+// She found the right spot for another mark, so this one says nothing about her weaknesses.
+pub fn is_misplaced(points: [Point], index: Int, mark: Point, level: Level) -> Bool {
+  require points.size == point_count and 0 <= index < point_count
+  claim result == is_on_other_point(points, index, mark, level)
+
+  points[index].distance_to(mark) > stray_limit(level)
+    and point_taken_for(points, index, mark, level) is not none
+}
+
 // The nearest other point of its patch, if the mark at `index` is within the allowance of one.
 pub fn point_taken_for(points: [Point], index: Int, mark: Point, level: Level) -> Int? {
   first = index - index % points_per_patch

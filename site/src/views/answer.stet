@@ -15,7 +15,7 @@ pub view AnswerOverlay(answer: Answer, marks: List<Point>, first_index: Int, pat
     match miss.cause {
       :mixed_up(mix_up) => <Twins mix_up={mix_up} patch={patch}/>
       :in_gap => <Clearing point={point} patch={patch}/>
-      :plain => {}
+      :plain | :misplaced => {}
     }
     if is_stray { <StrayRing mark={mark} radius={60}/> }
     <line x1={point.x} y1={point.y} x2={mark.x} y2={mark.y}/>

@@ -10,6 +10,7 @@ circle { fill: var(--fill); stroke: var(--edge) }
 .beside { --fill: var(--marked); --edge: white }
 .in-gap { --fill: white; --edge: var(--marked) }
 .mixed-up { --fill: #f2b632; --edge: var(--ink) }
+.misplaced { --fill: var(--muted-foreground); --edge: white }
 
 figcaption { display: grid; grid-template-columns: 1fr 1fr; font-size: 0.78rem }
 

@@ -11,6 +11,7 @@ table class_for(cause: Cause) -> Literal {
   :mixed_up(_) => "mixed-up"
   :in_gap      => "in-gap"
   :plain       => "beside"
+  :misplaced   => "misplaced"
 }
 
 // The smallest range that holds four misses in five. The wild ones are left on the rim, so that
@@ -50,6 +51,7 @@ pub view Grouping(misses: List<Miss>, tolerance: Int) {
       <span class="beside">"By a scribble"</span>
       <span class="in-gap">"In the open"</span>
       <span class="mixed-up">"Wrong twin"</span>
+      if misses.any(miss => miss.cause is :misplaced) { <span class="misplaced">"Wrong point"</span> }
       <span class="tolerance">"Allowance"</span>
     </figcaption>
   </figure>
