@@ -1,6 +1,6 @@
 import json
 import test_tabs { BrowserTab, css, open_blank_tab, open_tab, wait }
-import ./learner { saved_in, words_in }
+import ./learner { saved_in, step_back_with, words_in }
 import ./rules/practice { Practice }
 
 with test_tabs
@@ -63,4 +63,37 @@ test "a damaged backup gets the notice if it's all that she has" {
   expect tab.is_visible(notice)
   tab.click("Dismiss")
   expect tab.stored(:local, "practice.unread") == "\{"
+}
+
+const restored_notice = "Your saved practice couldn’t be read, so its backup was used."
+
+// Cuts the save's text short, and returns what's left of it.
+fn cut_save(tab: BrowserTab, size: Int, is_heard: Bool = false) -> Text {
+  saved = tab.stored(:local, "practice") else panic("nothing is saved")
+  tab.store(:local, "practice", saved.first_bytes(size), is_heard: is_heard)
+  saved.first_bytes(size)
+}
+
+test "a damaged save is restored from the backup, she's told, and its text is kept" {
+  tab = step_back_with(_ => (0, 0), level: 2)
+  rest = cut_save(tab, 500)
+  tab.reload()
+  expect words_in(tab, ".level b, .stamp") == ["Apprentice", "Passed"]
+  expect words_in(tab, "[role=alert]") == [restored_notice]
+  expect rest.size == 500 and tab.stored(:local, "practice.unread") == rest
+
+  tab.click("Dismiss")
+  expect not tab.is_visible(restored_notice)
+  tab.reload()
+  expect words_in(tab, ".level b, .stamp, [role=alert]") == ["Apprentice", "Passed"]
+}
+
+test "with the backup damaged too, she gets a fresh start" {
+  tab = step_back_with(_ => (0, 0), level: 2)
+  rest = cut_save(tab, 500)
+  tab.store_file("practice.backup", "\{".bytes)
+  tab.reload()
+  expect words_in(tab, ".level b, [role=alert]") == ["Brush washer", notice]
+  tab.click("Dismiss")
+  expect tab.stored(:local, "practice.unread") == rest
 }
