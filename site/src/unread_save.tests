@@ -1,7 +1,9 @@
 import json
 import test_tabs { BrowserTab, css, open_blank_tab, open_tab, wait }
-import ./learner { saved_in, step_back_with, words_in }
+import ./backup { Backup }
+import ./learner { open_sample, saved_in, step_back_with, words_in }
 import ./rules/practice { Practice }
+import ./rules/sample { sample_wall }
 
 with test_tabs
 
@@ -96,4 +98,58 @@ test "with the backup damaged too, she gets a fresh start" {
   expect words_in(tab, ".level b, [role=alert]") == ["Brush washer", notice]
   tab.click("Dismiss")
   expect tab.stored(:local, "practice.unread") == rest
+}
+
+type Noticed = on_reload | at_once | at_her_next_step | by_a_tab_that_missed_it_all
+
+test "however a save is damaged and whatever she does next, her level and logbook last" {
+  set_time_limit(3m)
+  noticed = each(Noticed.on_reload, :at_once, :at_her_next_step, :by_a_tab_that_missed_it_all)
+  (is_cut, is_full) = (each(true, false), each(false, true))
+
+  var practice = Practice(1)
+  for i, point in copy practice.wall.points {
+    practice.apply(:go_to(i / 3))
+    practice.apply(:mark(i, point))
+  }
+
+  practice.apply(:step_back)
+  practice.apply(:next_wall(2))
+
+  // Another tab saves that and backs it up, and then its text is damaged.
+  tab = open_tab("/")
+  saved = json.encode(practice)
+  tab.store(:local, "practice", saved, is_heard: noticed != :by_a_tab_that_missed_it_all)
+  tab.store(:local, "practice.stamp", "1", is_heard: false)
+  tab.store_file("practice.backup", json.encode(Backup { stamp: 1, practice }).bytes)
+  damaged = if is_cut { saved.first_bytes(500) } else { saved.replace("first_try", "first_look") }
+  tab.store(:local, "practice", damaged, is_heard: noticed == :at_once)
+  tab.set_storage_full(is_full)
+  if noticed == :on_reload { tab.reload() }
+
+  if each(false, true) {
+    tab.press("n")
+    if tab.is_visible("Dismiss") { tab.click(css(".alert button")) }
+  }
+
+  for _ in 0..2 { go_on(tab, true) }
+  expect words_in(tab, ".level b, .logbook li b") == ["Ladder holder", "Wall 1"]
+
+  tab.set_storage_full(false)
+  tab.reload()
+  expect saved_in(tab).level == 2 and saved_in(tab).logbook == practice.logbook
+  expect saved_in(tab).wall == practice.wall and tab.stored(:local, "practice.unread") == damaged
+}
+
+test "a backup that has missed a reveal doesn't let that wall raise her level" {
+  tab = open_sample(level: 2, marks: sample_wall().points)
+  behind = tab.stored_file("practice.backup") else panic("there's no backup")
+  tab.click("Step Back")
+  tab.store_file("practice.backup", behind.body)
+  tab.store(:local, "practice", each<Text?>(none, "\{"), is_heard: false)
+  for _ in 0..each(1, 2) { tab.reload() }
+  expect tab.has_text(css(".progress"), "18 of 18")
+
+  tab.click("Step Back")
+  expect words_in(tab, ".level b, .stamp") == ["Ladder holder", "Retry"]
 }
