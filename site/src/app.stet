@@ -12,7 +12,7 @@ import ./views/manual_dialog { ManualDialog }
 import ./views/presses
 import ./views/progress { LevelLadder, Logbook }
 import ./views/report { Report }
-import ./views/unread_notice { UnreadNotice }
+import ./views/save_notices { SaveNotices }
 import ./views/verdict { Verdict }
 
 claim before session.start_over() { dialog.confirm returned true }
@@ -34,7 +34,7 @@ view Page() {
     </header>
     <main>
       if session.is_ready {
-        if session.has_unread_save { <UnreadNotice/> }
+        <SaveNotices/>
         <Workspace practice={session.current}/>
       } else {
         <p class="muted opening" role="status">"Opening your practice…"</p>

@@ -27,6 +27,8 @@ fn stored_stamp() -> Int { Storage.get(:local, stamp_key)?.to_int() else 0 }
 
 pub fn Backup.is_newer_than_save(self) -> Bool { @stamp > stored_stamp() }
 
+pub fn Backup.is_older_than_save(self) -> Bool { @stamp < stored_stamp() }
+
 // If there's no room for this, the backup only gets restored once more.
 pub fn Backup.stamp_save(self) { _ = Storage.set(:local, stamp_key, "{@stamp}") }
 

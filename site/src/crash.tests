@@ -211,6 +211,8 @@ test "a crash doesn't bring back a save that couldn't be read, and its text is s
 
   tab = crash(first, on_disk)
   tab.visit("/")
-  expect tab.texts(css(".mark")) == ["1"] and not tab.is_visible("Dismiss")
+  expect tab.texts(css(".mark")) == ["1"]
+  expect words_in(tab, "[role=alert]")
+    == ["Your saved practice couldn’t be read, so its backup was used."]
   expect tab.stored(:local, "practice.unread") == "\{"
 }

@@ -93,6 +93,11 @@ test "a wall that she had left isn't measured against the next one's points" {
   expect words_in(tab, ".logbook li p") == ["Wall 2 3.3 cm, 1 stray", "Wall 1 3.3 cm, passed"]
 }
 
+test "nor is it if the next one is a retry that has no entry, as after a backup fell behind" {
+  tab = open(EarlySave { ..passed(), wall_number: 2, wall_level: 2, stage: "retry" })
+  expect words_in(tab, ".logbook li p") == ["Wall 1 3.3 cm, passed"]
+}
+
 test "a wall that passed with a stray can be touched up, and its entry stays as it was" {
   tab = open(passed())
   for button in ["Patch C has a stray", "Touch up patch C"] { tab.click(button) }

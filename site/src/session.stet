@@ -3,7 +3,7 @@
 import json
 import storage
 import widgets/toasts
-import ./backup
+import ./backup { Backup }
 import ./rules/practice { Practice, Step }
 import ./rules/wall { PatchIndex, Wall }
 
@@ -21,19 +21,20 @@ pub var is_ready = false
 // Her first mark or `accept_fresh_start` ends this, by saving over the unread text or failing to.
 pub live has_unread_save = @saved.is_unreadable and not @saved.has_failed
 
+// Whether the backup has taken the place of a save that couldn't be read, until she accepts that.
+pub var has_used_backup = false
+
 fn new_seed() -> Int { Random.below(1_000_000_000) }
 
 task recover {
+  run while not @is_ready
+
   found = await backup.fetch()
   @saved.read_again()
-  has_save = @saved.found is not none or @saved.is_unreadable
   match found {
-    :backup(kept) if kept.is_newer_than_save() or not has_save => {
-      @saved.set(kept.practice)
-      if not @saved.has_failed { kept.stamp_save() }
-    }
+    :backup(kept) if kept.is_newer_than_save() or @saved.found is none => restore(kept)
     // It's all that she has, so it's reported and kept like any other save that can't be read.
-    :unreadable(text) if not has_save => {
+    :unreadable(text) if @saved.found is none and not @saved.is_unreadable => {
       _ = Storage.set(:local, storage_key, text)
       @saved.read_again()
     }
@@ -48,6 +49,25 @@ task recover {
   @is_ready = true
 }
 
+// A save can be damaged while the page is open too, and her next step would replace the backup.
+task recover_from_damage {
+  run while @saved.is_unreadable
+
+  @is_ready = false
+}
+
+fn restore(kept: Backup) {
+  @has_used_backup = @saved.is_unreadable
+  if kept.is_older_than_save() {
+    // A Step Back may be among the steps that it missed.
+    @saved.set(kept.practice.taken_as_revealed())
+    back_up()
+  } else {
+    @saved.set(kept.practice)
+    if not @saved.has_failed { kept.stamp_save() }
+  }
+}
+
 fn back_up() {
   if not @saved.has_failed and @saved.found is some(practice) { backup.make(practice) }
 }
@@ -56,7 +76,10 @@ pub fn apply(step: Step) {
   if not @is_ready { return }
 
   // A step is meant for what's on the screen, so it isn't taken if this tab has missed a save.
-  shown = copy @current
+  (shown, was_unreadable) = (copy @current, @saved.is_unreadable)
+  @saved.read_again()
+  if @saved.is_unreadable and not was_unreadable { return }
+
   is_up_to_date = @saved.change(newest => {
     if newest != shown { return false }
     newest.apply(step)
@@ -111,6 +134,8 @@ pub fn accept_fresh_start() {
   @saved.set(shown)
   back_up()
 }
+
+pub fn accept_backup() { @has_used_backup = false }
 
 pub fn start_over() {
   @saved.set(Practice(new_seed()))

@@ -1,5 +1,5 @@
-// A learner's whole progress. Other files can read it, but can change it only by `Practice.apply`,
-// so the claims there hold whatever the page does.
+// A learner's whole progress. Other files can read it, but can change it only by `Practice.apply`
+// and `taken_as_revealed`, so the claims on those hold whatever the page does.
 import json { Json }
 import ./builder { build_wall }
 import ./designs { Design }
@@ -161,7 +161,10 @@ pub fn Practice.shown_strays(self) -> List<Stray> {
 pub fn Practice.shown_logbook(self) -> List<Entry> {
   claim result.size == @logbook.size
   claim every i, entry in @logbook {
-    if entry.strays is none and i == @logbook.size - 1 and @stage != :first_try {
+    if entry.strays is none
+        and i == @logbook.size - 1
+        and entry.number == @wall_number
+        and @stage != :first_try {
       result[i].strays == find_strays(@wall.points, entry.marks, entry.level).size
         and Entry { ..result[i], strays: none } == entry
     } else {
@@ -170,11 +173,23 @@ pub fn Practice.shown_logbook(self) -> List<Entry> {
   }
 
   var entries = @logbook
-  if @stage != :first_try and edit entries.last() is some(entry) and entry.strays is none {
+  if @stage != :first_try
+      and edit entries.last() is some(entry)
+      and entry.number == @wall_number
+      and entry.strays is none {
     entry.strays = find_strays(@wall.points, entry.marks, entry.level).size
   }
 
   entries
+}
+
+// For a wall whose answer she may have seen. A first try goes on as a retry, with no result.
+pub fn Practice.taken_as_revealed(self) -> Practice {
+  claim result.stage != :first_try and (@stage == :first_try or result.stage == @stage)
+  claim result.stage.is_stepped_back == @stage.is_stepped_back
+  claim identical(result, Practice { ..self, stage: result.stage })
+
+  Practice { ..self, stage: if @stage == :first_try { :retry } else { @stage } }
 }
 
 // A step that isn't possible now does nothing.

@@ -13,11 +13,10 @@ pub spec fn is_stray(point: Point, mark: Point, level: Level) -> Bool {
 
 // A stray that found the spot of another point of its patch.
 pub spec fn is_on_other_point(points: [Point], index: Int, mark: Point, level: Level) -> Bool {
-  is_stray(points[index], mark, level)
-    and any other in 0..point_count {
-      other / points_per_patch == index / points_per_patch
-        and points[other].distance_to(mark) <= standard_at(level).tolerance
-    }
+  is_stray(points[index], mark, level) and any other in 0..point_count {
+    other / points_per_patch == index / points_per_patch
+      and points[other].distance_to(mark) <= standard_at(level).tolerance
+  }
 }
 
 // They're in the order of their marks.

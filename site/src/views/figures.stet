@@ -70,6 +70,7 @@ pub view Figures(practice: Practice) {
 view Limits(practice: Practice) {
   average = centimeters(standard_at(practice.wall_level).tolerance)
   worst = centimeters(stray_limit(practice.wall_level))
+
   if practice.stage is :first_try | :first_look {
     "To pass, average within {average}, with no mark over {worst} off."
   } else {

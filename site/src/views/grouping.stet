@@ -51,7 +51,9 @@ pub view Grouping(misses: List<Miss>, tolerance: Int) {
       <span class="beside">"By a scribble"</span>
       <span class="in-gap">"In the open"</span>
       <span class="mixed-up">"Wrong twin"</span>
-      if misses.any(miss => miss.cause is :misplaced) { <span class="misplaced">"Wrong point"</span> }
+      if misses.any(miss => miss.cause is :misplaced) {
+        <span class="misplaced">"Wrong point"</span>
+      }
       <span class="tolerance">"Allowance"</span>
     </figcaption>
   </figure>
