@@ -79,6 +79,13 @@ class Browser:
         self.run("release()")
         self.wait_for("#wall-title")
 
+    def resize(self, width, height):
+        """Makes the window a touch screen of this size."""
+        self.call("Emulation.setTouchEmulationEnabled", enabled=True)
+        self.call("Emulation.setDeviceMetricsOverride",
+                  width=width, height=height, deviceScaleFactor=1, mobile=True)
+        time.sleep(0.2)
+
     def press(self, label):
         self.run("[...document.querySelectorAll('button')]"
                  f".find(it => it.textContent == {label!r}).click()")
