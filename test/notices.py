@@ -1,7 +1,7 @@
 #!/usr/bin/env python3
 """Checks that notices can be read, and cover no button. A page test can't see their colors."""
-import time
-from chromium import Browser, run_checks
+import json, time
+from chromium import REFUSE_DATABASES, Browser, run_checks
 
 FILL_STORAGE = """
 Storage.prototype.setItem = () => { throw new DOMException("full", "QuotaExceededError") }
@@ -58,5 +58,67 @@ def check_full_storage(profile, url):
         assert not faults, faults
 
 
+def faults_anywhere(browser, words):
+    """The same for a notice that stays until it's dismissed, in any window, scrolled anywhere."""
+    faults = set()
+    for width, height in [(1280, 800), (820, 1180), (390, 800), (320, 568), (667, 375)]:
+        browser.resize(width, height)
+        faults.update(faults_with(browser, words))
+        for top in range(0, browser.run("document.documentElement.scrollHeight"), 40):
+            browser.run(f"scrollTo({{ top: {top}, behavior: 'instant' }})")
+            faults.update(f"{label} is covered" for label in browser.run(COVERED_BUTTONS))
+    return [(words, fault) for fault in sorted(faults)]
+
+
+def faint_texts_with(browser, words):
+    return [(words, fault) for fault in faults_with(browser, words) if "faint" in fault]
+
+
+def check_notices_of_saves(profile, url):
+    damage_save = "localStorage.setItem('practice', '{')"
+    with Browser(profile, url) as browser:
+        browser.run(damage_save)
+        browser.reload()
+        faults = faults_anywhere(browser, "a fresh start")
+
+        browser.resize(1280, 950)
+        browser.press("Dismiss")
+        browser.finish_wall(lean=0)
+        browser.press("Next wall")
+        browser.run(damage_save)
+        browser.reload()
+        faults += faults_anywhere(browser, "its backup was used")
+
+        browser.press("Dismiss")
+        browser.run(FILL_STORAGE)
+        browser.type("ArrowLeft", "Enter")
+        faults += faults_anywhere(browser, "couldn't be saved")
+        browser.press("Manual")
+        faults += faint_texts_with(browser, "couldn't be saved")
+
+    assert not faults, faults
+
+
+def check_other_notices(profile, url):
+    with Browser(profile, url, setup=REFUSE_DATABASES) as browser:
+        faults = faults_anywhere(browser, "backup couldn’t be opened")
+        browser.type("ArrowLeft", "Enter")
+        faults += faint_texts_with(browser, "couldn’t back up")
+
+        unmarked = browser.saved() | {"marks": [], "moves": []}
+        browser.run(f"localStorage.setItem('practice', JSON.stringify({json.dumps(unmarked)}))")
+        browser.type("s")
+        faults += faint_texts_with(browser, "out of date")
+
+        finished = unmarked | {"marks": unmarked["wall"]["points"]}
+        browser.run(f"localStorage.setItem('practice', JSON.stringify({json.dumps(finished)}))")
+        browser.reload()
+        browser.run(FILL_STORAGE)
+        browser.type("s")
+        faults += faint_texts_with(browser, "no room to save your result")
+
+    assert not faults, faults
+
+
 if __name__ == "__main__":
-    run_checks(check_full_storage)
+    run_checks(check_full_storage, check_notices_of_saves, check_other_notices)
