@@ -24,7 +24,11 @@ html, body { background: var(--paper) }
 
 h2, h3 { font-family: var(--font-heading) }
 
-button:not(.primary, .danger, .ghost, [role="tab"]) { border: 1px solid #b5ac98; background: #fffdf7 }
+button:not(.primary, .danger, .ghost, [role="tab"]) {
+  border: 1px solid #b5ac98;
+  background: #fffdf7;
+  color: var(--ink);
+}
 
 [role="tablist"] { gap: 3px; border: 0; box-shadow: none }
 

@@ -67,7 +67,7 @@ def check_crashes(profile, url):
 def check_no_backup(profile, url):
     """She can still practice, and is told that the backup can be neither read nor written."""
     with Browser(profile, url, setup=REFUSE_DATABASES) as browser:
-        assert "backup couldn’t be opened" in "".join(browser.texts(".toast"))
+        assert "backup couldn’t be opened" in "".join(browser.texts(".alert"))
         browser.type("ArrowLeft", "Enter")
         time.sleep(1)
         browser.expect(".patch .mark", "1")

@@ -7,15 +7,16 @@
 }
 
 header {
-  display: flex;
-  flex-wrap: wrap;
+  display: grid;
+  grid-template-columns: 1fr;
+  grid-auto-flow: column;
   align-items: center;
   gap: 0.25rem 1.25rem;
   padding: 0.7rem 0;
   border-bottom: 3px double var(--ink);
 }
 
-h1 { margin: 0 auto 0 0; font-size: 1.6rem }
+h1 { grid-area: 1 / 1; margin: 0; font-size: 1.6rem }
 
 /* The wait is usually too short to mention. */
 .opening { margin-top: 2rem; animation: fade-in 0.3s 0.4s backwards }
@@ -23,7 +24,7 @@ h1 { margin: 0 auto 0 0; font-size: 1.6rem }
 @media (max-width: 44rem) {
   .page { padding-inline: 0.75rem }
   h1 { font-size: 1.25rem }
-  header { display: grid; grid-template-columns: 1fr auto; gap: 0 0.5rem; padding: 0.25rem 0 }
+  header { gap: 0 0.5rem; padding: 0.25rem 0 }
   header button { grid-area: 1 / 2 / span 2 }
-  header :global(.level) { font-size: 0.85rem }
+  header :global(.level) { grid-area: 2 / 1; font-size: 0.85rem }
 }

@@ -12,7 +12,7 @@ import ./views/manual_dialog { ManualDialog }
 import ./views/presses
 import ./views/progress { LevelLadder, Logbook }
 import ./views/report { Report }
-import ./views/save_notices { SaveNotices }
+import ./views/save_notices { SaveNotices, StetNotices }
 import ./views/verdict { Verdict }
 
 claim before session.start_over() { dialog.confirm returned true }
@@ -29,6 +29,7 @@ view Page() {
   >
     <header>
       <h1>"Doodle Grid Practice"</h1>
+      <StetNotices/>
       if session.is_ready { <LevelLadder level={session.current.level}/> }
       <button on.click={@is_reading_manual = true}><Icon name={icons.book_open}/>"Manual"</button>
     </header>

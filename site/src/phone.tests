@@ -60,6 +60,26 @@ test "they fit under the longest heading when it warns that the try doesn't coun
   expect_work_in_view(tab)
 }
 
+test "the notice of a failed save comes into view, and moves neither figure nor the buttons" {
+  set_time_limit(3m)
+  tab = on_phone(open_sample())
+  patch = tab.bounding_box(css(".patch"))
+  tab.set_storage_full(true)
+  tab.focus(css("#patch"))
+  tab.scroll_by(css(".controls"), 0.0, 300.0)
+  wait(2s)
+  for key in ["left", "enter"] { tab.press(key) }
+  wait(2s)
+  expect tab.bounding_box(css("[role=alert]")).y >= 0.0
+
+  tab.scroll_by(css(".controls"), 0.0, -300.0)
+  expect_work_in_view(tab)
+  expect tab.bounding_box(css(".patch")) == patch
+
+  tab.click("Dismiss")
+  expect tab.count(css("[role=alert]")) == 0
+}
+
 test "the answer doesn't scroll sideways, and a touch-up or a retry goes back to the figures" {
   set_time_limit(3m)
   tab = on_phone(step_back_missing(List.filled_by(6, patch => (3 * patch + 1, 500))))

@@ -21,14 +21,17 @@ pub var is_ready = false
 // Her first mark or `accept_fresh_start` ends this, by saving over the unread text or failing to.
 pub live has_unread_save = @saved.is_unreadable and not @saved.has_failed
 
-// Whether the backup has taken the place of a save that couldn't be read, until she accepts that.
-pub var has_used_backup = false
+// The backup has replaced a save that couldn't be read, or else it couldn't be opened.
+pub type BackupNews = used | unavailable
+
+pub var backup_news: BackupNews? = none
 
 fn new_seed() -> Int { Random.below(1_000_000_000) }
 
 task recover {
   run while not @is_ready
 
+  @backup_news = none
   found = await backup.fetch()
   @saved.read_again()
   match found {
@@ -38,11 +41,7 @@ task recover {
       _ = Storage.set(:local, storage_key, text)
       @saved.read_again()
     }
-    :unavailable => toasts.show(
-      "Your backup couldn’t be opened. If your latest steps are missing, reload before you go on.",
-      kind: :warning,
-      duration: 0s,
-    )
+    :unavailable => @backup_news = :unavailable
     else => if backup.latest?.practice != @saved.found { back_up() }
   }
 
@@ -57,7 +56,7 @@ task recover_from_damage {
 }
 
 fn restore(kept: Backup) {
-  @has_used_backup = @saved.is_unreadable
+  if @saved.is_unreadable { @backup_news = :used }
   if kept.is_older_than_save() {
     // A Step Back may be among the steps that it missed.
     @saved.set(kept.practice.taken_as_revealed())
@@ -135,7 +134,7 @@ pub fn accept_fresh_start() {
   back_up()
 }
 
-pub fn accept_backup() { @has_used_backup = false }
+pub fn dismiss_backup_news() { @backup_news = none }
 
 pub fn start_over() {
   @saved.set(Practice(new_seed()))

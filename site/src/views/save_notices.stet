@@ -1,5 +1,26 @@
-// Says what became of a save that couldn't be read.
-import ../session
+// The notices that stay until she dismisses them. They take up room in the page, where one that
+// floated over it could cover the buttons.
+import notices { Notices }
+import ../session { BackupNews }
+
+table words_for(news: BackupNews) -> Str {
+  :used        => "Your saved practice couldn’t be read, so its backup was used."
+  :unavailable =>
+    "Your backup couldn’t be opened. If your latest steps are missing, reload before you go on."
+}
+
+// Stet's own, such as that a save failed. They come up while she marks, so they go in the header,
+// where they don't move the figures.
+pub view StetNotices() {
+  task bring_into_view {
+    run while not notices.all.is_empty()
+
+    await next_draw()
+    Window.scroll_into_view("stet-notices")
+  }
+
+  <div id="stet-notices"><Notices/><Notices status/></div>
+}
 
 pub view SaveNotices() {
   if session.has_unread_save {
@@ -7,10 +28,8 @@ pub view SaveNotices() {
       "Your saved practice couldn’t be read, so this is a fresh start."
     </LastingNotice>
   }
-  if session.has_used_backup {
-    <LastingNotice on.dismiss={session.accept_backup()}>
-      "Your saved practice couldn’t be read, so its backup was used."
-    </LastingNotice>
+  if session.backup_news is some(news) {
+    <LastingNotice on.dismiss={session.dismiss_backup_news()}>{words_for(news)}</LastingNotice>
   }
 }
 
