@@ -8,7 +8,7 @@ import ./rules/wall { Wall }
 with test_tabs
 
 // Opens the page after a wall for each of `leans`, whose marks were all that far to the right.
-fn open_after(leans: [Int]) -> BrowserTab {
+pub fn open_after(leans: [Int]) -> BrowserTab {
   var practice = Practice(1)
   for lean in leans {
     practice.apply(:next_wall(lean))
