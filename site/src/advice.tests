@@ -1,5 +1,5 @@
 import test_tabs { BrowserTab, css }
-import ./learner { step_back_with, words_in }
+import ./learner { pause_and_click, step_back_with, words_in }
 
 with test_tabs
 
@@ -40,7 +40,7 @@ test "the tip is for the costliest habit, and so is the next wall" {
   expect words_in(tab, ".up-next")
     == ["Up next. A drill for similar scribbles, with twins in every patch."]
 
-  tab.click("Next wall")
+  pause_and_click(tab, "Next wall")
   expect words_in(tab, ".brief") == [
     "A drill for similar scribbles, with twins in every patch. To pass, average within 9.0 cm, with no mark over 27.0 cm off.",
   ]
@@ -51,7 +51,7 @@ test "a drift's tip is drawn and worded for its own direction" {
   expect tab.has_text(css(".advice"), "A hand that lands high does it every time")
   expect tab.attribute(css(".plate .cross"), "transform") == "translate(0 -22)"
 
-  tab.click("Next wall")
+  pause_and_click(tab, "Next wall")
   expect words_in(tab, ".brief") == [
     "A drill for marks that land high, with points set halfway between two scribbles. To pass, average within 7.0 cm, with no mark over 21.0 cm off.",
   ]
@@ -59,17 +59,17 @@ test "a drift's tip is drawn and worded for its own direction" {
 
 test "getting lost in the open has its own tip" {
   tab = step_back_with(i => if i % 6 == 2 { (-200, 0) } else { (0, 0) })
-  tab.click("Your tip and next wall")
+  pause_and_click(tab, "Your tip and next wall")
   expect tab.is_focused(css("#report"))
   expect words_in(tab, ".manual-page h2") == ["String a line across the gap"]
 }
 
 test "the manual opens at this wall's tip, and has the others too" {
   tab = step_back_with(_ => (50, 0))
-  tab.click("Next wall")
-  tab.click("Manual")
+  pause_and_click(tab, "Next wall")
+  pause_and_click(tab, "Manual")
   expect tab.has_text(css("dialog .advice"), "A hand that lands to the right")
-  tab.click("Basics")
+  pause_and_click(tab, "Basics")
   expect words_in(tab, "dialog h2") == ["Fix every point from two scribbles"]
   tab.press("escape")
   expect tab.count(css("dialog")) == 0
@@ -77,7 +77,7 @@ test "the manual opens at this wall's tip, and has the others too" {
 
 test "the manual has a page on strays and touching up, and lists the key" {
   tab = step_back_with(_ => (0, 0))
-  for button in ["Manual", "Strays"] { tab.click(button) }
+  for button in ["Manual", "Strays"] { pause_and_click(tab, button) }
   expect words_in(tab, "dialog h2") == ["Find the stray, and touch it up"]
   expect tab.count(css("dialog .plate svg")) == 2 and tab.count(css("dialog .ring")) == 1
   expect words_in(tab, "dialog dt").last() == "Touch up the selected patch"

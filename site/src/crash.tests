@@ -2,7 +2,8 @@
 // that out, and slow/crash.py kills a real one.
 import test_tabs { BrowserTab, css, open_blank_tab, open_tab, wait }
 import ./learner {
-  click_at, drag_down, open_sample, place_of, retry_missing, saved_in, selected_in, words_in,
+  click_at, drag_down, open_sample, pause_and_click, place_of, retry_missing, saved_in, selected_in,
+  words_in,
 }
 import ./rules/sample { marks_off_by, sample_wall }
 
@@ -26,20 +27,20 @@ test "a wall that was revealed just before a crash stays revealed, and can't rai
   set_time_limit(3m)
   first = open_sample(marks: marks_off_by(sample_wall(), _ => (150, 0)))
   on_disk = texts_in(first)
-  first.click("Step Back")
+  pause_and_click(first, "Step Back")
 
   tab = crash(first, on_disk)
   tab.visit("/")
   expect words_in(tab, ".result b, .logbook li b") == ["15.0 cm", "Wall 1"]
   expect tab.is_visible("Not yet")
 
-  tab.click("Retry this wall")
+  pause_and_click(tab, "Retry this wall")
   for i, point in sample_wall().points {
-    if i > 0 and i % 3 == 0 { tab.click("Next patch") }
+    if i > 0 and i % 3 == 0 { pause_and_click(tab, "Next patch") }
     click_at(tab, point.x, point.y)
   }
 
-  tab.click("Step Back")
+  pause_and_click(tab, "Step Back")
   expect words_in(tab, ".level b, .result b") == ["Brush washer", "0.0 cm"]
   expect tab.is_visible("Retry")
 }
@@ -47,11 +48,11 @@ test "a wall that was revealed just before a crash stays revealed, and can't rai
 test "a touch-up that a crash interrupts goes on, and can be undone just to its start" {
   set_time_limit(3m)
   first = open_sample(marks: sample_wall().points)
-  first.click("Patch F")
+  pause_and_click(first, "Patch F")
   drag_down(first, 5500, 3400, 200)
-  first.click("Step Back")
+  pause_and_click(first, "Step Back")
   (revealed, on_disk) = (saved_in(first).marks, texts_in(first))
-  for button in ["Patch B", "Touch up patch B"] { first.click(button) }
+  for button in ["Patch B", "Touch up patch B"] { pause_and_click(first, button) }
   expect first.is_disabled("Undo")
   click_at(first, 2500, 600)
   click_at(first, 3000, 1000)
@@ -62,11 +63,11 @@ test "a touch-up that a crash interrupts goes on, and can be undone just to its 
   expect selected_in(tab) == "B" and tab.has_text(css(".progress"), "17 of 18")
   expect tab.has_text(css(".prompt"), "Mark point 6.") and place_of(tab, 4) == "translate(2500 700)"
 
-  tab.click("Undo")
+  pause_and_click(tab, "Undo")
   expect place_of(tab, 4) == "translate(2500 600)" and tab.texts(css(".mark")) == ["4", "5"]
-  tab.click("Undo")
+  pause_and_click(tab, "Undo")
   expect tab.texts(css(".mark")) == ["4"]
-  tab.click("Undo")
+  pause_and_click(tab, "Undo")
   tab.press("ctrl+z")
   expect tab.is_disabled("Undo") and selected_in(tab) == "B"
   expect saved_in(tab).marks == revealed[..3] and saved_in(tab).later_marks == revealed[6..]
@@ -75,10 +76,10 @@ test "a touch-up that a crash interrupts goes on, and can be undone just to its 
 test "a Step Back that's taken back after a reload stays so through a crash" {
   set_time_limit(3m)
   first = retry_missing([])
-  for button in ["Patch D", "Step Back"] { first.click(button) }
+  for button in ["Patch D", "Step Back"] { pause_and_click(first, button) }
   first.reload()
   on_disk = texts_in(first)
-  first.click("Undo")
+  pause_and_click(first, "Undo")
 
   tab = crash(first, on_disk)
   tab.visit("/")
@@ -107,13 +108,13 @@ fn perform(tab: BrowserTab, deed: Deed) {
     :undo => tab.press("ctrl+z")
     :move_lift => tab.press("n")
     :step_back => tab.press("s")
-    :retry => if tab.is_visible("Retry this wall") { tab.click("Retry this wall") }
+    :retry => if tab.is_visible("Retry this wall") { pause_and_click(tab, "Retry this wall") }
     :touch_up => tab.press("t")
     :whole_touch_up => for key in "t up enter up enter up enter s".split(' ') { tab.press(key) }
-    :next_wall => if tab.is_visible("Next wall") { tab.click("Next wall") }
+    :next_wall => if tab.is_visible("Next wall") { pause_and_click(tab, "Next wall") }
     :start_over => if tab.is_visible("Start over") {
-      tab.click("Start over")
-      tab.click("Erase")
+      pause_and_click(tab, "Start over")
+      pause_and_click(tab, "Erase")
     }
     :reload => tab.reload()
   }
@@ -147,7 +148,7 @@ test "however many of her saves a crash takes, the page opens as her last step l
 test "the older practice is never on the screen while the newer one comes back" {
   first = open_sample(marks: sample_wall().points)
   on_disk = texts_in(first)
-  first.click("Step Back")
+  pause_and_click(first, "Step Back")
 
   tab = crash(first, on_disk)
   always(() => not tab.is_visible("Step Back"), () => tab.visit("/"))
@@ -158,7 +159,7 @@ test "a backup that has fallen behind doesn't replace the save, and catches up" 
   first = open_sample(marks: sample_wall().points)
   on_disk = texts_in(first)
   behind = first.stored_file("practice.backup") else panic("there's no backup")
-  first.click("Step Back")
+  pause_and_click(first, "Step Back")
   first.store_file("practice.backup", behind.body)
   first.reload()
   expect first.is_visible("Passed")
@@ -171,9 +172,9 @@ test "a backup that has fallen behind doesn't replace the save, and catches up" 
 test "a crash keeps the last step of two tabs, even if it returns to where one of them was" {
   first = open_sample(marks: sample_wall().points)
   second = open_tab("/")
-  first.click("Patch B")
-  second.click("Patch C")
-  first.click("Patch B")
+  pause_and_click(first, "Patch B")
+  pause_and_click(second, "Patch C")
+  pause_and_click(first, "Patch B")
   second.close()
 
   tab = crash(first, Map())
@@ -185,11 +186,11 @@ test "a wall that's only in the backup has its answer held back while storage is
   tab = crash(open_sample(marks: sample_wall().points), Map())
   tab.set_storage_full(true)
   tab.visit("/")
-  always(() => tab.count(css(".true-line")) == 0, () => tab.click("Step Back"))
+  always(() => tab.count(css(".true-line")) == 0, () => pause_and_click(tab, "Step Back"))
   expect tab.has_text(css(".toast"), "no room to save your result")
 
   tab.set_storage_full(false)
-  tab.click("Step Back")
+  pause_and_click(tab, "Step Back")
   tab.reload()
   expect tab.is_visible("Passed")
 }

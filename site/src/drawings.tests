@@ -1,6 +1,6 @@
 // Reads back what the figures draw, since a learner takes her measurements from them.
 import test_tabs { BrowserTab, css, wait }
-import ./learner { open_sample, step_back_with }
+import ./learner { open_sample, pause_and_click, step_back_with }
 import ./rules/sample { marks_off_by, sample_wall }
 
 with test_tabs
@@ -20,7 +20,7 @@ test "the sketch goes through the true points, and a scribble is in one place in
 
 test "the lift and the frame follow the patch" {
   tab = open_sample(marks: sample_wall().points)
-  tab.click("Patch F")
+  pause_and_click(tab, "Patch F")
   expect tab.count(css(`.reach[style*="4200px 2200px"]`)) == 1
   expect tab.count(css(`.lift[style*="5000px"] .platform[style*="3830px"]`)) == 1
 }
@@ -41,9 +41,9 @@ test "a wall keeps its own allowance after it has raised her level" {
 test "a photo that's zoomed in goes back to the whole wall when she steps back" {
   tab = open_sample(marks: sample_wall().points)
   whole = wall_pixels(tab)
-  tab.click("Zoom in")
+  pause_and_click(tab, "Zoom in")
   expect wall_pixels(tab) > 1.5 * whole
-  tab.click("Step Back")
+  pause_and_click(tab, "Step Back")
   expect wall_pixels(tab) == whole
 }
 

@@ -1,7 +1,7 @@
 // Does the same work on two walls that differ only in their design, and compares what the close-up
 // draws. So a hint is caught whatever it's called, and so is a pull toward a true point.
 import test_tabs { BrowserTab, css }
-import ./learner { click_at, mark_patch, open_wall, place_of, press_at }
+import ./learner { click_at, mark_patch, open_wall, pause_and_click, place_of, press_at }
 import ./rules/geometry { Point }
 import ./rules/mural { Motif }
 import ./rules/sample { marks_off_by, sample_wall }
@@ -60,7 +60,7 @@ fn expect_same_on_both(marks: [Point], work: fn(BrowserTab) -> List<Text>) {
 test "the design doesn't show in the middle of a wall" {
   set_time_limit(3m)
   expect_same_on_both(good_marks(7), tab => {
-    tab.click("Patch C")
+    pause_and_click(tab, "Patch C")
     tab.point_at(css(".patch"), 5004.0, 1003.0)
     var seen = drawing_in(tab)
     click_at(tab, 5004, 1003)
@@ -68,7 +68,7 @@ test "the design doesn't show in the middle of a wall" {
     seen += drawing_in(tab)
     expect seen.has("transform=translate(5460 1430)")
 
-    tab.click("Undo")
+    pause_and_click(tab, "Undo")
     seen + drawing_in(tab)
   })
 }
@@ -97,8 +97,8 @@ test "the design doesn't show on a full wall, or on a retry" {
   set_time_limit(3m)
   expect_same_on_both(good_marks(18), tab => {
     var seen = drawing_in(tab)
-    tab.click("Step Back")
-    tab.click("Retry this wall")
+    pause_and_click(tab, "Step Back")
+    pause_and_click(tab, "Retry this wall")
     seen += drawing_in(tab)
     click_at(tab, 503, 604)
     seen + drawing_in(tab)
@@ -108,9 +108,9 @@ test "the design doesn't show on a full wall, or on a retry" {
 test "the design doesn't show once a Step Back is taken back" {
   set_time_limit(3m)
   expect_same_on_both(good_marks(18), tab => {
-    tab.click("Patch C")
+    pause_and_click(tab, "Patch C")
     before = drawing_in(tab)
-    for button in ["Step Back", "Undo"] { tab.click(button) }
+    for button in ["Step Back", "Undo"] { pause_and_click(tab, button) }
 
     // A class that's turned back on goes to the end of the list.
     expect drawing_in(tab).map(line => line.replace("full open", "open full")) == before
@@ -122,9 +122,9 @@ test "neither the design nor her wiped marks show in a touch-up" {
   set_time_limit(3m)
   seen = [(sample_wall(), 9), (other_wall(), -80)].map(((wall, lean)) => {
     tab = open_wall(wall, marks: marks_off_by(sample_wall(), _ => (lean, 0)))
-    tab.click("Step Back")
-    tab.click(css(".heading [role=tab]:nth-child(3)"))
-    tab.click("Touch up patch C")
+    pause_and_click(tab, "Step Back")
+    pause_and_click(tab, css(".heading [role=tab]:nth-child(3)"))
+    pause_and_click(tab, "Touch up patch C")
     var lines = drawing_in(tab)
     mark_patch(tab, 2, lean: 4)
     lines += drawing_in(tab)
@@ -139,6 +139,6 @@ test "the comparison does see the design once she has stepped back" {
   set_time_limit(3m)
   (wall, worst) = each((sample_wall(), 0), (other_wall(), 17))
   tab = open_wall(wall, marks: good_marks(18))
-  tab.click("Step Back")
+  pause_and_click(tab, "Step Back")
   expect drawing_in(tab).has("cx={wall.points[worst].x}")
 }

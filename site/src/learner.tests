@@ -1,10 +1,16 @@
 // What the page's tests share.
 import json
-import test_tabs { BrowserTab, css, open_blank_tab }
+import test_tabs { BrowserTab, css, open_blank_tab, wait }
 import ./rules/geometry { Point }
 import ./rules/practice { Practice }
 import ./rules/sample { marks_missing, marks_off_by, sample_wall }
 import ./rules/wall { Wall }
+
+// No time passes between a test's steps, so a plain click can be the second half of a double click.
+pub fn pause_and_click(tab: BrowserTab, target: Str) {
+  wait(1100ms)
+  tab.click(target)
+}
 
 // Opens the page at the sample wall, whose points are known.
 pub fn open_sample(level: Int = 1, marks: List<Point> = []) -> BrowserTab {
@@ -24,21 +30,21 @@ data Saved is json.Json { wall: Wall, level: Int, wall_level: Int, marks: List<P
 // Steps back from the sample wall, with each mark off by what `error` gives for its index.
 pub fn step_back_with(error: fn(Int) -> (Int, Int), level: Int = 1) -> BrowserTab {
   tab = open_sample(level: level, marks: marks_off_by(sample_wall(), error))
-  tab.click("Step Back")
+  pause_and_click(tab, "Step Back")
   tab
 }
 
 // The same, with exact marks apart from `misses`, which are as `marks_missing` takes them.
 pub fn step_back_missing(misses: [(Int, Int)], level: Int = 1) -> BrowserTab {
   tab = open_sample(level: level, marks: marks_missing(sample_wall(), misses))
-  tab.click("Step Back")
+  pause_and_click(tab, "Step Back")
   tab
 }
 
 // Retries the sample wall, and places all 18 marks, which are exact apart from `misses`.
 pub fn retry_missing(misses: [(Int, Int)]) -> BrowserTab {
   tab = step_back_with(_ => (150, 0))
-  tab.click("Retry this wall")
+  pause_and_click(tab, "Retry this wall")
   for i, mark in marks_missing(sample_wall(), misses) {
     if i > 0 and i % 3 == 0 { tab.press("n") }
     click_at(tab, mark.x, mark.y)

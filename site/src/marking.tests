@@ -1,5 +1,5 @@
 import test_tabs { BrowserTab, css }
-import ./learner { click_at, open_sample, place_of, press_at, saved_in }
+import ./learner { click_at, open_sample, pause_and_click, place_of, press_at, saved_in }
 import ./rules/sample { sample_wall }
 
 with test_tabs
@@ -16,19 +16,19 @@ test "a patch takes three marks, and then the lift can move" {
   expect tab.texts(css(".mark")) == ["1", "2", "3"] and tab.is_disabled("Step Back")
   expect tab.texts(css(".progress")) == ["3 of 18 points marked. Drag a mark to move it."]
 
-  tab.click("Next patch")
+  pause_and_click(tab, "Next patch")
   expect tab.attribute(css(".patch"), "viewBox") == "2200 200 1600 1600"
   expect tab.count(css(".mark")) == 0 and tab.texts(css(".target")) == ["4", "5", "6"]
 
-  tab.click("Patch A")
+  pause_and_click(tab, "Patch A")
   expect place_of(tab, 2) == "translate(1000 1000)"
 }
 
 test "Undo goes back to the patch that had the last mark" {
   tab = open_sample()
   for x in [500, 1000, 1500] { click_at(tab, x, 600) }
-  tab.click("Next patch")
-  tab.click("Undo")
+  pause_and_click(tab, "Next patch")
+  pause_and_click(tab, "Undo")
   expect tab.texts(css(".mark")) == ["1", "2"]
 }
 

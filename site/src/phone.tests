@@ -1,6 +1,8 @@
 import json
 import test_tabs { BrowserTab, css, open_blank_tab, wait }
-import ./learner { open_sample, retry_missing, saved_in, step_back_missing, step_back_with }
+import ./learner {
+  open_sample, pause_and_click, retry_missing, saved_in, step_back_missing, step_back_with,
+}
 import ./rules/geometry { Point }
 
 with test_tabs
@@ -36,7 +38,7 @@ test "they fit on a twins drill, and under the longest heading" {
   tab = on_phone(
     if is_twins { step_back_missing([(1, 600)]) } else { step_back_with(_ => (90, -90)) }
   )
-  tab.click("Next wall")
+  pause_and_click(tab, "Next wall")
   expect tab.has_text(css(".brief"), if is_twins { "twins" } else { "high and to the right" })
   expect_work_in_view(tab)
 }
@@ -44,7 +46,7 @@ test "they fit on a twins drill, and under the longest heading" {
 test "they fit under the longest heading when it warns that the try doesn't count" {
   set_time_limit(3m)
   first = step_back_with(_ => (90, -90))
-  first.click("Next wall")
+  pause_and_click(first, "Next wall")
   var practice = saved_in(first)
   for i, point in copy practice.wall.points {
     practice.apply(:go_to(i / 3))
@@ -52,9 +54,9 @@ test "they fit under the longest heading when it warns that the try doesn't coun
   }
 
   first.store(:local, "practice", json.encode(practice))
-  first.click("Step Back")
+  pause_and_click(first, "Step Back")
   tab = on_phone(first)
-  tab.click("Undo")
+  pause_and_click(tab, "Undo")
   expect tab.has_text(css(".brief"), "high and to the right, with points")
   expect tab.has_text(css(".brief"), "doesn’t count")
   expect_work_in_view(tab)
@@ -76,7 +78,7 @@ test "the notice of a failed save comes into view, and moves neither figure nor 
   expect_work_in_view(tab)
   expect tab.bounding_box(css(".patch")) == patch
 
-  tab.click("Dismiss")
+  pause_and_click(tab, "Dismiss")
   expect tab.count(css("[role=alert]")) == 0
 }
 
@@ -86,10 +88,10 @@ test "the answer doesn't scroll sideways, and a touch-up or a retry goes back to
   wait(3s)
   expect tab.count(css(".flag")) == 6 and not tab.overflows_horizontally(css("html"))
 
-  tab.click("Your tip and next wall")
+  pause_and_click(tab, "Your tip and next wall")
   wait(2s)
   match each<Text?>("Touch up patch A", "Retry this wall", none) {
-    some(button) => tab.click(button)
+    some(button) => pause_and_click(tab, button)
     none => tab.press("t")
   }
 
@@ -103,16 +105,16 @@ test "a double click on Step Back leaves the answer showing, and Undo goes back 
   wait(3s)
   expect tab.is_visible("Retry") and not tab.overflows_horizontally(css("html"))
 
-  tab.click("Your tip and next wall")
+  pause_and_click(tab, "Your tip and next wall")
   wait(2s)
-  if each(true, false) { tab.click("Undo") } else { tab.press("ctrl+z") }
+  if each(true, false) { pause_and_click(tab, "Undo") } else { tab.press("ctrl+z") }
   expect_work_in_view(tab)
 }
 
 test "all the manual's tabs fit beside Close" {
   set_time_limit(3m)
   tab = on_phone(open_sample())
-  tab.click("Manual")
+  pause_and_click(tab, "Manual")
   for part in ["dialog", "dialog [role=tablist]"] {
     expect not tab.overflows_horizontally(css(part))
   }

@@ -1,6 +1,6 @@
 import json
 import test_tabs { BrowserTab, css, open_blank_tab }
-import ./learner { saved_in, words_in }
+import ./learner { pause_and_click, saved_in, words_in }
 import ./rules/geometry { Point }
 import ./rules/practice { Practice }
 import ./rules/wall { Wall }
@@ -67,12 +67,12 @@ test "the logbook gives its limit once it's full" {
 
 test "starting over asks first" {
   tab = open_after([0])
-  tab.click("Start over")
-  tab.click("Cancel")
+  pause_and_click(tab, "Start over")
+  pause_and_click(tab, "Cancel")
   expect words_in(tab, ".level b") == ["Ladder holder"]
 
-  tab.click("Start over")
-  tab.click("Erase")
+  pause_and_click(tab, "Start over")
+  pause_and_click(tab, "Erase")
   tab.reload()
   expect words_in(tab, ".level b") == ["Brush washer"] and tab.count(css(".logbook")) == 0
 }
@@ -91,7 +91,7 @@ test "moving on or starting over from the same place gives a new wall each time"
   var walls: List<Wall> = [start.wall]
   for _ in 0..2 {
     tab.store(:local, "practice", json.encode(start))
-    for button in buttons { tab.click(button) }
+    for button in buttons { pause_and_click(tab, button) }
     expect not walls.has(saved_in(tab).wall)
     walls.push(saved_in(tab).wall)
   }

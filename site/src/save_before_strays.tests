@@ -1,7 +1,7 @@
 // Opens what the page saved before strays counted.
 import json
 import test_tabs { BrowserTab, open_blank_tab }
-import ./learner { flagged_in, mark_patch, words_in }
+import ./learner { flagged_in, mark_patch, pause_and_click, words_in }
 import ./rules/geometry { Point }
 import ./rules/mural { Motif }
 import ./rules/review { Weakness }
@@ -65,14 +65,14 @@ test "a wall that passed with a stray stays passed, though the stray shows" {
   expect words_in(tab, ".logbook li p") == ["Wall 1 3.3 cm, passed, 1 stray"]
   expect flagged_in(tab) == "C"
 
-  tab.click("Next wall")
+  pause_and_click(tab, "Next wall")
   tab.reload()
   expect words_in(tab, ".logbook li p") == ["Wall 1 3.3 cm, passed, 1 stray"]
 }
 
 test "a wall that wasn't yet revealed goes by the new rule" {
   tab = open(EarlySave { ..passed(), level: 1, logbook: [], stage: "first_try" })
-  tab.click("Step Back")
+  pause_and_click(tab, "Step Back")
   expect words_in(tab, ".level b, .stamp, .result b") == ["Brush washer", "Not yet", "3.3 cm"]
 }
 
@@ -89,7 +89,7 @@ test "the logbook counts the first try's strays, and not a retry's" {
 test "a wall that she had left isn't measured against the next one's points" {
   tab = open(EarlySave { ..passed(), wall_number: 2, wall_level: 2, stage: "first_try" })
   expect words_in(tab, ".logbook li p") == ["Wall 1 3.3 cm, passed"]
-  tab.click("Step Back")
+  pause_and_click(tab, "Step Back")
   expect words_in(tab, ".logbook li p") == ["Wall 2 3.3 cm, 1 stray", "Wall 1 3.3 cm, passed"]
 }
 
@@ -100,12 +100,12 @@ test "nor is it if the next one is a retry that has no entry, as after a backup 
 
 test "a wall that passed with a stray can be touched up, and its entry stays as it was" {
   tab = open(passed())
-  for button in ["Patch C has a stray", "Touch up patch C"] { tab.click(button) }
+  for button in ["Patch C has a stray", "Touch up patch C"] { pause_and_click(tab, button) }
   mark_patch(tab, 2)
-  tab.click("Step Back")
+  pause_and_click(tab, "Step Back")
   expect words_in(tab, ".stamp, .change") == ["Touched up", "Patch C went from 20.0 cm to 0.0 cm."]
 
-  tab.click("Next wall")
+  pause_and_click(tab, "Next wall")
   expect words_in(tab, ".level b, .logbook li p")
     == ["Ladder holder", "Wall 1 3.3 cm, passed, 1 stray"]
 }

@@ -1,6 +1,6 @@
 // What the heading and the verdict tell her about her level.
 import test_tabs
-import ./learner { saved_in, step_back_missing, step_back_with, words_in }
+import ./learner { pause_and_click, saved_in, step_back_missing, step_back_with, words_in }
 import ./rules/practice { Practice }
 import ./save_before_strays { save_from_early_tab }
 
@@ -10,7 +10,7 @@ const mixed_wall = "A mixed wall, with a little of everything, to see how you wo
 
 test "on a retry or a touch-up, the heading gives both limits, and says that it doesn't count" {
   tab = step_back_with(_ => (0, 0))
-  tab.click(each("Undo", "Retry this wall", "Touch up patch A"))
+  pause_and_click(tab, each("Undo", "Retry this wall", "Touch up patch A"))
   expect words_in(tab, ".brief") == [
     "{mixed_wall} This doesn’t count toward your level. Limits: 9.0 cm average, 27.0 cm a mark.",
   ]
@@ -18,7 +18,7 @@ test "on a retry or a touch-up, the heading gives both limits, and says that it 
 
 test "the next wall's heading says what it takes to pass again" {
   tab = step_back_with(_ => (0, 0))
-  for button in ["Undo", "Step Back", "Next wall"] { tab.click(button) }
+  for button in ["Undo", "Step Back", "Next wall"] { pause_and_click(tab, button) }
   expect words_in(tab, ".brief")
     == ["{mixed_wall} To pass, average within 7.0 cm, with no mark over 21.0 cm off."]
 }
@@ -87,7 +87,7 @@ test "while she marks, the heading says how to pass just if she can, and else wa
   tab = step_back_with(_ => (0, 0))
   for deed in deeds {
     if not tab.is_visible(deed.button) or tab.is_disabled(deed.button) { continue }
-    tab.click(deed.button)
+    pause_and_click(tab, deed.button)
     if saved_in(tab).stage.is_stepped_back { continue }
 
     (heading, counts) = (words_in(tab, ".brief")[0], could_go_up(saved_in(tab)))

@@ -1,5 +1,5 @@
 import test_tabs { css, open_tab }
-import ./learner { click_at, open_sample, step_back_with, words_in }
+import ./learner { click_at, open_sample, pause_and_click, step_back_with, words_in }
 import ./rules/sample { marks_off_by, sample_wall }
 
 with test_tabs
@@ -8,7 +8,7 @@ test "neither figure compares her marks with the truth until she steps back" {
   tab = open_sample(marks: marks_off_by(sample_wall(), _ => (30, 40)))
   expect tab.count(css(".true-line, .true-point, .marked-line, .miss, .wall .mark")) == 0
 
-  tab.click("Step Back")
+  pause_and_click(tab, "Step Back")
   for figure in [".wall", ".patch"] {
     true_line = tab.attribute(css("{figure} .true-line:not(.halo)"), "d") else ""
     marked_line = tab.attribute(css("{figure} .marked-line:not(.halo)"), "d") else ""
@@ -17,17 +17,17 @@ test "neither figure compares her marks with the truth until she steps back" {
 
   expect tab.count(css(".true-point")) == 3 and tab.count(css(".wall .mark")) == 18
 
-  tab.click("Retry this wall")
+  pause_and_click(tab, "Retry this wall")
   expect tab.count(css(".true-line, .true-point, .marked-line, .miss, .mark")) == 0
 }
 
 test "each patch shows its own misses, and the twin that was used" {
   tab = step_back_with(i => if i == 3 { (600, 0) } else { (3 * i, 4 * i) })
-  tab.click("Patch A")
+  pause_and_click(tab, "Patch A")
   expect words_in(tab, ".miss") == ["1: 0.0 cm", "2: 0.5 cm", "3: 1.0 cm"]
   expect tab.attribute(css(".clearing"), "cx") == "1500"
 
-  tab.click("Patch B has a stray")
+  pause_and_click(tab, "Patch B has a stray")
   expect words_in(tab, ".miss") == ["4: 60.0 cm", "5: 2.0 cm", "6: 2.5 cm"]
   expect tab.attribute(css(".twin text", text: "the right one"), "x") == "2500"
   expect tab.attribute(css(".twin text", text: "its twin"), "x") == "3100"
@@ -40,7 +40,7 @@ test "a close first try raises the level" {
   expect words_in(tab, ".outcome") == ["You go up to level 2, Ladder holder."]
   expect tab.count(css(".stamp.passed")) == 1
 
-  tab.click("Next wall")
+  pause_and_click(tab, "Next wall")
   expect tab.is_visible("Wall 2: the wren") and tab.is_disabled("Undo")
 }
 
@@ -58,18 +58,18 @@ test "a pass at the top level says that she's ready" {
 test "a perfect retry doesn't count, after a reload and in a window that keeps changing size" {
   set_time_limit(3m)
   tab = step_back_with(_ => (200, 0))
-  tab.click("Retry this wall")
+  pause_and_click(tab, "Retry this wall")
   tab.reload()
   for i, point in sample_wall().points {
     if i > 0 and i % 3 == 0 {
-      tab.click("Next patch")
+      pause_and_click(tab, "Next patch")
       tab.resize(300 + 70 * i, 900)
     }
 
     click_at(tab, point.x, point.y)
   }
 
-  tab.click("Step Back")
+  pause_and_click(tab, "Step Back")
   expect words_in(tab, ".result b") == ["0.0 cm"]
   expect tab.has_text(css(".outcome"), "this doesn’t count toward your level")
   expect tab.stored(:local, "practice")?.contains(`"level":2`) == false
@@ -87,27 +87,27 @@ test "a tab that hasn't heard of the reveal can't hand in the wall as a first tr
     saved.replace(`"level":`, `"stage":"retry","level":`),
     is_heard: false,
   )
-  stale.click("Step Back")  // This only brings it up to date.
-  stale.click("Step Back")
+  pause_and_click(stale, "Step Back")  // This only brings it up to date.
+  pause_and_click(stale, "Step Back")
   expect stale.has_text(css(".outcome"), "this doesn’t count toward your level")
 }
 
 test "two tabs share one wall" {
   first = open_sample(marks: sample_wall().points)
   second = open_tab("/")
-  first.click("Step Back")
-  second.click("Retry this wall")
+  pause_and_click(first, "Step Back")
+  pause_and_click(second, "Retry this wall")
   expect first.is_disabled("Step Back")
 }
 
 test "the answer isn't shown while a reload could bring the wall back as new" {
   tab = open_sample(marks: sample_wall().points)
   tab.set_storage_full(true)
-  always(() => tab.count(css(".true-line")) == 0, () => tab.click("Step Back"))
+  always(() => tab.count(css(".true-line")) == 0, () => pause_and_click(tab, "Step Back"))
   expect tab.has_text(css(".toast"), "no room to save your result")
 
   tab.set_storage_full(false)
-  tab.click("Step Back")
+  pause_and_click(tab, "Step Back")
   expect words_in(tab, ".outcome") == ["You go up to level 2, Ladder holder."]
 }
 
@@ -119,8 +119,8 @@ test "a tab that missed a change of wall holds the answer back too" {
   always(
     () => stale.count(css(".true-line")) == 0,
     () => {
-      stale.click("Step Back")  // This only brings it up to date.
-      stale.click("Step Back")
+      pause_and_click(stale, "Step Back")  // This only brings it up to date.
+      pause_and_click(stale, "Step Back")
     },
   )
   expect stale.has_text(css(".toast"), "no room to save your result")
@@ -134,10 +134,10 @@ test "a revealed wall doesn't come back as new if the save is lost while the pag
     for key in ["left", "enter", "left", "enter", "left", "enter", "n"] { tab.press(key) }
   }
 
-  tab.click("Step Back")
+  pause_and_click(tab, "Step Back")
   is_heard = each(true, false)
   tab.store(:local, "practice", none, is_heard: is_heard)
-  if not is_heard { tab.click("Retry this wall") }
+  if not is_heard { pause_and_click(tab, "Retry this wall") }
   expect tab.is_visible("Wall 1: the whale") and tab.attribute(css(".sketch"), "d") != sketch
 }
 

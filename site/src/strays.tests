@@ -1,6 +1,7 @@
 import test_tabs { BrowserTab, css }
 import ./learner {
-  flagged_in, open_sample, selected_in, step_back_missing, step_back_with, words_in,
+  flagged_in, open_sample, pause_and_click, selected_in, step_back_missing, step_back_with,
+  words_in,
 }
 import ./rules/sample { marks_missing, sample_wall }
 
@@ -66,15 +67,15 @@ test "each figure rings a stray where it stands, and only while the answer shows
   tab = open_sample(marks: marks_missing(sample_wall(), [(8, 600), (16, 300)]))
   expect tab.count(css(".stray-ring, .flag")) == 0
 
-  tab.click("Step Back")
-  tab.click("Patch F has a stray")
+  pause_and_click(tab, "Step Back")
+  pause_and_click(tab, "Patch F has a stray")
   expect tab.attribute(css(".patch .stray-ring"), "transform") == "translate(4800 2600)"
   expect tab.count(css(`.wall .stray-ring[transform="translate(4800 2600)"]`)) == 1
   expect tab.count(css(`.wall .stray-ring[transform="translate(5600 1000)"]`)) == 1
-  tab.click("Patch A")
+  pause_and_click(tab, "Patch A")
   expect tab.count(css(".patch .stray-ring")) == 0
 
-  tab.click("Retry this wall")
+  pause_and_click(tab, "Retry this wall")
   expect tab.count(css(".stray-ring, .flag")) == 0
 }
 
@@ -115,7 +116,7 @@ test "two marks that have changed places fail the wall, but aren't called gettin
   expect tab.count(css(".shot.misplaced")) == 2 and tab.is_visible("Wrong point")
   expect tab.count(css(".shot")) == 18 and tab.count(css(".clearing")) == 0
 
-  tab.click("Next wall")
+  pause_and_click(tab, "Next wall")
   expect tab.has_text(css(".brief"), "A mixed wall")
 }
 
@@ -135,7 +136,7 @@ test "an entry that called two swapped marks getting lost keeps its weakness" {
   tab = step_back_swapped(0)
   saved = tab.stored(:local, "practice") else panic("nothing is saved")
   tab.store(:local, "practice", saved.replace(`"weaknesses":[]`, `"weaknesses":["gaps"]`))
-  tab.click("Next wall")
+  pause_and_click(tab, "Next wall")
   expect words_in(tab, ".logbook small") == ["Empty stretches"]
 }
 

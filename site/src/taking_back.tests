@@ -1,8 +1,8 @@
 // Undo takes back a Step Back.
 import test_tabs { BrowserTab, css, open_tab }
 import ./learner {
-  drag_down, drag_to, flagged_in, mark_patch, open_sample, place_of, retry_missing, saved_in,
-  selected_in, step_back_missing, words_in,
+  drag_down, drag_to, flagged_in, mark_patch, open_sample, pause_and_click, place_of, retry_missing,
+  saved_in, selected_in, step_back_missing, words_in,
 }
 import ./rules/geometry { Point }
 import ./rules/sample { marks_missing, sample_wall }
@@ -26,40 +26,40 @@ test "she takes back a retry's Step Back, gets the same verdict, and then mends 
   set_time_limit(3m)
   tab = retry_missing([(8, 600)])
   (screen, shapes) = (tab.texts(css("main")), tab.count(css(".patch *")))
-  tab.click("Step Back")
+  pause_and_click(tab, "Step Back")
   expect verdict_in(tab) == ["Retry", "3.3 cm", one_stray]
   expect selected_in(tab) == "C" and flagged_in(tab) == "C"
 
-  tab.click("Patch B")
-  tab.click("Undo")
+  pause_and_click(tab, "Patch B")
+  pause_and_click(tab, "Undo")
   expect is_at_work(tab, "F", 18) and tab.texts(css(".mark")) == ["16", "17", "18"]
   expect tab.texts(css("main")) == screen and tab.count(css(".patch *")) == shapes
   expect tab.is_focused(css("#patch"))
-  tab.click("Step Back")
+  pause_and_click(tab, "Step Back")
   expect verdict_in(tab) == ["Retry", "3.3 cm", one_stray]
 
   tab.press("ctrl+z")
   expect is_at_work(tab, "F", 18) and tab.is_focused(css("#patch"))
-  tab.click("Patch C")
+  pause_and_click(tab, "Patch C")
   drag_to(tab, Point { x: 5600, y: 1000 }, Point { x: 5090, y: 1000 })
-  tab.click("Step Back")
+  pause_and_click(tab, "Step Back")
   expect verdict_in(tab) == ["Retry", "0.5 cm", "No strays."]
 }
 
 test "further Undos go back to the start of the try" {
   set_time_limit(3m)
   tab = retry_missing([])
-  tab.click("Patch A")
+  pause_and_click(tab, "Patch A")
   drag_down(tab, 1000, 1000, 300)
-  tab.click("Step Back")
+  pause_and_click(tab, "Step Back")
 
-  tab.click("Undo")
+  pause_and_click(tab, "Undo")
   expect is_at_work(tab, "A", 18) and place_of(tab, 2) == "translate(1000 1300)"
-  tab.click("Undo")
+  pause_and_click(tab, "Undo")
   expect is_at_work(tab, "A", 18) and place_of(tab, 2) == "translate(1000 1000)"
-  tab.click("Undo")
+  pause_and_click(tab, "Undo")
   expect is_at_work(tab, "F", 17) and tab.texts(css(".mark")) == ["16", "17"]
-  for _ in 0..17 { tab.click("Undo") }
+  for _ in 0..17 { pause_and_click(tab, "Undo") }
   expect is_at_work(tab, "A", 0) and tab.is_disabled("Undo")
 
   emptied = saved_in(tab)
@@ -70,25 +70,25 @@ test "further Undos go back to the start of the try" {
 test "a touch-up that's taken back is still the same touch-up" {
   set_time_limit(3m)
   tab = step_back_missing([(7, 200), (8, 200), (9, 200)])
-  tab.click("Touch up patch C")
+  pause_and_click(tab, "Touch up patch C")
   mark_patch(tab, 2, lean: 60)
-  tab.click("Step Back")
+  pause_and_click(tab, "Step Back")
   expect verdict_in(tab)
     == ["Touched up", "1.0 cm", "Patch C went from 20.0 cm to 6.0 cm.", "No strays."]
 
-  for button in ["Patch E", "Undo"] { tab.click(button) }
+  for button in ["Patch E", "Undo"] { pause_and_click(tab, button) }
   for key in ["n", "p"] {
     tab.press(key)
     expect is_at_work(tab, "C", 18)
   }
 
   drag_to(tab, Point { x: 4560, y: 600 }, Point { x: 4500, y: 600 })
-  tab.click("Step Back")
+  pause_and_click(tab, "Step Back")
   expect verdict_in(tab)
     == ["Touched up", "0.7 cm", "Patch C went from 20.0 cm to 4.0 cm.", "No strays."]
 
   for x in [4500, 4560] {
-    tab.click("Undo")
+    pause_and_click(tab, "Undo")
     expect is_at_work(tab, "C", 18) and place_of(tab, 7) == "translate({x} 600)"
   }
 
@@ -104,13 +104,13 @@ test "a touch-up that's taken back is still the same touch-up" {
 test "a first try goes on as a retry, so mending it after a look doesn't raise her level" {
   set_time_limit(3m)
   tab = open_sample(marks: marks_missing(sample_wall(), [(8, 600)]))
-  for button in ["Patch D", "Step Back", "Undo"] { tab.click(button) }
+  for button in ["Patch D", "Step Back", "Undo"] { pause_and_click(tab, button) }
   expect is_at_work(tab, "D", 18)
 
   tab.reload()
-  tab.click("Patch C")
+  pause_and_click(tab, "Patch C")
   drag_to(tab, Point { x: 5600, y: 1000 }, Point { x: 5000, y: 1000 })
-  tab.click("Step Back")
+  pause_and_click(tab, "Step Back")
   expect verdict_in(tab) == ["Retry", "0.0 cm", "No strays."]
   expect tab.has_text(css(".outcome"), "this doesn’t count toward your level")
   expect words_in(tab, ".level b, .logbook li p") == ["Brush washer", "Wall 1 3.3 cm, 1 stray"]
@@ -131,8 +131,8 @@ test "either of two tabs can take back the other's Step Back" {
   first = open_sample(marks: sample_wall().points)
   second = open_tab("/")
   for (stepper, undoer, patch) in [(first, second, "D"), (second, first, "B")] {
-    for button in ["Patch {patch}", "Step Back"] { stepper.click(button) }
-    undoer.click("Undo")
+    for button in ["Patch {patch}", "Step Back"] { pause_and_click(stepper, button) }
+    pause_and_click(undoer, "Undo")
     expect is_at_work(first, patch, 18) and is_at_work(second, patch, 18)
   }
 }
@@ -148,9 +148,9 @@ fn forget_lift(tab: BrowserTab, patch: Int) {
 test "in an older save of a retry, the lift stays at the selected patch" {
   set_time_limit(3m)
   tab = retry_missing([(8, 600)])
-  tab.click("Step Back")
+  pause_and_click(tab, "Step Back")
   forget_lift(tab, 5)
-  tab.click("Undo")
+  pause_and_click(tab, "Undo")
   expect is_at_work(tab, "C", 18)
     and saved_in(tab).marks == marks_missing(sample_wall(), [(8, 600)])
 }
@@ -158,14 +158,14 @@ test "in an older save of a retry, the lift stays at the selected patch" {
 test "in an older save of a touch-up, the lift goes to the patch that she touched up" {
   set_time_limit(3m)
   tab = step_back_missing([(8, 600)])
-  tab.click("Touch up patch C")
+  pause_and_click(tab, "Touch up patch C")
   mark_patch(tab, 2)
   drag_down(tab, 4500, 600, 100)
-  for button in ["Step Back", "Patch E"] { tab.click(button) }
+  for button in ["Step Back", "Patch E"] { pause_and_click(tab, button) }
   forget_lift(tab, 2)
 
   for y in [700, 600] {
-    tab.click("Undo")
+    pause_and_click(tab, "Undo")
     expect is_at_work(tab, "C", 18) and place_of(tab, 7) == "translate(4500 {y})"
   }
 }

@@ -1,6 +1,7 @@
 import test_tabs { BrowserTab, css, open_tab }
 import ./learner {
-  flagged_in, mark_patch, open_sample, saved_in, selected_in, step_back_missing, words_in,
+  flagged_in, mark_patch, open_sample, pause_and_click, saved_in, selected_in, step_back_missing,
+  words_in,
 }
 import ./rules/sample { sample_wall }
 
@@ -12,7 +13,7 @@ fn mural_in(tab: BrowserTab) -> Text? { tab.attribute(css(".wall .marked-line:no
 
 test "a touch-up wipes one patch, hides the answer and holds the lift" {
   tab = step_back_missing([(8, 600), (16, 300)])
-  if each(true, false) { tab.click("Touch up patch C") } else { tab.press("t") }
+  if each(true, false) { pause_and_click(tab, "Touch up patch C") } else { tab.press("t") }
   expect tab.count(css(".mark, .true-line, .true-point, .marked-line, .miss")) == 0
   expect tab.count(css(".stray-ring, .flag, .verdict, .findings")) == 0
   expect tab.has_text(css(".progress"), "15 of 18") and tab.texts(css(".target.next")) == ["7"]
@@ -34,9 +35,9 @@ test "she mends two patches in turn, and her first try stays in the logbook" {
   expect verdict_in(tab) == ["Not yet", "5.0 cm"]
   dented = mural_in(tab)
 
-  tab.click("Touch up patch C")
+  pause_and_click(tab, "Touch up patch C")
   mark_patch(tab, 2)
-  tab.click("Step Back")
+  pause_and_click(tab, "Step Back")
   expect verdict_in(tab) == ["Touched up", "1.7 cm", "Patch C went from 20.0 cm to 0.0 cm."]
   expect selected_in(tab) == "C" and flagged_in(tab) == "F"
   expect words_in(tab, ".stray-count, .stray") == [
@@ -44,11 +45,11 @@ test "she mends two patches in turn, and her first try stays in the logbook" {
     "Mark 16 in patch F is 30.0 cm off.",
   ]
 
-  tab.click("Patch F has a stray")
+  pause_and_click(tab, "Patch F has a stray")
   expect words_in(tab, ".change") == ["Patch C went from 20.0 cm to 0.0 cm."]
-  tab.click("Touch up patch F")
+  pause_and_click(tab, "Touch up patch F")
   mark_patch(tab, 5)
-  tab.click("Step Back")
+  pause_and_click(tab, "Step Back")
   expect verdict_in(tab) == ["Touched up", "0.0 cm", "Patch F went from 10.0 cm to 0.0 cm."]
   expect mural_in(tab) == tab.attribute(css(".wall .true-line:not(.halo)"), "d")
   expect words_in(tab, ".level b, .logbook li p") == ["Brush washer", "Wall 1 5.0 cm, 2 strays"]
@@ -62,27 +63,27 @@ test "worse marks stand too, and a retry still clears the whole wall" {
   for (lean, average, change) in [
     (150, "2.5 cm", "0.0 cm to 15.0 cm"), (30, "0.5 cm", "15.0 cm to 3.0 cm"),
   ] {
-    tab.click("Touch up patch A")
+    pause_and_click(tab, "Touch up patch A")
     mark_patch(tab, 0, lean: lean)
-    tab.click("Step Back")
+    pause_and_click(tab, "Step Back")
     expect verdict_in(tab) == ["Touched up", average, "Patch A went from {change}."]
   }
 
   expect words_in(tab, ".level b, .logbook li p") == ["Ladder holder", "Wall 1 0.0 cm, passed"]
 
-  tab.click("Retry this wall")
+  pause_and_click(tab, "Retry this wall")
   expect words_in(tab, ".progress")[0].starts_with("0 of 18")
   for patch in 0..6 {
     mark_patch(tab, patch, lean: if patch == 3 { 60 } else { 0 })
     tab.press("n")
   }
 
-  tab.click("Step Back")
+  pause_and_click(tab, "Step Back")
   expect verdict_in(tab) == ["Retry", "1.0 cm"]
 
-  tab.click("Touch up patch D")
+  pause_and_click(tab, "Touch up patch D")
   mark_patch(tab, 3)
-  tab.click("Step Back")
+  pause_and_click(tab, "Step Back")
   expect verdict_in(tab) == ["Touched up", "0.0 cm", "Patch D went from 6.0 cm to 0.0 cm."]
 }
 
@@ -96,7 +97,7 @@ test "the findings follow a touch-up, but the tip and the next wall don't" {
     == ["No pattern.", "Know a scribble by its neighbor"]
   expect tab.has_text(css(".up-next"), "That goes by your first try.")
 
-  tab.click("Next wall")
+  pause_and_click(tab, "Next wall")
   expect tab.has_text(css(".brief"), "A drill for similar scribbles")
   expect words_in(tab, ".progress")[0].starts_with("0 of 18")
 }
@@ -120,7 +121,7 @@ test "two tabs share a touch-up, and it lasts through a reload, finished or not"
     expect second.texts(css("main")) == first.texts(css("main"))
   }
 
-  second.click("Step Back")
+  pause_and_click(second, "Step Back")
   second.reload()
   for tab in [first, second] {
     // The three misses are 61.0, 5.0 and 72.1 cm.
@@ -130,7 +131,7 @@ test "two tabs share a touch-up, and it lasts through a reload, finished or not"
 
 test "the keyboard's crosshairs don't show where a wiped mark was" {
   tab = open_sample(marks: sample_wall().points[..17])
-  tab.click("Patch F")
+  pause_and_click(tab, "Patch F")
   for key in ["left", "enter", "s", "t"] { tab.press_in(css("#patch"), key) }
   for _ in 0..2 {
     expect tab.has_text(css(".progress"), "15 of 18") and tab.count(css(".guides")) == 0

@@ -1,6 +1,6 @@
 import json
 import test_tabs { BrowserTab, css, open_blank_tab }
-import ./learner { click_at, drag_down, open_sample, place_of, saved_in, words_in }
+import ./learner { click_at, drag_down, open_sample, pause_and_click, place_of, saved_in, words_in }
 import ./rules/geometry { Point }
 import ./rules/logbook { Entry }
 import ./rules/sample { sample_wall }
@@ -16,7 +16,7 @@ fn open_with_marks(count: Int) -> BrowserTab {
 
 fn mark_exactly(tab: BrowserTab, from: Int, to: Int) {
   for i in from..to {
-    if i > 0 and i % 3 == 0 { tab.click("Next patch") }
+    if i > 0 and i % 3 == 0 { pause_and_click(tab, "Next patch") }
     click_at(tab, sample_wall().points[i].x, sample_wall().points[i].y)
   }
 }
@@ -27,15 +27,15 @@ fn press_keys(tab: BrowserTab, keys: Str) {
 
 test "Undo takes back a move in another patch after a reload, and then the last mark" {
   tab = open_with_marks(4)
-  tab.click("Patch A")
+  pause_and_click(tab, "Patch A")
   drag_down(tab, 1000, 1000, 300)
   expect place_of(tab, 2) == "translate(1000 1300)"
-  tab.click("Patch B")
+  pause_and_click(tab, "Patch B")
   tab.reload()
 
-  tab.click("Undo")
+  pause_and_click(tab, "Undo")
   expect place_of(tab, 2) == "translate(1000 1000)" and tab.has_text(css(".progress"), "4 of 18")
-  tab.click("Undo")
+  pause_and_click(tab, "Undo")
   expect tab.texts(css(".target")) == ["4", "5", "6"] and tab.has_text(css(".progress"), "3 of 18")
 }
 
@@ -45,11 +45,11 @@ test "moves of one mark in a row, by key and by drag, are undone together" {
   drag_down(tab, 650, 600, 100)
   drag_down(tab, 1000, 1000, 200)
 
-  tab.click("Undo")
+  pause_and_click(tab, "Undo")
   expect place_of(tab, 1) == "translate(650 700)" and place_of(tab, 2) == "translate(1000 1000)"
-  tab.click("Undo")
+  pause_and_click(tab, "Undo")
   expect place_of(tab, 1) == "translate(500 600)" and tab.texts(css(".mark")) == ["1", "2", "3"]
-  tab.click("Undo")
+  pause_and_click(tab, "Undo")
   expect tab.texts(css(".mark")) == ["1", "2"]
 }
 
@@ -57,7 +57,7 @@ test "a click on a mark, and a move that ends where it began, leave nothing to u
   tab = open_with_marks(3)
   click_at(tab, 520, 610)
   press_keys(tab, "m m right left")
-  tab.click("Undo")
+  pause_and_click(tab, "Undo")
   expect saved_in(tab).marks == sample_wall().points[..2]
 }
 
@@ -73,20 +73,20 @@ test "only a placing, another mark's move or an Undo parts two moves of a mark" 
   tab = open_sample(marks: sample_wall().points[..3])
   press_keys(tab, "m right enter {between} m right enter")
   expect place_of(tab, 1) == "translate(600 600)"
-  tab.click("Undo")
+  pause_and_click(tab, "Undo")
   expect place_of(tab, 1) == "translate({x} 600)"
 }
 
 test "Undo moves no mark while the answer shows, and the next try has nothing to undo" {
   tab = open_sample(marks: sample_wall().points)
   drag_down(tab, 500, 600, 100)
-  tab.click("Step Back")
+  pause_and_click(tab, "Step Back")
   revealed = saved_in(tab)
   tab.press("ctrl+z")
   expect saved_in(tab).marks == revealed.marks and place_of(tab, 1) == "translate(500 700)"
 
-  tab.click("Step Back")
-  tab.click(each("Retry this wall", "Touch up patch A", "Next wall"))
+  pause_and_click(tab, "Step Back")
+  pause_and_click(tab, each("Retry this wall", "Touch up patch A", "Next wall"))
   expect tab.count(css(".mark")) == 0 and tab.is_disabled("Undo")
   started = saved_in(tab)
   tab.press("ctrl+z")
@@ -95,7 +95,7 @@ test "Undo moves no mark while the answer shows, and the next try has nothing to
 
 test "the manual's keys say what Undo does" {
   tab = open_sample()
-  tab.click("Manual")
+  pause_and_click(tab, "Manual")
   expect tab.is_visible("Undo your latest placing, move or Step Back")
 }
 
@@ -133,16 +133,16 @@ test "a save from before moves were kept opens as it was, and is gone once she s
   expect words_in(tab, ".level b, .logbook li b") == ["Apprentice", "Wall 3", "Wall 2", "Wall 1"]
   expect tab.is_visible("Wall 3: the whale") and place_of(tab, 7) == "translate(4500 600)"
 
-  tab.click("Undo")
+  pause_and_click(tab, "Undo")
   expect tab.texts(css(".target")) == ["7", "8", "9"] and tab.count(css(".mark")) == 0
-  tab.click("Undo")
+  pause_and_click(tab, "Undo")
   expect tab.texts(css(".mark")) == ["4", "5"]
 
   mark_exactly(tab, 5, 18)
-  tab.click("Step Back")
+  pause_and_click(tab, "Step Back")
   expect words_in(tab, ".level b, .result b") == ["Apprentice", "0.0 cm"]
 
-  for button in ["Start over", "Erase"] { tab.click(button) }
+  for button in ["Start over", "Erase"] { pause_and_click(tab, button) }
   tab.reload()
   expect words_in(tab, ".level b, .logbook li b") == ["Brush washer"]
 }

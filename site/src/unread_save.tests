@@ -1,7 +1,7 @@
 import json
 import test_tabs { BrowserTab, css, open_blank_tab, open_tab, wait }
 import ./backup { Backup }
-import ./learner { open_sample, saved_in, step_back_with, words_in }
+import ./learner { open_sample, pause_and_click, saved_in, step_back_with, words_in }
 import ./rules/practice { Practice }
 import ./rules/sample { sample_wall }
 
@@ -17,7 +17,7 @@ fn open_damaged() -> BrowserTab {
 }
 
 fn go_on(tab: BrowserTab, by_marking: Bool) {
-  if not by_marking { return tab.click("Dismiss") }
+  if not by_marking { return pause_and_click(tab, "Dismiss") }
   for key in ["left", "enter"] { tab.press_in(css("#patch"), key) }
 }
 
@@ -27,7 +27,7 @@ test "the notice stays until she dismisses it or makes a mark, and the text is k
   tab = open_damaged()
   expect tab.is_visible(notice) and words_in(tab, ".level b") == ["Brush washer"]
   for key in ["s", "n", "ctrl+z", "left"] { tab.press_in(css("#patch"), key) }
-  tab.click("Patch A")
+  pause_and_click(tab, "Patch A")
   wait(1m)
   expect tab.is_visible(notice)
   tab.reload()
@@ -54,7 +54,7 @@ test "the notice goes even if nothing can be saved" {
 test "dismissing the notice in a stale tab doesn't replace what she has saved since" {
   tab = open_damaged()
   tab.store(:local, "practice", json.encode(Practice(1)), is_heard: false)
-  tab.click("Dismiss")
+  pause_and_click(tab, "Dismiss")
   expect not tab.is_visible(notice) and saved_in(tab) == Practice(1)
 }
 
@@ -63,7 +63,7 @@ test "a damaged backup gets the notice if it's all that she has" {
   tab.store_file("practice.backup", "\{".bytes)
   tab.reload()
   expect tab.is_visible(notice)
-  tab.click("Dismiss")
+  pause_and_click(tab, "Dismiss")
   expect tab.stored(:local, "practice.unread") == "\{"
 }
 
@@ -84,7 +84,7 @@ test "a damaged save is restored from the backup, she's told, and its text is ke
   expect words_in(tab, "[role=alert]") == [restored_notice]
   expect rest.size == 500 and tab.stored(:local, "practice.unread") == rest
 
-  tab.click("Dismiss")
+  pause_and_click(tab, "Dismiss")
   expect not tab.is_visible(restored_notice)
   tab.reload()
   expect words_in(tab, ".level b, .stamp, [role=alert]") == ["Apprentice", "Passed"]
@@ -96,7 +96,7 @@ test "with the backup damaged too, she gets a fresh start" {
   tab.store_file("practice.backup", "\{".bytes)
   tab.reload()
   expect words_in(tab, ".level b, [role=alert]") == ["Brush washer", notice]
-  tab.click("Dismiss")
+  pause_and_click(tab, "Dismiss")
   expect tab.stored(:local, "practice.unread") == rest
 }
 
@@ -129,7 +129,7 @@ test "however a save is damaged and whatever she does next, her level and logboo
 
   if each(false, true) {
     tab.press("n")
-    if tab.is_visible("Dismiss") { tab.click(css(".alert button")) }
+    if tab.is_visible("Dismiss") { pause_and_click(tab, css(".alert button")) }
   }
 
   for _ in 0..2 { go_on(tab, true) }
@@ -144,12 +144,12 @@ test "however a save is damaged and whatever she does next, her level and logboo
 test "a backup that has missed a reveal doesn't let that wall raise her level" {
   tab = open_sample(level: 2, marks: sample_wall().points)
   behind = tab.stored_file("practice.backup") else panic("there's no backup")
-  tab.click("Step Back")
+  pause_and_click(tab, "Step Back")
   tab.store_file("practice.backup", behind.body)
   tab.store(:local, "practice", each<Text?>(none, "\{"), is_heard: false)
   for _ in 0..each(1, 2) { tab.reload() }
   expect tab.has_text(css(".progress"), "18 of 18")
 
-  tab.click("Step Back")
+  pause_and_click(tab, "Step Back")
   expect words_in(tab, ".level b, .stamp") == ["Ladder holder", "Retry"]
 }
