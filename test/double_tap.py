@@ -28,6 +28,10 @@ FIND_OTHER = """(spots => {
   return others.find(spot => under(spot).closest("button:enabled, .patch")) ?? others[0];
 })"""
 
+# Chromium may give a near miss to the same button, which counts again. And it takes the focus away
+# for a press on a disabled button, without asking the page.
+IS_EXCUSED = "pressed.contains(heard[2]) || heard[2].closest('button:disabled') != null"
+
 
 def press(browser, spot, released_at, is_touch):
     """Doesn't wait for the page, which may be busy."""
@@ -54,11 +58,21 @@ def aim_at(browser, button, top, across):
     """Scrolls the button to `top` if it can, and returns a spot on it."""
     return browser.run(f"""(() => {{
       window.pressed = {button};
+      for (const kind of ["pointerup", "click"])
+        addEventListener(kind, event => {{ (window.heard ??= []).push(event.target) }}, true);
       scrollBy(0, pressed.getBoundingClientRect().top - {top});
       pressed.scrollIntoView({{ block: "nearest" }});
       const box = pressed.getBoundingClientRect();
       return [box.left + box.width * {across}, box.top + box.height / 2];
     }})()""")
+
+
+def wait_for_events(browser, count):
+    """Waits until the page has heard this many releases and clicks, and has drawn what they did."""
+    while browser.run("window.heard?.length ?? 0") < count:
+        time.sleep(0.05)
+    browser.call("Runtime.evaluate", awaitPromise=True, expression="""
+      new Promise(resolve => setTimeout(() => requestAnimationFrame(resolve), 200))""")
 
 
 def labeled(label):
@@ -89,15 +103,15 @@ def check_every_button(profile, url):
             x, y = aim_at(browser, labeled(label), draw.uniform(0, window[1]), draw.uniform(0.05, 0.95))
             released_at = time.time()
             press(browser, (x, y), released_at, is_touch)
-            time.sleep(0.3)
+            wait_for_events(browser, 2)
             after_one = browser.run(STATE)
 
             ring = [(x + 23 * math.cos(turn), y + 23 * math.sin(turn)) for turn in range(7)]
             pause = draw.uniform(0.45, 0.499)
             if spot := browser.run(f"{FIND_OTHER}({json.dumps([(x, y)] + ring)})"):
                 press(browser, spot, released_at + pause + HOLD, is_touch)
-                time.sleep(0.3)
-                if browser.run(STATE) != after_one:
+                wait_for_events(browser, 3)
+                if browser.run(STATE) != after_one and not browser.run(IS_EXCUSED):
                     faults.append((label, window, "tap" if is_touch else "click"))
     assert not faults, faults
 
@@ -124,7 +138,7 @@ def check_slow_device(profile, url):
             released_at = time.time()
             for delay in [0, pause + HOLD]:
                 press(browser, spot, released_at + delay, is_touch=True)
-            browser.run("0")  # This waits for the hang to end.
+            wait_for_events(browser, 3)
             time.sleep(1.3)
             if (browser.saved()["stage"], len(browser.saved()["marks"])) != expected:
                 faults.append((label, script[:10]))

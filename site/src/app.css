@@ -1,6 +1,7 @@
 /* The page is no wider than lets both figures and their controls fit the window's height. */
 .page {
   max-width: clamp(60rem, (100dvh - 15.5rem) * 2.36, 110rem);
+  min-height: 100dvh;  /* So it hears a press that comes below a short screen. */
   margin: 0 auto;
   background: none;
   padding: 0 1.25rem 3rem;

@@ -25,6 +25,7 @@ view Page() {
     class="page light"
     id="top"
     on.keydown={if @listener.press(event, commands.all) is some(chosen) { commands.run(chosen) }}
+    on.pointerdown={presses.note_press(event)}
     on.pointerup={presses.note_release(event)}
   >
     <header>

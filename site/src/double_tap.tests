@@ -104,3 +104,28 @@ test "a second tap where Start over was doesn't erase, but one that she has wait
   tap_at(tab, spot)
   expect words_in(tab, ".level b") == ["Brush washer"] and saved_in(tab).logbook == []
 }
+
+test "a quick press counts if it's by a key, or far from the last, or just after a miss" {
+  set_time_limit(3m)
+  tab = on_screen(open_sample(marks: sample_wall().points), 1180, 820)
+  edge = spot_on(tab, "Step Back", across: 0.98)
+  tap_at(tab, Spot { ..edge, x: edge.x + 15.0 })
+  tap_at(tab, edge)
+  expect saved_in(tab).stage == :first_look
+
+  tab.press_in("Undo", "enter")
+  expect saved_in(tab).stage == :retry
+
+  for button in ["Start over", "Erase"] { tab.tap(button) }
+  expect saved_in(tab).logbook == []
+}
+
+test "a tap that makes a mark, and so removes a notice, doesn't also press what moves up" {
+  set_time_limit(3m)
+  tab = on_screen(open_blank_tab(), 390, 900)
+  tab.store(:local, "practice", "\{")
+  patch = tab.bounding_box(css(".patch"))
+  spot = Spot { x: patch.x + 10.0, y: patch.y + patch.height - 35.0 }
+  double_tap_at(tab, spot, each(150ms, 480ms))
+  expect is_under(tab, "Undo", spot) and saved_in(tab).marks.size == 1
+}

@@ -6,6 +6,7 @@ import ../rules/geometry { Direction }
 import ../rules/review { Weakness }
 import ./commands
 import ./manual { ManualPage }
+import ./presses
 import ./topics { Topic, topic_for }
 
 table tab_label(topic: Topic) -> Str {
@@ -22,7 +23,13 @@ pub view ManualDialog(drill: Weakness?, on.close) {
   live way = if drill is some(:drift(way)) { way } else { Direction.right }
   live topics: List<Topic> = [:basics, :drift(@way), :twins, :gaps, :strays]
 
-  <dialog.Dialog class="manual" aria-label="The manual" on.close={on.close()}>
+  // A Dialog keeps its presses from the page around it.
+  <dialog.Dialog
+    class="manual"
+    aria-label="The manual"
+    on.close={on.close()}
+    on.pointerdown={presses.note_press(event)}
+  >
     <div class="contents">
       <tabs.Tabs
         id="topics"

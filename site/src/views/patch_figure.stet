@@ -93,7 +93,6 @@ pub view PatchFigure(seen: CloseUp, on.mark: Mark) {
   }
 
   fn release(event: PointerEvent) {
-    presses.note_patch_release(event)
     held = @drag else return
     if held.pointer != event.id { return }
     if held.point is some(point) { on.mark(Mark { index: held.index, point }) }

@@ -6,6 +6,7 @@ import ../rules/logbook { Entry, Habit, habit_of, recent, times_seen }
 import ../rules/practice { logbook_limit }
 import ../session
 import ./painting { Painting }
+import ./presses
 import ./words { centimeters }
 
 table name_of(habit: Habit) -> Str {
@@ -48,7 +49,13 @@ pub view Logbook(logbook: List<Entry>) {
   <section class="logbook">
     <header>
       <h2>"Your walls, as you first painted them"</h2>
-      <button class="ghost small" on.click={ask_to_start_over()}>"Start over"</button>
+      <button
+        class="ghost small"
+        on.pointerup={presses.note_start_over(event)}
+        on.click={ask_to_start_over()}
+      >
+        "Start over"
+      </button>
     </header>
     if logbook.size >= logbook_limit {
       <p class="muted">"The logbook keeps your latest {logbook_limit} walls."</p>
