@@ -77,7 +77,7 @@ pub fn apply(step: Step) {
   // A step is meant for what's on the screen, so it isn't taken if this tab has missed a save.
   (shown, was_unreadable) = (copy @current, @saved.is_unreadable)
   @saved.read_again()
-  if @saved.is_unreadable and not was_unreadable { return }
+  if @saved.is_unreadable and not was_unreadable { return }  // The backup comes first.
 
   is_up_to_date = @saved.change(newest => {
     if newest != shown { return false }
