@@ -141,6 +141,24 @@ test "however a save is damaged and whatever she does next, her level and logboo
   expect saved_in(tab).wall == practice.wall and tab.stored(:local, "practice.unread") == damaged
 }
 
+test "a save that's damaged while the page is open is restored, even in a tab that's behind" {
+  tab = open_sample(marks: sample_wall().points)
+  var practice = saved_in(tab)
+  if each(false, true) { practice.apply(:step_back) }
+  backup =
+    json.decode<Backup>(tab.stored_file("practice.backup")?.body else panic("there's no backup"))
+  tab.store_file("practice.backup", json.encode(Backup { ..backup, practice }).bytes)
+
+  is_heard = each(true, false)
+  rest = cut_save(tab, 500, is_heard: is_heard)
+  if not is_heard { tab.press("n") }
+  expect words_in(tab, "[role=alert]") == [restored_notice]
+
+  tab.press("n")
+  practice.apply(:go_to(1))
+  expect saved_in(tab) == practice and tab.stored(:local, "practice.unread") == rest
+}
+
 test "a backup that has missed a reveal doesn't let that wall raise her level" {
   tab = open_sample(level: 2, marks: sample_wall().points)
   behind = tab.stored_file("practice.backup") else panic("there's no backup")
