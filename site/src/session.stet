@@ -18,8 +18,11 @@ pub live current = @saved.value
 // Until the backup has been read, `current` may be out of date, so it mustn't be shown or changed.
 pub var is_ready = false
 
+// A slot won't save a value that it already holds, so unread text can outlast a restore by a step.
+var is_restored = false
+
 // Her first mark or `accept_fresh_start` ends this, by saving over the unread text or failing to.
-pub live has_unread_save = @saved.is_unreadable and not @saved.has_failed
+pub live has_unread_save = @saved.is_unreadable and not @saved.has_failed and not @is_restored
 
 // The backup has replaced a save that couldn't be read, or else it couldn't be opened.
 pub type BackupNews = used | unavailable
@@ -31,11 +34,14 @@ fn new_seed() -> Int { Random.below(1_000_000_000) }
 task recover {
   run while not @is_ready
 
-  @backup_news = none
+  (@is_restored, @backup_news) = (false, none)
   found = await backup.fetch()
   @saved.read_again()
+
+  // If the save is damaged while the page is open, `found` still has the last one that was read.
+  is_readable = @saved.found is not none and not @saved.is_unreadable
   match found {
-    :backup(kept) if kept.is_newer_than_save() or @saved.found is none => restore(kept)
+    :backup(kept) if kept.is_newer_than_save() or not is_readable => restore(kept)
     // It's all that she has, so it's reported and kept like any other save that can't be read.
     :unreadable(text) if @saved.found is none and not @saved.is_unreadable => {
       _ = Storage.set(:local, storage_key, text)
@@ -56,6 +62,7 @@ task recover_from_damage {
 }
 
 fn restore(kept: Backup) {
+  @is_restored = true
   if @saved.is_unreadable { @backup_news = :used }
   if kept.is_older_than_save() {
     // A Step Back may be among the steps that it missed.

@@ -153,6 +153,8 @@ test "a save that's damaged while the page is open is restored, even in a tab th
   rest = cut_save(tab, 500, is_heard: is_heard)
   if not is_heard { tab.press("n") }
   expect words_in(tab, "[role=alert]") == [restored_notice]
+  pause_and_click(tab, "Dismiss")
+  expect words_in(tab, "[role=alert]") == []
 
   tab.press("n")
   practice.apply(:go_to(1))
