@@ -2,8 +2,8 @@
 // that out, and slow/crash.py kills a real one.
 import test_tabs { BrowserTab, css, open_blank_tab, open_tab, wait }
 import ./learner {
-  click_at, drag_down, open_sample, pause_and_click, place_of, retry_missing, saved_in, selected_in,
-  words_in,
+  click_at, click_marks, drag_down, open_sample, pause_and_click, place_of, retry_missing, saved_in,
+  selected_in, words_in,
 }
 import ./rules/sample { marks_off_by, sample_wall }
 
@@ -35,11 +35,7 @@ test "a wall that was revealed just before a crash stays revealed, and can't rai
   expect tab.is_visible("Not yet")
 
   pause_and_click(tab, "Retry this wall")
-  for i, point in sample_wall().points {
-    if i > 0 and i % 3 == 0 { pause_and_click(tab, "Next patch") }
-    click_at(tab, point.x, point.y)
-  }
-
+  click_marks(tab, sample_wall().points)
   pause_and_click(tab, "Step Back")
   expect words_in(tab, ".level b, .result b") == ["Brush washer", "0.0 cm"]
   expect tab.is_visible("Retry")

@@ -45,11 +45,7 @@ pub fn step_back_missing(misses: [(Int, Int)], level: Int = 1) -> BrowserTab {
 pub fn retry_missing(misses: [(Int, Int)]) -> BrowserTab {
   tab = step_back_with(_ => (150, 0))
   pause_and_click(tab, "Retry this wall")
-  for i, mark in marks_missing(sample_wall(), misses) {
-    if i > 0 and i % 3 == 0 { tab.press("n") }
-    click_at(tab, mark.x, mark.y)
-  }
-
+  click_marks(tab, marks_missing(sample_wall(), misses))
   tab
 }
 
@@ -90,6 +86,14 @@ pub fn drag_to(tab: BrowserTab, from: Point, to: Point) {
   press_at(tab, from.x, from.y)
   tab.point_at(css(".patch"), F64(to.x), F64(to.y))
   tab.pointer_up()
+}
+
+// Clicks a wall's marks in order, from the one at `from`, and presses Next patch between patches.
+pub fn click_marks(tab: BrowserTab, marks: [Point], from: Int = 0) {
+  for i in from..marks.size {
+    if i > 0 and i % 3 == 0 { pause_and_click(tab, "Next patch") }
+    click_at(tab, marks[i].x, marks[i].y)
+  }
 }
 
 // Marks a patch of the sample wall, with each mark `lean` to the right of its point.

@@ -3,7 +3,8 @@ import test_tabs { BrowserTab, css, open_blank_tab, wait }
 import ./learner {
   open_sample, pause_and_click, retry_missing, saved_in, step_back_missing, step_back_with,
 }
-import ./rules/geometry { Point }
+import ./rules/helpers { mark_wall }
+import ./rules/sample { marks_off_by }
 
 with test_tabs
 
@@ -48,11 +49,7 @@ test "they fit under the longest heading when it warns that the try doesn't coun
   first = step_back_with(_ => (90, -90))
   pause_and_click(first, "Next wall")
   var practice = saved_in(first)
-  for i, point in copy practice.wall.points {
-    practice.apply(:go_to(i / 3))
-    practice.apply(:mark(i, Point { ..point, x: point.x + 80 }))
-  }
-
+  mark_wall(edit practice, marks_off_by(practice.wall, _ => (80, 0)))
   first.store(:local, "practice", json.encode(practice))
   pause_and_click(first, "Step Back")
   tab = on_phone(first)

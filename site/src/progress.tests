@@ -1,7 +1,7 @@
 import json
 import test_tabs { BrowserTab, css, open_blank_tab }
 import ./learner { pause_and_click, saved_in, words_in }
-import ./rules/geometry { Point }
+import ./rules/helpers { finish_wall }
 import ./rules/practice { Practice }
 import ./rules/wall { Wall }
 
@@ -12,12 +12,7 @@ pub fn open_after(leans: [Int]) -> BrowserTab {
   var practice = Practice(1)
   for lean in leans {
     practice.apply(:next_wall(lean))
-    for i, point in copy practice.wall.points {
-      practice.apply(:go_to(i / 3))
-      practice.apply(:mark(i, Point { x: point.x + lean, y: point.y }))
-    }
-
-    practice.apply(:step_back)
+    finish_wall(edit practice, lean)
   }
 
   open_saved(json.encode(practice))

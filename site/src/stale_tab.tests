@@ -2,6 +2,7 @@
 import json
 import test_tabs { BrowserTab, css, open_blank_tab }
 import ./learner { saved_in }
+import ./rules/helpers { finish_wall, mark_wall }
 import ./rules/practice { Practice }
 
 with test_tabs
@@ -9,15 +10,12 @@ with test_tabs
 // Her practice on this wall, once she has made this many marks.
 fn practice_at(wall_number: Int, marks: Int) -> Practice {
   var practice = Practice(1)
-  for number in 1..=wall_number {
-    practice.apply(:step_back)
+  for number in 2..=wall_number {
+    finish_wall(edit practice, 0)
     practice.apply(:next_wall(number))
-    for i in 0..if number < wall_number { 18 } else { marks } {
-      practice.apply(:go_to(i / 3))
-      practice.apply(:mark(i, practice.wall.points[i]))
-    }
   }
 
+  mark_wall(edit practice, practice.wall.points[..marks])
   practice
 }
 

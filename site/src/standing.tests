@@ -1,6 +1,7 @@
 // What the heading and the verdict tell her about her level.
 import test_tabs
 import ./learner { pause_and_click, saved_in, step_back_missing, step_back_with, words_in }
+import ./rules/helpers { finish_wall }
 import ./rules/practice { Practice }
 import ./save_before_strays { save_from_early_tab }
 
@@ -61,12 +62,7 @@ test "at any level, the verdict promises only what she has earned, whichever tab
 // Finishes the wall with exact marks, and says whether that took her up a level.
 fn could_go_up(practice: Practice) -> Bool {
   var finished = copy practice
-  for i, point in practice.wall.points {
-    finished.apply(:go_to(i / 3))
-    finished.apply(:mark(i, point))
-  }
-
-  finished.apply(:step_back)
+  finish_wall(edit finished, 0)
   finished.level > practice.level
 }
 

@@ -1,5 +1,5 @@
 import test_tabs { css, open_tab }
-import ./learner { click_at, open_sample, pause_and_click, step_back_with, words_in }
+import ./learner { click_marks, open_sample, pause_and_click, step_back_with, words_in }
 import ./rules/sample { marks_off_by, sample_wall }
 
 with test_tabs
@@ -60,13 +60,9 @@ test "a perfect retry doesn't count, after a reload and in a window that keeps c
   tab = step_back_with(_ => (200, 0))
   pause_and_click(tab, "Retry this wall")
   tab.reload()
-  for i, point in sample_wall().points {
-    if i > 0 and i % 3 == 0 {
-      pause_and_click(tab, "Next patch")
-      tab.resize(300 + 70 * i, 900)
-    }
-
-    click_at(tab, point.x, point.y)
+  for first in 0..18 by 3 {
+    if first > 0 { tab.resize(300 + 70 * first, 900) }
+    click_marks(tab, sample_wall().points[..first + 3], from: first)
   }
 
   pause_and_click(tab, "Step Back")

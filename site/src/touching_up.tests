@@ -1,9 +1,9 @@
 import test_tabs { BrowserTab, css, open_tab }
 import ./learner {
-  flagged_in, mark_patch, open_sample, pause_and_click, saved_in, selected_in, step_back_missing,
-  words_in,
+  click_marks, flagged_in, mark_patch, open_sample, pause_and_click, saved_in, selected_in,
+  step_back_missing, words_in,
 }
-import ./rules/sample { sample_wall }
+import ./rules/sample { marks_off_by, sample_wall }
 
 with test_tabs
 
@@ -73,11 +73,7 @@ test "worse marks stand too, and a retry still clears the whole wall" {
 
   pause_and_click(tab, "Retry this wall")
   expect words_in(tab, ".progress")[0].starts_with("0 of 18")
-  for patch in 0..6 {
-    mark_patch(tab, patch, lean: if patch == 3 { 60 } else { 0 })
-    tab.press("n")
-  }
-
+  click_marks(tab, marks_off_by(sample_wall(), i => (if i / 3 == 3 { 60 } else { 0 }, 0)))
   pause_and_click(tab, "Step Back")
   expect verdict_in(tab) == ["Retry", "1.0 cm"]
 

@@ -1,6 +1,8 @@
 import json
 import test_tabs { BrowserTab, css, open_blank_tab }
-import ./learner { click_at, drag_down, open_sample, pause_and_click, place_of, saved_in, words_in }
+import ./learner {
+  click_at, click_marks, drag_down, open_sample, pause_and_click, place_of, saved_in, words_in,
+}
 import ./rules/geometry { Point }
 import ./rules/logbook { Entry }
 import ./rules/sample { sample_wall }
@@ -10,15 +12,8 @@ with test_tabs
 
 fn open_with_marks(count: Int) -> BrowserTab {
   tab = open_sample()
-  mark_exactly(tab, 0, count)
+  click_marks(tab, sample_wall().points[..count])
   tab
-}
-
-fn mark_exactly(tab: BrowserTab, from: Int, to: Int) {
-  for i in from..to {
-    if i > 0 and i % 3 == 0 { pause_and_click(tab, "Next patch") }
-    click_at(tab, sample_wall().points[i].x, sample_wall().points[i].y)
-  }
 }
 
 fn press_keys(tab: BrowserTab, keys: Str) {
@@ -138,7 +133,7 @@ test "a save from before moves were kept opens as it was, and is gone once she s
   pause_and_click(tab, "Undo")
   expect tab.texts(css(".mark")) == ["4", "5"]
 
-  mark_exactly(tab, 5, 18)
+  click_marks(tab, sample_wall().points, from: 5)
   pause_and_click(tab, "Step Back")
   expect words_in(tab, ".level b, .result b") == ["Apprentice", "0.0 cm"]
 

@@ -2,6 +2,7 @@ import json
 import test_tabs { BrowserTab, css, open_blank_tab, open_tab, wait }
 import ./backup { Backup }
 import ./learner { open_sample, pause_and_click, saved_in, step_back_with, words_in }
+import ./rules/helpers { finish_wall }
 import ./rules/practice { Practice }
 import ./rules/sample { sample_wall }
 
@@ -108,12 +109,7 @@ test "however a save is damaged and whatever she does next, her level and logboo
   (is_cut, is_full) = (each(true, false), each(false, true))
 
   var practice = Practice(1)
-  for i, point in copy practice.wall.points {
-    practice.apply(:go_to(i / 3))
-    practice.apply(:mark(i, point))
-  }
-
-  practice.apply(:step_back)
+  finish_wall(edit practice, 0)
   practice.apply(:next_wall(2))
 
   // Another tab saves that and backs it up, and then its text is damaged.

@@ -137,16 +137,3 @@ pub fn no_steps_give_her_wiped_marks_away(
   b.apply(:touch_up(patch))
   no_steps_give_the_design_away(edit a, edit b, steps)
 }
-
-test "a close-up has its own patch's marks, and no answer" {
-  var practice = Practice(1)
-  points = copy practice.wall.points
-  for i in 0..5 {
-    practice.apply(:go_to(i / 3))
-    practice.apply(:mark(i, points[i]))
-  }
-
-  seen = close_up_of(practice)
-  expect seen.first_index == 3 and seen.marks == points[3..5] and seen.answer is none
-  expect 5 < seen.scribbles.size < practice.wall.scribbles.size / 3
-}

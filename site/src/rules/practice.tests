@@ -1,20 +1,11 @@
 import json
+import ./helpers { finish_wall }
 import ./sample { sample_wall }
-
-// Marks the whole wall, with each mark this far to the right of its point, and steps back.
-fn Practice.finish(edit self, lean: Int) {
-  for i, point in copy @wall.points {
-    @apply(:go_to(i / 3))
-    @apply(:mark(i, Point { x: point.x + lean, y: point.y }))
-  }
-
-  @apply(:step_back)
-}
 
 test "a first try passes at the tolerance, and not a millimeter over" {
   var close = Practice(1), wide = Practice(1)
-  close.finish(90)
-  wide.finish(91)
+  finish_wall(edit close, 90)
+  finish_wall(edit wide, 91)
   expect (close.level, wide.level) == (2, 1)
 
   close.apply(:step_back)
@@ -23,9 +14,9 @@ test "a first try passes at the tolerance, and not a millimeter over" {
 
 test "a perfect retry changes neither the level nor the next drill" {
   var practice = Practice(1)
-  practice.finish(120)
+  finish_wall(edit practice, 120)
   practice.apply(:retry)
-  practice.finish(0)
+  finish_wall(edit practice, 0)
   expect practice.stage == :later_look and practice.level == 1
 
   practice.apply(:next_wall(7))
@@ -35,12 +26,12 @@ test "a perfect retry changes neither the level nor the next drill" {
 
 test "a first try that's taken back and mended changes neither the level nor the logbook" {
   var practice = Practice(1)
-  practice.finish(each(50, 120))
+  finish_wall(edit practice, each(50, 120))
   first = copy practice
   practice.apply(:undo)
   expect practice.stage == :retry and practice.marks == first.marks and practice.patch == 5
 
-  practice.finish(0)
+  finish_wall(edit practice, 0)
   expect practice.stage == :later_look and practice.marks == practice.wall.points
   expect practice.level == first.level and practice.logbook == first.logbook
 }
@@ -56,7 +47,7 @@ test "nothing can be skipped, and no mark made out of reach" {
 test "a long career stops at the top level, and keeps the latest walls" {
   var practice = Practice(1)
   for seed in 0..30 {
-    practice.finish(0)
+    finish_wall(edit practice, 0)
     practice.apply(:next_wall(seed))
   }
 
@@ -69,7 +60,7 @@ test "she's given every design before one comes round again" {
   var practice = Practice(1), designs = List<Design>()
   for _ in 0..7 {
     designs.push(practice.wall.motif.design)
-    practice.finish(0)
+    finish_wall(edit practice, 0)
     practice.apply(:next_wall(1))
   }
 
@@ -144,7 +135,7 @@ test "she carries on like someone who never stepped back" (
   chores: List<Chore>,
 ) {
   var peeker = Practice { wall: sample_wall() }
-  peeker.finish(100)
+  finish_wall(edit peeker, 100)
   peeker.apply(if touched_up is some(patch) { :touch_up(patch) } else { :retry })
   for index in 0..18 { peeker.put(index, 0) }
 
@@ -178,7 +169,7 @@ data Visit { patch: PatchIndex, touches: List<Touch> }
 
 test "each touch-up agrees with the model, as a wall of three marks" (visits: List<Visit>) {
   var practice = Practice { wall: sample_wall() }
-  practice.finish(100)
+  finish_wall(edit practice, 100)
   first = copy practice
 
   for visit in visits {
