@@ -1,5 +1,5 @@
 import test_tabs { BrowserTab, css }
-import ./learner { pause_and_click, step_back_with, words_in }
+import ./page_helpers { pause_and_click, step_back_with, words_in }
 
 with test_tabs
 

@@ -1,5 +1,5 @@
 import test_tabs { css, open_tab, wait }
-import ./learner { open_sample }
+import ./page_helpers { open_sample }
 import ./rules/sample { sample_wall }
 
 with test_tabs

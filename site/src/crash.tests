@@ -1,7 +1,7 @@
 // A browser that's killed loses its latest writes to `:local`, and keeps its files. These tests act
 // that out, and slow/crash.py kills a real one.
 import test_tabs { BrowserTab, css, open_blank_tab, open_tab, wait }
-import ./learner {
+import ./page_helpers {
   click_at, click_marks, drag_down, open_sample, pause_and_click, place_of, retry_missing, saved_in,
   selected_in, words_in,
 }

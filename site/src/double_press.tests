@@ -1,6 +1,6 @@
 // A button that scrolls the page or closes a dialog can leave the patch under the pointer.
 import test_tabs { BoundingBox, BrowserTab, css, wait }
-import ./learner { click_at, drag_down, drag_to, open_sample, saved_in, step_back_with }
+import ./page_helpers { click_at, drag_down, drag_to, open_sample, saved_in, step_back_with }
 import ./rules/geometry { Point }
 import ./rules/sample { sample_wall }
 

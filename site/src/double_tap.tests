@@ -1,25 +1,13 @@
 // A tap can put something else under her finger, by changing the page, scrolling it or opening a
 // dialog.
 import test_tabs { BrowserTab, css, open_blank_tab, wait }
-import ./learner { open_sample, saved_in, step_back_with, words_in }
-import ./progress { open_after }
+import ./page_helpers { on_screen, open_after, open_sample, saved_in, step_back_with, words_in }
 import ./rules/sample { sample_wall }
 
 with test_tabs
 
 // A place in the window, in pixels.
 data Spot { x: F64, y: F64 }
-
-// Opens the same practice on a touch screen.
-fn on_screen(first: BrowserTab, width: Int, height: Int) -> BrowserTab {
-  first.close()
-  tab = open_blank_tab()
-  tab.add_touch_screen()
-  tab.resize(width, height)
-  tab.set_frame_rate(20)
-  tab.visit("/")
-  tab
-}
 
 // `across` is the share of the way from the target's left edge to its right.
 fn spot_on(tab: BrowserTab, target: Str, across: F64 = 0.5) -> Spot {

@@ -1,6 +1,6 @@
 // Reads back what the figures draw, since a learner takes her measurements from them.
 import test_tabs { BrowserTab, css, wait }
-import ./learner { open_sample, pause_and_click, step_back_with }
+import ./page_helpers { open_sample, pause_and_click, step_back_with }
 import ./rules/sample { marks_off_by, sample_wall }
 
 with test_tabs

@@ -1,7 +1,7 @@
 // Does the same work on two walls that differ only in their design, and compares what the close-up
 // draws. So a hint is caught whatever it's called, and so is a pull toward a true point.
 import test_tabs { BrowserTab, css }
-import ./learner { click_at, mark_patch, open_wall, pause_and_click, place_of, press_at }
+import ./page_helpers { click_at, mark_patch, open_sample, pause_and_click, place_of, press_at }
 import ./rules/geometry { Point }
 import ./rules/mural { Motif }
 import ./rules/sample { marks_off_by, sample_wall }
@@ -48,7 +48,7 @@ fn read_element(tab: BrowserTab, selector: Str, names: [Str], edit lines: List<T
 // `work` returns the drawings that it saw.
 fn expect_same_on_both(marks: [Point], work: fn(BrowserTab) -> List<Text>) {
   seen = [sample_wall(), other_wall()].map(wall => {
-    tab = open_wall(wall, marks: marks)
+    tab = open_sample(wall: wall, marks: marks)
     lines = work(tab)
     tab.close()
     lines
@@ -121,7 +121,7 @@ test "the design doesn't show once a Step Back is taken back" {
 test "neither the design nor her wiped marks show in a touch-up" {
   set_time_limit(3m)
   seen = [(sample_wall(), 9), (other_wall(), -80)].map(((wall, lean)) => {
-    tab = open_wall(wall, marks: marks_off_by(sample_wall(), _ => (lean, 0)))
+    tab = open_sample(wall: wall, marks: marks_off_by(sample_wall(), _ => (lean, 0)))
     pause_and_click(tab, "Step Back")
     pause_and_click(tab, css(".heading [role=tab]:nth-child(3)"))
     pause_and_click(tab, "Touch up patch C")
@@ -138,7 +138,7 @@ test "neither the design nor her wiped marks show in a touch-up" {
 test "the comparison does see the design once she has stepped back" {
   set_time_limit(3m)
   (wall, worst) = each((sample_wall(), 0), (other_wall(), 17))
-  tab = open_wall(wall, marks: good_marks(18))
+  tab = open_sample(wall: wall, marks: good_marks(18))
   pause_and_click(tab, "Step Back")
   expect drawing_in(tab).has("cx={wall.points[worst].x}")
 }

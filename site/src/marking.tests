@@ -1,5 +1,5 @@
 import test_tabs { BrowserTab, css }
-import ./learner { click_at, open_sample, pause_and_click, place_of, press_at, saved_in }
+import ./page_helpers { click_at, open_sample, pause_and_click, place_of, press_at, saved_in }
 import ./rules/sample { sample_wall }
 
 with test_tabs

@@ -1,21 +1,16 @@
 import json
-import test_tabs { BrowserTab, css, open_blank_tab, wait }
-import ./learner {
-  open_sample, pause_and_click, retry_missing, saved_in, step_back_missing, step_back_with,
+import test_tabs { BrowserTab, css, wait }
+import ./page_helpers {
+  on_screen, open_sample, pause_and_click, retry_missing, saved_in, step_back_missing,
+  step_back_with,
 }
 import ./rules/helpers { mark_wall }
 import ./rules/sample { marks_off_by }
 
 with test_tabs
 
-// Opens the same practice on a phone. Text and buttons are larger with a touch screen.
 fn on_phone(first: BrowserTab) -> BrowserTab {
-  first.close()
-  tab = open_blank_tab()
-  if each(false, true) { tab.add_touch_screen() }
-  tab.resize(390, 800)
-  tab.visit("/")
-  tab
+  on_screen(first, 390, 800, is_touch: each(false, true))
 }
 
 fn expect_work_in_view(tab: BrowserTab) {

@@ -1,29 +1,10 @@
 import json
-import test_tabs { BrowserTab, css, open_blank_tab }
-import ./learner { pause_and_click, saved_in, words_in }
-import ./rules/helpers { finish_wall }
+import test_tabs { css }
+import ./page_helpers { open_after, open_saved, pause_and_click, saved_in, words_in }
 import ./rules/practice { Practice }
 import ./rules/wall { Wall }
 
 with test_tabs
-
-// Opens the page after a wall for each of `leans`, whose marks were all that far to the right.
-pub fn open_after(leans: [Int]) -> BrowserTab {
-  var practice = Practice(1)
-  for lean in leans {
-    practice.apply(:next_wall(lean))
-    finish_wall(edit practice, lean)
-  }
-
-  open_saved(json.encode(practice))
-}
-
-fn open_saved(saved: Str) -> BrowserTab {
-  tab = open_blank_tab()
-  tab.store(:local, "practice", saved)
-  tab.visit("/")
-  tab
-}
 
 test "the logbook lists the newest wall first, and judges each by its own level" {
   tab = open_after([80, 80, 0, 60, 10])

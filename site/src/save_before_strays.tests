@@ -1,7 +1,7 @@
 // Opens what the page saved before strays counted.
 import json
-import test_tabs { BrowserTab, open_blank_tab }
-import ./learner { flagged_in, mark_patch, pause_and_click, words_in }
+import test_tabs { BrowserTab }
+import ./page_helpers { flagged_in, mark_patch, open_saved, pause_and_click, words_in }
 import ./rules/geometry { Point }
 import ./rules/mural { Motif }
 import ./rules/review { Weakness }
@@ -48,15 +48,8 @@ fn passed() -> EarlySave {
   EarlySave { level: 2, logbook: [entry], wall, stage: "first_look", marks }
 }
 
-fn open(saved: EarlySave) -> BrowserTab {
-  tab = open_blank_tab()
-  tab.store(:local, "practice", json.encode(saved))
-  tab.visit("/")
-  tab
-}
-
 test "a wall that passed with a stray stays passed, though the stray shows" {
-  tab = open(passed())
+  tab = open_saved(json.encode(passed()))
   expect words_in(tab, ".level b, .stamp, .result b") == ["Ladder holder", "Passed", "3.3 cm"]
   expect words_in(tab, ".stray-count, .outcome") == [
     "One stray, but this wall passed before strays counted.",
@@ -71,35 +64,47 @@ test "a wall that passed with a stray stays passed, though the stray shows" {
 }
 
 test "a wall that wasn't yet revealed goes by the new rule" {
-  tab = open(EarlySave { ..passed(), level: 1, logbook: [], stage: "first_try" })
+  tab = open_saved(json.encode(EarlySave { ..passed(), level: 1, logbook: [], stage: "first_try" }))
   pause_and_click(tab, "Step Back")
   expect words_in(tab, ".level b, .stamp, .result b") == ["Brush washer", "Not yet", "3.3 cm"]
 }
 
 test "the logbook counts the first try's strays, and not a retry's" {
-  tab = open(EarlySave {
+  tab = open_saved(json.encode(EarlySave {
     ..passed(),
     stage: each("retry", "later_look"),
     marks: sample_wall().points,
-  })
+  }))
 
   expect words_in(tab, ".logbook li p") == ["Wall 1 3.3 cm, passed, 1 stray"]
 }
 
 test "a wall that she had left isn't measured against the next one's points" {
-  tab = open(EarlySave { ..passed(), wall_number: 2, wall_level: 2, stage: "first_try" })
+  tab = open_saved(json.encode(EarlySave {
+    ..passed(),
+    wall_number: 2,
+    wall_level: 2,
+    stage: "first_try",
+  }))
+
   expect words_in(tab, ".logbook li p") == ["Wall 1 3.3 cm, passed"]
   pause_and_click(tab, "Step Back")
   expect words_in(tab, ".logbook li p") == ["Wall 2 3.3 cm, 1 stray", "Wall 1 3.3 cm, passed"]
 }
 
 test "nor is it if the next one is a retry that has no entry, as after a backup fell behind" {
-  tab = open(EarlySave { ..passed(), wall_number: 2, wall_level: 2, stage: "retry" })
+  tab = open_saved(json.encode(EarlySave {
+    ..passed(),
+    wall_number: 2,
+    wall_level: 2,
+    stage: "retry",
+  }))
+
   expect words_in(tab, ".logbook li p") == ["Wall 1 3.3 cm, passed"]
 }
 
 test "a wall that passed with a stray can be touched up, and its entry stays as it was" {
-  tab = open(passed())
+  tab = open_saved(json.encode(passed()))
   for button in ["Patch C has a stray", "Touch up patch C"] { pause_and_click(tab, button) }
   mark_patch(tab, 2)
   pause_and_click(tab, "Step Back")

@@ -1,7 +1,7 @@
 // A tab that's frozen, or in the back/forward cache, misses what the other tabs save.
 import json
-import test_tabs { BrowserTab, css, open_blank_tab }
-import ./learner { saved_in }
+import test_tabs { BrowserTab, css }
+import ./page_helpers { open_saved, saved_in }
 import ./rules/helpers { finish_wall, mark_wall }
 import ./rules/practice { Practice }
 
@@ -19,23 +19,22 @@ fn practice_at(wall_number: Int, marks: Int) -> Practice {
   practice
 }
 
-fn open_stale(shown: Practice, newest: Practice) -> BrowserTab {
-  tab = open_blank_tab()
-  tab.store(:local, "practice", json.encode(shown))
-  tab.visit("/")
+// Another tab saves `newest`, and this one doesn't hear of it.
+fn miss_save(tab: BrowserTab, newest: Practice) {
   tab.store(:local, "practice", json.encode(newest), is_heard: false)
   tab.focus(css("#patch"))
-  tab
 }
 
 test "a mark in a stale tab doesn't replace one that she has made since" {
-  tab = open_stale(practice_at(1, 0), practice_at(1, 2))
+  tab = open_saved(json.encode(practice_at(1, 0)))
+  miss_save(tab, practice_at(1, 2))
   for key in ["left", "enter"] { tab.press(key) }
   expect saved_in(tab).marks == practice_at(1, 2).marks
 }
 
 test "Step Back in a stale tab doesn't hand in another wall" {
-  tab = open_stale(practice_at(1, 18), practice_at(2, 18))
+  tab = open_saved(json.encode(practice_at(1, 18)))
+  miss_save(tab, practice_at(2, 18))
   tab.click("Step Back")
   expect saved_in(tab).stage == :first_try
 }
@@ -46,7 +45,8 @@ test "Undo in a tab that still shows the answer doesn't take off a mark" {
   var newest = copy shown
   newest.apply(:undo)
 
-  tab = open_stale(shown, newest)
+  tab = open_saved(json.encode(shown))
+  miss_save(tab, newest)
   tab.click("Undo")
   expect saved_in(tab) == newest and tab.has_text(css(".progress"), "18 of 18")
 }
@@ -74,7 +74,8 @@ test "whatever she does in a stale tab only brings it up to date" (
   (seen, saved) = (shown.practice(), newest.practice())
   if seen == saved { return }
 
-  tab = open_stale(seen, saved)
+  tab = open_saved(json.encode(seen))
+  miss_save(tab, saved)
   match deed {
     :mark if seen.next_point() is not none => for key in ["left", "enter"] { tab.press(key) }
     :undo => tab.press("ctrl+z")

@@ -1,6 +1,6 @@
 // What the heading and the verdict tell her about her level.
 import test_tabs
-import ./learner { pause_and_click, saved_in, step_back_missing, step_back_with, words_in }
+import ./page_helpers { pause_and_click, saved_in, step_back_missing, step_back_with, words_in }
 import ./rules/helpers { finish_wall }
 import ./rules/practice { Practice }
 import ./save_before_strays { save_from_early_tab }

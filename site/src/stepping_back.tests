@@ -1,5 +1,5 @@
 import test_tabs { css, open_tab }
-import ./learner { click_marks, open_sample, pause_and_click, step_back_with, words_in }
+import ./page_helpers { click_marks, open_sample, pause_and_click, step_back_with, words_in }
 import ./rules/sample { marks_off_by, sample_wall }
 
 with test_tabs

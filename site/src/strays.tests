@@ -1,5 +1,5 @@
 import test_tabs { BrowserTab, css }
-import ./learner {
+import ./page_helpers {
   flagged_in, open_sample, pause_and_click, selected_in, step_back_missing, step_back_with,
   words_in,
 }

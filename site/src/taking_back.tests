@@ -1,26 +1,15 @@
 // Undo takes back a Step Back.
 import test_tabs { BrowserTab, css, open_tab }
-import ./learner {
-  drag_down, drag_to, flagged_in, mark_patch, open_sample, pause_and_click, place_of, retry_missing,
-  saved_in, selected_in, step_back_missing, words_in,
+import ./page_helpers {
+  drag_down, drag_to, flagged_in, is_at_work, mark_patch, open_sample, pause_and_click, place_of,
+  retry_missing, saved_in, selected_in, step_back_missing, verdict_in, words_in,
 }
 import ./rules/geometry { Point }
 import ./rules/sample { marks_missing, sample_wall }
 
 with test_tabs
 
-const answer = ".stamp, .stray-ring, .flag, .report, .true-line, .true-point, .marked-line, .miss"
 const one_stray = "One stray would have failed the wall, despite a good average."
-
-fn verdict_in(tab: BrowserTab) -> List<Text> {
-  words_in(tab, ".stamp, .result b, .change, .stray-count")
-}
-
-fn is_at_work(tab: BrowserTab, patch: Str, marks: Int) -> Bool {
-  tab.count(css(answer)) == 0
-    and selected_in(tab) == patch
-    and words_in(tab, ".progress")[0].starts_with("{marks} of 18")
-}
 
 test "she takes back a retry's Step Back, gets the same verdict, and then mends her stray" {
   set_time_limit(3m)

@@ -1,13 +1,11 @@
 import test_tabs { BrowserTab, css, open_tab }
-import ./learner {
+import ./page_helpers {
   click_marks, flagged_in, mark_patch, open_sample, pause_and_click, saved_in, selected_in,
-  step_back_missing, words_in,
+  step_back_missing, verdict_in, words_in,
 }
 import ./rules/sample { marks_off_by, sample_wall }
 
 with test_tabs
-
-fn verdict_in(tab: BrowserTab) -> List<Text> { words_in(tab, ".stamp, .result b, .change") }
 
 fn mural_in(tab: BrowserTab) -> Text? { tab.attribute(css(".wall .marked-line:not(.halo)"), "d") }
 
@@ -32,25 +30,29 @@ test "a touch-up wipes one patch, hides the answer and holds the lift" {
 test "she mends two patches in turn, and her first try stays in the logbook" {
   set_time_limit(3m)
   tab = step_back_missing([(8, 600), (16, 300)])
-  expect verdict_in(tab) == ["Not yet", "5.0 cm"]
+  expect verdict_in(tab)
+    == ["Not yet", "5.0 cm", "2 strays failed the wall, despite a good average."]
   dented = mural_in(tab)
 
   pause_and_click(tab, "Touch up patch C")
   mark_patch(tab, 2)
   pause_and_click(tab, "Step Back")
-  expect verdict_in(tab) == ["Touched up", "1.7 cm", "Patch C went from 20.0 cm to 0.0 cm."]
-  expect selected_in(tab) == "C" and flagged_in(tab) == "F"
-  expect words_in(tab, ".stray-count, .stray") == [
+  expect verdict_in(tab) == [
+    "Touched up",
+    "1.7 cm",
+    "Patch C went from 20.0 cm to 0.0 cm.",
     "One stray would have failed the wall, despite a good average.",
-    "Mark 16 in patch F is 30.0 cm off.",
   ]
+  expect selected_in(tab) == "C" and flagged_in(tab) == "F"
+  expect words_in(tab, ".stray") == ["Mark 16 in patch F is 30.0 cm off."]
 
   pause_and_click(tab, "Patch F has a stray")
   expect words_in(tab, ".change") == ["Patch C went from 20.0 cm to 0.0 cm."]
   pause_and_click(tab, "Touch up patch F")
   mark_patch(tab, 5)
   pause_and_click(tab, "Step Back")
-  expect verdict_in(tab) == ["Touched up", "0.0 cm", "Patch F went from 10.0 cm to 0.0 cm."]
+  expect verdict_in(tab)
+    == ["Touched up", "0.0 cm", "Patch F went from 10.0 cm to 0.0 cm.", "No strays."]
   expect mural_in(tab) == tab.attribute(css(".wall .true-line:not(.halo)"), "d")
   expect words_in(tab, ".level b, .logbook li p") == ["Brush washer", "Wall 1 5.0 cm, 2 strays"]
   expect tab.attribute(css("#outline-1 + path"), "d") == dented
@@ -66,7 +68,7 @@ test "worse marks stand too, and a retry still clears the whole wall" {
     pause_and_click(tab, "Touch up patch A")
     mark_patch(tab, 0, lean: lean)
     pause_and_click(tab, "Step Back")
-    expect verdict_in(tab) == ["Touched up", average, "Patch A went from {change}."]
+    expect verdict_in(tab) == ["Touched up", average, "Patch A went from {change}.", "No strays."]
   }
 
   expect words_in(tab, ".level b, .logbook li p") == ["Ladder holder", "Wall 1 0.0 cm, passed"]
@@ -75,12 +77,13 @@ test "worse marks stand too, and a retry still clears the whole wall" {
   expect words_in(tab, ".progress")[0].starts_with("0 of 18")
   click_marks(tab, marks_off_by(sample_wall(), i => (if i / 3 == 3 { 60 } else { 0 }, 0)))
   pause_and_click(tab, "Step Back")
-  expect verdict_in(tab) == ["Retry", "1.0 cm"]
+  expect verdict_in(tab) == ["Retry", "1.0 cm", "No strays."]
 
   pause_and_click(tab, "Touch up patch D")
   mark_patch(tab, 3)
   pause_and_click(tab, "Step Back")
-  expect verdict_in(tab) == ["Touched up", "0.0 cm", "Patch D went from 6.0 cm to 0.0 cm."]
+  expect verdict_in(tab)
+    == ["Touched up", "0.0 cm", "Patch D went from 6.0 cm to 0.0 cm.", "No strays."]
 }
 
 test "the findings follow a touch-up, but the tip and the next wall don't" {
@@ -121,7 +124,12 @@ test "two tabs share a touch-up, and it lasts through a reload, finished or not"
   second.reload()
   for tab in [first, second] {
     // The three misses are 61.0, 5.0 and 72.1 cm.
-    expect verdict_in(tab) == ["Touched up", "7.7 cm", "Patch C went from 20.0 cm to 46.0 cm."]
+    expect verdict_in(tab) == [
+      "Touched up",
+      "7.7 cm",
+      "Patch C went from 20.0 cm to 46.0 cm.",
+      "2 strays would have failed the wall, despite a good average.",
+    ]
   }
 }
 

@@ -1,7 +1,8 @@
 import json
-import test_tabs { BrowserTab, css, open_blank_tab }
-import ./learner {
-  click_at, click_marks, drag_down, open_sample, pause_and_click, place_of, saved_in, words_in,
+import test_tabs { BrowserTab, css }
+import ./page_helpers {
+  click_at, click_marks, drag_down, open_sample, open_saved, pause_and_click, place_of, saved_in,
+  words_in,
 }
 import ./rules/geometry { Point }
 import ./rules/logbook { Entry }
@@ -122,9 +123,7 @@ fn early_save() -> Text {
 
 test "a save from before moves were kept opens as it was, and is gone once she starts over" {
   set_time_limit(3m)
-  tab = open_blank_tab()
-  tab.store(:local, "practice", early_save())
-  tab.visit("/")
+  tab = open_saved(early_save())
   expect words_in(tab, ".level b, .logbook li b") == ["Apprentice", "Wall 3", "Wall 2", "Wall 1"]
   expect tab.is_visible("Wall 3: the whale") and place_of(tab, 7) == "translate(4500 600)"
 

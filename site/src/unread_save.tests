@@ -1,7 +1,9 @@
 import json
-import test_tabs { BrowserTab, css, open_blank_tab, open_tab, wait }
+import test_tabs { BrowserTab, css, open_tab, wait }
 import ./backup { Backup }
-import ./learner { open_sample, pause_and_click, saved_in, step_back_with, words_in }
+import ./page_helpers {
+  open_sample, open_saved, pause_and_click, saved_in, step_back_with, words_in,
+}
 import ./rules/helpers { finish_wall }
 import ./rules/practice { Practice }
 import ./rules/sample { sample_wall }
@@ -9,13 +11,6 @@ import ./rules/sample { sample_wall }
 with test_tabs
 
 const notice = "Your saved practice couldn’t be read, so this is a fresh start."
-
-fn open_damaged() -> BrowserTab {
-  tab = open_blank_tab()
-  tab.store(:local, "practice", "\{")
-  tab.visit("/")
-  tab
-}
 
 fn go_on(tab: BrowserTab, by_marking: Bool) {
   if not by_marking { return pause_and_click(tab, "Dismiss") }
@@ -25,7 +20,7 @@ fn go_on(tab: BrowserTab, by_marking: Bool) {
 test "a first visit has no notice" { expect not open_tab("/").is_visible(notice) }
 
 test "the notice stays until she dismisses it or makes a mark, and the text is kept" {
-  tab = open_damaged()
+  tab = open_saved("\{")
   expect tab.is_visible(notice) and words_in(tab, ".level b") == ["Brush washer"]
   for key in ["s", "n", "ctrl+z", "left"] { tab.press_in(css("#patch"), key) }
   pause_and_click(tab, "Patch A")
@@ -44,7 +39,7 @@ test "the notice stays until she dismisses it or makes a mark, and the text is k
 }
 
 test "the notice goes even if nothing can be saved" {
-  tab = open_damaged()
+  tab = open_saved("\{")
   tab.set_storage_full(true)
   go_on(tab, each(true, false))
   expect not tab.is_visible(notice)
@@ -53,7 +48,7 @@ test "the notice goes even if nothing can be saved" {
 }
 
 test "dismissing the notice in a stale tab doesn't replace what she has saved since" {
-  tab = open_damaged()
+  tab = open_saved("\{")
   tab.store(:local, "practice", json.encode(Practice(1)), is_heard: false)
   pause_and_click(tab, "Dismiss")
   expect not tab.is_visible(notice) and saved_in(tab) == Practice(1)
