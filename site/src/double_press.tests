@@ -1,10 +1,153 @@
-// A button that scrolls the page or closes a dialog can leave the patch under the pointer.
-import test_tabs { BoundingBox, BrowserTab, css, wait }
-import ./page_helpers { click_at, drag_down, drag_to, open_sample, saved_in, step_back_with }
+// The first half of a double click or tap can put something else under the pointer, by changing the
+// page, scrolling it, or opening or closing a dialog. test/double_tap.py tries many more buttons.
+import test_tabs { BrowserTab, css, open_blank_tab, wait }
+import ./page_helpers {
+  click_at, drag_down, drag_to, on_screen, open_after, open_sample, saved_in, step_back_with,
+  words_in,
+}
 import ./rules/geometry { Point }
 import ./rules/sample { sample_wall }
 
 with test_tabs
+
+// A place in the window, in pixels.
+data Spot { x: F64, y: F64 }
+
+// `across` is the share of the way from the target's left edge to its right.
+fn spot_on(tab: BrowserTab, target: Str, across: F64 = 0.5) -> Spot {
+  box = tab.bounding_box(target)
+  Spot { x: box.x + box.width * across, y: box.y + box.height / 2.0 }
+}
+
+fn is_under(tab: BrowserTab, target: Str, spot: Spot) -> Bool {
+  box = tab.bounding_box(target)
+  box.x <= spot.x <= box.x + box.width and box.y <= spot.y <= box.y + box.height
+}
+
+// Scrolls until the target is this far from the window's top, or as near as the page allows.
+fn scroll_until(tab: BrowserTab, target: Str, top: F64) {
+  tab.scroll_by(css("h1"), 0.0, tab.bounding_box(target).y - tab.bounding_box(css("html")).y - top)
+  wait(1s)
+}
+
+// Taps or clicks whatever is at this spot.
+fn press_spot(tab: BrowserTab, spot: Spot, is_touch: Bool = true) {
+  front = css(if tab.count(css("dialog")) > 0 { "dialog" } else { "html" })
+  box = tab.bounding_box(front)
+  (x, y) = (spot.x - box.x, spot.y - box.y)
+  if is_touch {
+    tab.finger_down(front, x, y)
+    wait(60ms)
+    tab.finger_up()
+  } else {
+    tab.point_at(front, x, y)
+    tab.pointer_down()
+    tab.pointer_up()
+  }
+}
+
+fn double_tap(tab: BrowserTab, spot: Spot, pause: Duration) {
+  press_spot(tab, spot)
+  wait(pause)
+  press_spot(tab, spot)
+}
+
+test "a double click on Step Back doesn't start a touch-up" {
+  set_time_limit(3m)
+  tab = open_sample(marks: sample_wall().points)
+  tab.resize(768, 1000)  // In this window, one button takes the other's place.
+  spot = tab.bounding_box("Step Back")
+  tab.double_click("Step Back")
+  expect saved_in(tab).stage == :first_look and tab.bounding_box("Touch up patch A").overlaps(spot)
+}
+
+test "a double tap on Step Back shows the answer, and a later tap on Retry clears her marks" {
+  set_time_limit(3m)
+  tab = on_screen(open_sample(marks: sample_wall().points), 820, 1180)
+  (across, below) = each((0.1, "Retry this wall"), (0.5, "Touch up patch A"))
+  spot = spot_on(tab, "Step Back", across: across)
+  double_tap(tab, spot, each(150ms, 300ms, 480ms))
+  expect saved_in(tab).stage == :first_look and saved_in(tab).marks == sample_wall().points
+  expect is_under(tab, below, spot)
+
+  wait(1s)
+  press_spot(tab, spot_on(tab, "Retry this wall"))
+  expect saved_in(tab).marks == []
+}
+
+test "a double click on Undo takes back the Step Back, and no mark" {
+  set_time_limit(3m)
+  tab = step_back_with(_ => (0, 0))
+  tab.resize(768, 1000)  // In this window, one Undo takes the other's place.
+  spot = tab.bounding_box("Undo")
+  tab.double_click("Undo")
+  expect saved_in(tab).stage == :retry and saved_in(tab).marks == sample_wall().points
+  expect tab.bounding_box("Undo").overlaps(spot)
+}
+
+test "a double tap on the answer's Undo takes off no mark, and one on the marking Undo takes two" {
+  set_time_limit(3m)
+  tab = on_screen(open_sample(marks: sample_wall().points), 390, 800)
+  (spot, top) = (spot_on(tab, "Undo"), tab.bounding_box("Undo").y)
+  tab.click("Step Back")
+  scroll_until(tab, "Undo", top)
+  pause = each(150ms, 300ms, 480ms)
+  double_tap(tab, spot, pause)
+  expect tab.count(css(".stamp")) == 0 and tab.has_text(css(".progress"), "18 of 18")
+
+  wait(1s)
+  double_tap(tab, spot, pause)
+  expect tab.has_text(css(".progress"), "16 of 18")
+}
+
+test "a double tap on the way to her tip doesn't press Next wall" {
+  set_time_limit(3m)
+  tab = on_screen(step_back_with(_ => (0, 0)), 1180, 820)
+  scroll_until(tab, "Your tip and next wall", 450.0)
+  spot = spot_on(tab, "Your tip and next wall", across: 0.75)
+  double_tap(tab, spot, each(150ms, 300ms, 480ms))
+  expect words_in(tab, "#wall-title") == ["Wall 1: the whale"]
+  expect tab.is_focused(css("#report")) and is_under(tab, "Next wall", spot)
+}
+
+test "a tap that makes a mark, and so removes a notice, doesn't also press what moves up" {
+  set_time_limit(3m)
+  tab = on_screen(open_blank_tab(), 390, 900)
+  tab.store(:local, "practice", "\{")
+  patch = tab.bounding_box(css(".patch"))
+  spot = Spot { x: patch.x + 10.0, y: patch.y + patch.height - 35.0 }
+  double_tap(tab, spot, each(150ms, 480ms))
+  expect is_under(tab, "Undo", spot) and saved_in(tab).marks.size == 1
+}
+
+test "a quick press counts if it's by a key, or far from the last, or just after a miss" {
+  set_time_limit(3m)
+  tab = on_screen(open_sample(marks: sample_wall().points), 1180, 820)
+  edge = spot_on(tab, "Step Back", across: 0.98)
+  press_spot(tab, Spot { ..edge, x: edge.x + 15.0 })
+  press_spot(tab, edge)
+  expect saved_in(tab).stage == :first_look
+
+  tab.press_in("Undo", "enter")
+  expect saved_in(tab).stage == :retry
+
+  for button in ["Start over", "Erase"] { tab.tap(button) }
+  expect saved_in(tab).logbook == []
+}
+
+test "a second tap where Start over was doesn't erase, but one that she has waited for does" {
+  set_time_limit(3m)
+  tab = on_screen(open_after(List.filled(6, 0)), 390, 800)
+  before = saved_in(tab)
+  scroll_until(tab, "Start over", 433.0)
+  spot = spot_on(tab, "Start over", across: 0.25)
+  double_tap(tab, spot, each(480ms, 620ms, 850ms))
+  expect saved_in(tab) == before and before.level == 7 and is_under(tab, "Erase", spot)
+
+  wait(2s)
+  press_spot(tab, spot)
+  expect words_in(tab, ".level b") == ["Brush washer"] and saved_in(tab).logbook == []
+}
 
 test "a double click on Next wall doesn't mark the new wall" {
   tab = step_back_with(_ => (0, 0))
@@ -14,9 +157,6 @@ test "a double click on Next wall doesn't mark the new wall" {
   tab.double_click("Next wall")
   expect saved_in(tab).wall_number == 2 and saved_in(tab).marks == []
 }
-
-// The middle of a box, in the window's pixels.
-fn middle_of(box: BoundingBox) -> (F64, F64) { (box.x + box.width / 2.0, box.y + box.height / 2.0) }
 
 test "the second half of a double press never marks the patch, though a later press there does" {
   set_time_limit(3m)
@@ -32,55 +172,17 @@ test "the second half of a double press never marks the patch, though a later pr
 
   tab.click(opener)
   wait(2s)
-  spot = middle_of(tab.bounding_box(button))
+  spot = spot_on(tab, button)
   if is_touch { tab.tap(button) } else { tab.click(button) }
 
   wait(200ms)
-  press_patch_at(tab, spot, is_touch)
+  expect is_under(tab, css(".patch"), spot)
+  press_spot(tab, spot, is_touch: is_touch)
   expect saved_in(tab).marks.size == 0
 
   wait(1s)
-  press_patch_at(tab, spot, is_touch)
+  press_spot(tab, spot, is_touch: is_touch)
   expect saved_in(tab).marks.size == 1
-}
-
-// Where a spot in the window is on the wall, while the lift is at patch A.
-fn wall_place_of(tab: BrowserTab, spot: (F64, F64)) -> (F64, F64) {
-  (box, patch) = (tab.bounding_box(css(".patch")), saved_in(tab).wall.patches[0])
-  x = F64(patch.left) + (spot.0 - box.x) * 1600.0 / box.width
-  y = F64(patch.top) + (spot.1 - box.y) * 1600.0 / box.width
-  (x, y)
-}
-
-fn press_patch_at(tab: BrowserTab, spot: (F64, F64), is_touch: Bool) {
-  (x, y) = wall_place_of(tab, spot)
-  if is_touch {
-    tab.finger_down(css(".patch"), x, y)
-    tab.finger_up()
-  } else {
-    tab.point_at(css(".patch"), x, y)
-    tab.pointer_down()
-    tab.pointer_up()
-  }
-}
-
-test "a double click on Step Back doesn't start a touch-up" {
-  set_time_limit(3m)
-  tab = open_sample(marks: sample_wall().points)
-  tab.resize(768, 1000)  // In this window, one button takes the other's place.
-  spot = tab.bounding_box("Step Back")
-  tab.double_click("Step Back")
-  expect saved_in(tab).stage == :first_look and tab.bounding_box("Touch up patch A").overlaps(spot)
-}
-
-test "a double click on Undo takes back the Step Back, and no mark" {
-  set_time_limit(3m)
-  tab = step_back_with(_ => (0, 0))
-  tab.resize(768, 1000)  // In this window, one Undo takes the other's place.
-  spot = tab.bounding_box("Undo")
-  tab.double_click("Undo")
-  expect saved_in(tab).stage == :retry and saved_in(tab).marks == sample_wall().points
-  expect tab.bounding_box("Undo").overlaps(spot)
 }
 
 // Steps back, scrolls down and presses Undo. Returns the point that's then under the pointer.
@@ -88,10 +190,12 @@ fn undo_from_below(tab: BrowserTab) -> Point {
   tab.click("Step Back")
   tab.scroll_by(css(".verdict"), 0.0, 300.0)
   wait(2s)
-  spot = middle_of(tab.bounding_box("Undo"))
+  spot = spot_on(tab, "Undo")
   tab.click("Undo")
   wait(200ms)
-  (x, y) = wall_place_of(tab, spot)
+  (box, patch) = (tab.bounding_box(css(".patch")), saved_in(tab).wall.patches[0])
+  x = F64(patch.left) + (spot.x - box.x) * 1600.0 / box.width
+  y = F64(patch.top) + (spot.y - box.y) * 1600.0 / box.width
   Point { x: x.to_int_clamped(0, 6000), y: y.to_int_clamped(0, 4000) }
 }
 
