@@ -1,5 +1,5 @@
 import test_tabs { BrowserTab, css }
-import ./page_helpers { pause_and_click, step_back_with, words_in }
+import ./page_helpers { open_sample, pause_and_click, step_back_with, words_in }
 
 with test_tabs
 
@@ -85,4 +85,10 @@ test "the manual has a page on strays and touching up, and lists the key" {
 
   tab.press("t")
   expect words_in(tab, ".stamp") == ["Passed"]
+}
+
+test "the manual's keys say what Undo does" {
+  tab = open_sample()
+  pause_and_click(tab, "Manual")
+  expect tab.is_visible("Undo your latest placing, move or Step Back")
 }

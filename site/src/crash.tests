@@ -1,5 +1,5 @@
 // A browser that's killed loses its latest writes to `:local`, and keeps its files. These tests act
-// that out, and slow/crash.py kills a real one.
+// that out, and test/crash.py kills a real one.
 import test_tabs { BrowserTab, css, open_blank_tab, open_tab, wait }
 import ./page_helpers {
   click_at, click_marks, drag_down, open_sample, pause_and_click, place_of, retry_missing, saved_in,
@@ -189,13 +189,6 @@ test "a wall that's only in the backup has its answer held back while storage is
   pause_and_click(tab, "Step Back")
   tab.reload()
   expect tab.is_visible("Passed")
-}
-
-test "a damaged backup leaves the save alone" {
-  tab = open_sample(marks: sample_wall().points)
-  tab.store_file("practice.backup", "\{".bytes)
-  tab.reload()
-  expect tab.has_text(css(".progress"), "18 of 18")
 }
 
 test "a crash doesn't bring back a save that couldn't be read, and its text is still kept" {

@@ -18,6 +18,20 @@ test "the sketch goes through the true points, and a scribble is in one place in
   expect tab.count(css(`.patch .scribble[transform^="translate(1100 450)"]`)) == 1
 }
 
+test "the two figures agree about where the patch is" {
+  tab = open_sample()
+  expect tab.attribute(css(".patch"), "viewBox") == "200 200 1600 1600"
+  expect tab.count(css(`.reach[style*="200px 200px"]`)) == 1
+  expect tab.count(css(".patch .scribble")) == 3
+  expect tab.texts(css(".target")) == ["1", "2", "3"]
+  expect tab.attribute(css(".target.next"), "transform") == "translate(500 600)"
+}
+
+test "from level 4, only the lift shows where the patch is" {
+  tab = open_sample(level: 4)
+  expect tab.count(css(".reach")) == 0 and tab.count(css(".lift")) == 1
+}
+
 test "the lift and the frame follow the patch" {
   tab = open_sample(marks: sample_wall().points)
   pause_and_click(tab, "Patch F")

@@ -24,14 +24,6 @@ test "a patch takes three marks, and then the lift can move" {
   expect place_of(tab, 2) == "translate(1000 1000)"
 }
 
-test "Undo goes back to the patch that had the last mark" {
-  tab = open_sample()
-  for x in [500, 1000, 1500] { click_at(tab, x, 600) }
-  pause_and_click(tab, "Next patch")
-  pause_and_click(tab, "Undo")
-  expect tab.texts(css(".mark")) == ["1", "2"]
-}
-
 test "a second click on a mark leaves it alone, and a drag moves it" {
   tab = open_sample()
   click_at(tab, 500, 600)

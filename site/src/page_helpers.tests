@@ -51,6 +51,15 @@ pub fn step_back_missing(misses: [(Int, Int)], level: Int = 1) -> BrowserTab {
   tab
 }
 
+// Marks 2 and 3 are on each other's points, and point 3 is in the open. The rest are `lean` off.
+pub fn step_back_swapped(lean: Int) -> BrowserTab {
+  step_back_with(i => match i {
+    1 => (500, 400)
+    2 => (-500, -400)
+    else => (lean, 0)
+  })
+}
+
 // Retries the sample wall, and places all 18 marks, which are exact apart from `misses`.
 pub fn retry_missing(misses: [(Int, Int)]) -> BrowserTab {
   tab = step_back_with(_ => (150, 0))

@@ -1,7 +1,6 @@
 import json
 import test_tabs { css }
-import ./page_helpers { open_after, open_saved, pause_and_click, saved_in, words_in }
-import ./rules/practice { Practice }
+import ./page_helpers { open_after, pause_and_click, saved_in, words_in }
 import ./rules/wall { Wall }
 
 with test_tabs
@@ -51,12 +50,6 @@ test "starting over asks first" {
   pause_and_click(tab, "Erase")
   tab.reload()
   expect words_in(tab, ".level b") == ["Brush washer"] and tab.count(css(".logbook")) == 0
-}
-
-test "a save that's damaged, or that breaks the rules, gives a fresh start" {
-  unearned = json.encode(Practice(1)).replace("first_try", "first_look")
-  tab = open_saved(each("\{", unearned))
-  expect tab.is_visible("Wall 1: the whale") and tab.is_disabled("Step Back")
 }
 
 // A design comes round again, and then only the seed keeps it from being a wall that she has seen.

@@ -1,9 +1,10 @@
 // A tab that's frozen, or in the back/forward cache, misses what the other tabs save.
 import json
 import test_tabs { BrowserTab, css }
-import ./page_helpers { open_saved, saved_in }
+import ./page_helpers { open_sample, open_saved, pause_and_click, saved_in }
 import ./rules/helpers { finish_wall, mark_wall }
 import ./rules/practice { Practice }
+import ./rules/sample { sample_wall }
 
 with test_tabs
 
@@ -90,4 +91,33 @@ test "whatever she does in a stale tab only brings it up to date" (
   expect tab.has_text(css("#wall-title"), "Wall {saved.wall_number}:")
   expect tab.count(css(".patch .mark")) == min(3, saved.marks.size - 3 * saved.patch)
   expect tab.has_text(css(".toast"), "out of date")
+}
+
+test "a tab that hasn't heard of the reveal can't hand in the wall as a first try" {
+  stale = open_sample(marks: sample_wall().points)
+  saved = stale.stored(:local, "practice") else ""
+  stale.store(
+    :local,
+    "practice",
+    saved.replace(`"level":`, `"stage":"retry","level":`),
+    is_heard: false,
+  )
+  pause_and_click(stale, "Step Back")  // This only brings it up to date.
+  pause_and_click(stale, "Step Back")
+  expect stale.has_text(css(".outcome"), "this doesn’t count toward your level")
+}
+
+test "a tab that missed a change of wall holds the answer back too" {
+  stale = open_sample(marks: sample_wall().points)
+  saved = stale.stored(:local, "practice") else ""
+  stale.store(:local, "practice", saved.replace("whale", "wren"), is_heard: false)
+  stale.set_storage_full(true)
+  always(
+    () => stale.count(css(".true-line")) == 0,
+    () => {
+      pause_and_click(stale, "Step Back")  // This only brings it up to date.
+      pause_and_click(stale, "Step Back")
+    },
+  )
+  expect stale.has_text(css(".toast"), "no room to save your result")
 }

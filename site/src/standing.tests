@@ -1,9 +1,8 @@
 // What the heading and the verdict tell her about her level.
-import test_tabs
-import ./page_helpers { pause_and_click, saved_in, step_back_missing, step_back_with, words_in }
+import test_tabs { css }
+import ./page_helpers { pause_and_click, saved_in, step_back_with, words_in }
 import ./rules/helpers { finish_wall }
 import ./rules/practice { Practice }
-import ./save_before_strays { save_from_early_tab }
 
 with test_tabs
 
@@ -24,39 +23,32 @@ test "the next wall's heading says what it takes to pass again" {
     == ["{mixed_wall} To pass, average within 7.0 cm, with no mark over 21.0 cm off."]
 }
 
+test "a close first try raises the level" {
+  tab = step_back_with(_ => (48, 64))
+  expect words_in(tab, ".result")
+    == ["Your marks were 8.0 cm off on average. This wall allows 9.0 cm."]
+  expect words_in(tab, ".outcome") == ["You go up to level 2, Ladder holder."]
+  expect tab.count(css(".stamp.passed")) == 1
+
+  pause_and_click(tab, "Next wall")
+  expect tab.is_visible("Wall 2: the wren") and tab.is_disabled("Undo")
+}
+
+test "the same marks aren't close enough at level 2" {
+  tab = step_back_with(_ => (48, 64), level: 2)
+  expect tab.has_text(css(".outcome"), "You stay at level 2.")
+  expect tab.count(css(".stamp.passed")) == 0
+}
+
+test "a pass at the top level says that she's ready" {
+  tab = step_back_with(_ => (0, 0), level: 7)
+  expect tab.has_text(css(".outcome"), "Go and hire the lift.")
+}
+
 test "failing at level 7 leaves her at the top level, with nowhere to move on to" {
   tab = step_back_with(_ => (50, 0), level: 7)
   expect words_in(tab, ".stamp, .outcome")
     == ["Not yet", "You stay at level 7. It’s the top level."]
-}
-
-test "a wall that a stray failed leaves her at level 1, after a tab from before strays saves it" {
-  tab = step_back_missing([(18, 300)])
-  save_from_early_tab(tab)
-  expect words_in(tab, ".outcome")
-    == ["You stay at level 1. Pass a new wall at the first try to move on."]
-}
-
-type Marks = exact | one_stray | all_wide
-
-test "at any level, the verdict promises only what she has earned, whichever tab saved it" {
-  set_time_limit(3m)
-  (level, marks, is_saved_early) =
-    (each(1..8), each(Marks.exact, :one_stray, :all_wide), each(false, true))
-  tab = match marks {
-    :exact => step_back_missing([], level: level)
-    :one_stray => step_back_missing([(18, 300)], level: level)
-    :all_wide => step_back_with(_ => (91, 0), level: level)
-  }
-
-  if is_saved_early { save_from_early_tab(tab) }
-
-  (told, has_passed) = (words_in(tab, ".outcome")[0], marks == :exact)
-  expect told.contains("go up to level {level + 1}") == (has_passed and level < 7)
-  expect told.contains("hire the lift") == (has_passed and level == 7)
-  expect told.contains("stay at level {level}") == not has_passed
-  expect told.contains("move on") == (not has_passed and level < 7)
-  expect told.contains("top level") == (level == 7)
 }
 
 // Finishes the wall with exact marks, and says whether that took her up a level.

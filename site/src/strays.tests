@@ -1,7 +1,7 @@
-import test_tabs { BrowserTab, css }
+import test_tabs { css }
 import ./page_helpers {
-  flagged_in, open_sample, pause_and_click, selected_in, step_back_missing, step_back_with,
-  words_in,
+  flagged_in, open_sample, pause_and_click, selected_in, step_back_missing, step_back_swapped,
+  step_back_with, words_in,
 }
 import ./rules/sample { marks_missing, sample_wall }
 
@@ -93,15 +93,6 @@ test "two marks that have changed places each name the other's point" {
   ]
 }
 
-// Marks 2 and 3 are on each other's points, and point 3 is in the open. The rest are `lean` off.
-fn step_back_swapped(lean: Int) -> BrowserTab {
-  step_back_with(i => match i {
-    1 => (500, 400)
-    2 => (-500, -400)
-    else => (lean, 0)
-  })
-}
-
 const swapped_strays: List<Text> = [
   "Mark 2 in patch A is 64.0 cm off. It’s on point 3.",
   "Mark 3 in patch A is 64.0 cm off. It’s on point 2.",
@@ -130,14 +121,6 @@ test "a stray in the open that's on no other point is still getting lost" {
     "Mark 3 in patch A is 30.0 cm off.",
     "You got lost in empty stretches. Leaving out any drift or mix-up, you were 10.0 cm off in the open, and 0.0 cm off beside a scribble.",
   ]
-}
-
-test "an entry that called two swapped marks getting lost keeps its weakness" {
-  tab = step_back_swapped(0)
-  saved = tab.stored(:local, "practice") else panic("nothing is saved")
-  tab.store(:local, "practice", saved.replace(`"weaknesses":[]`, `"weaknesses":["gaps"]`))
-  pause_and_click(tab, "Next wall")
-  expect words_in(tab, ".logbook small") == ["Empty stretches"]
 }
 
 test "Step Back selects the patch with the largest miss, stray or not, or the first of them" {

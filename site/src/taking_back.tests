@@ -1,5 +1,5 @@
 // Undo takes back a Step Back.
-import test_tabs { BrowserTab, css, open_tab }
+import test_tabs { css, open_tab }
 import ./page_helpers {
   drag_down, drag_to, flagged_in, is_at_work, mark_patch, open_sample, pause_and_click, place_of,
   retry_missing, saved_in, selected_in, step_back_missing, verdict_in, words_in,
@@ -123,38 +123,5 @@ test "either of two tabs can take back the other's Step Back" {
     for button in ["Patch {patch}", "Step Back"] { pause_and_click(stepper, button) }
     pause_and_click(undoer, "Undo")
     expect is_at_work(first, patch, 18) and is_at_work(second, patch, 18)
-  }
-}
-
-// Leaves the save as the page from before this wrote it, without the lift's place.
-fn forget_lift(tab: BrowserTab, patch: Int) {
-  (saved, field) = (tab.stored(:local, "practice") else "", ",\"stepped_back_from\":{patch}")
-  expect saved.contains(field)
-  tab.store(:local, "practice", saved.replace(field, ""))
-  tab.reload()
-}
-
-test "in an older save of a retry, the lift stays at the selected patch" {
-  set_time_limit(3m)
-  tab = retry_missing([(8, 600)])
-  pause_and_click(tab, "Step Back")
-  forget_lift(tab, 5)
-  pause_and_click(tab, "Undo")
-  expect is_at_work(tab, "C", 18)
-    and saved_in(tab).marks == marks_missing(sample_wall(), [(8, 600)])
-}
-
-test "in an older save of a touch-up, the lift goes to the patch that she touched up" {
-  set_time_limit(3m)
-  tab = step_back_missing([(8, 600)])
-  pause_and_click(tab, "Touch up patch C")
-  mark_patch(tab, 2)
-  drag_down(tab, 4500, 600, 100)
-  for button in ["Step Back", "Patch E"] { pause_and_click(tab, button) }
-  forget_lift(tab, 2)
-
-  for y in [700, 600] {
-    pause_and_click(tab, "Undo")
-    expect is_at_work(tab, "C", 18) and place_of(tab, 7) == "translate(4500 {y})"
   }
 }

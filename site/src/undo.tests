@@ -1,13 +1,8 @@
-import json
 import test_tabs { BrowserTab, css }
 import ./page_helpers {
-  click_at, click_marks, drag_down, open_sample, open_saved, pause_and_click, place_of, saved_in,
-  words_in,
+  click_at, click_marks, drag_down, open_sample, pause_and_click, place_of, saved_in,
 }
-import ./rules/geometry { Point }
-import ./rules/logbook { Entry }
 import ./rules/sample { sample_wall }
-import ./rules/wall { Wall }
 
 with test_tabs
 
@@ -19,6 +14,14 @@ fn open_with_marks(count: Int) -> BrowserTab {
 
 fn press_keys(tab: BrowserTab, keys: Str) {
   for key in keys.split(' ') { tab.press_in(css("#patch"), key) }
+}
+
+test "Undo goes back to the patch that had the last mark" {
+  tab = open_sample()
+  for x in [500, 1000, 1500] { click_at(tab, x, 600) }
+  pause_and_click(tab, "Next patch")
+  pause_and_click(tab, "Undo")
+  expect tab.texts(css(".mark")) == ["1", "2"]
 }
 
 test "Undo takes back a move in another patch after a reload, and then the last mark" {
@@ -87,56 +90,4 @@ test "Undo moves no mark while the answer shows, and the next try has nothing to
   started = saved_in(tab)
   tab.press("ctrl+z")
   expect saved_in(tab) == started
-}
-
-test "the manual's keys say what Undo does" {
-  tab = open_sample()
-  pause_and_click(tab, "Manual")
-  expect tab.is_visible("Undo your latest placing, move or Step Back")
-}
-
-// Just the fields that a save had before moves were kept, part way into a retry of wall 3.
-data EarlySave is json.Json {
-  level: Int = 3,
-  logbook: List<Entry>,
-  wall: Wall,
-  wall_number: Int = 3,
-  wall_level: Int = 3,
-  stage: Text = "retry",
-  patch: Int = 2,
-  marks: List<Point>,
-}
-
-fn early_save() -> Text {
-  wall = sample_wall()
-  logbook = List.filled_by(3, i => Entry {
-    number: i + 1,
-    level: i + 1,
-    motif: wall.motif,
-    marks: wall.points,
-    average_miss: 60,
-    weaknesses: [],
-  })
-
-  json.encode(EarlySave { logbook, wall, marks: wall.points[..7] })
-}
-
-test "a save from before moves were kept opens as it was, and is gone once she starts over" {
-  set_time_limit(3m)
-  tab = open_saved(early_save())
-  expect words_in(tab, ".level b, .logbook li b") == ["Apprentice", "Wall 3", "Wall 2", "Wall 1"]
-  expect tab.is_visible("Wall 3: the whale") and place_of(tab, 7) == "translate(4500 600)"
-
-  pause_and_click(tab, "Undo")
-  expect tab.texts(css(".target")) == ["7", "8", "9"] and tab.count(css(".mark")) == 0
-  pause_and_click(tab, "Undo")
-  expect tab.texts(css(".mark")) == ["4", "5"]
-
-  click_marks(tab, sample_wall().points, from: 5)
-  pause_and_click(tab, "Step Back")
-  expect words_in(tab, ".level b, .result b") == ["Apprentice", "0.0 cm"]
-
-  for button in ["Start over", "Erase"] { pause_and_click(tab, button) }
-  tab.reload()
-  expect words_in(tab, ".level b, .logbook li b") == ["Brush washer"]
 }

@@ -1,3 +1,4 @@
+// A save or a backup that can't be read.
 import json
 import test_tabs { BrowserTab, css, open_tab, wait }
 import ./backup { Backup }
@@ -18,6 +19,12 @@ fn go_on(tab: BrowserTab, by_marking: Bool) {
 }
 
 test "a first visit has no notice" { expect not open_tab("/").is_visible(notice) }
+
+test "a save that's damaged, or that breaks the rules, gives a fresh start" {
+  unearned = json.encode(Practice(1)).replace("first_try", "first_look")
+  tab = open_saved(each("\{", unearned))
+  expect tab.is_visible("Wall 1: the whale") and tab.is_disabled("Step Back")
+}
 
 test "the notice stays until she dismisses it or makes a mark, and the text is kept" {
   tab = open_saved("\{")
@@ -52,6 +59,13 @@ test "dismissing the notice in a stale tab doesn't replace what she has saved si
   tab.store(:local, "practice", json.encode(Practice(1)), is_heard: false)
   pause_and_click(tab, "Dismiss")
   expect not tab.is_visible(notice) and saved_in(tab) == Practice(1)
+}
+
+test "a damaged backup leaves the save alone" {
+  tab = open_sample(marks: sample_wall().points)
+  tab.store_file("practice.backup", "\{".bytes)
+  tab.reload()
+  expect tab.has_text(css(".progress"), "18 of 18")
 }
 
 test "a damaged backup gets the notice if it's all that she has" {
