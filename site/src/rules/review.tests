@@ -1,5 +1,10 @@
 import random
+import ./builder { build_wall }
+import ./designs { Design }
+import ./helpers { decoy_of }
+import ./levels { standard_at }
 import ./sample { is_gap, marks_off_by, sample_wall, twinned_wall }
+import ./strays { point_taken_for }
 
 fn findings_with(error: fn(Int) -> (Int, Int)) -> List<Finding> {
   review_marks(sample_wall(), marks_off_by(sample_wall(), error), 1).findings
@@ -150,4 +155,142 @@ test "a drift is noticed when every mark went to a twin" {
 test "a mix-up is noticed when a drift has carried the mark away from the twin" {
   found = findings_with(i => if i is 0 | 3 { (600, 150) } else { (0, 150) })
   expect found == [:drift(Offset { y: 150 }), :twins(2, :spiral)]
+}
+
+// The rest are on walls that the builder made.
+
+test "a learner who has one habit and a slight wobble is told of just that habit" (
+  seed: u32,
+  design: Design,
+  level: Level,
+  habit: Weakness,
+) {
+  wall = build_wall(seed, design, level, each(none, some(habit)))
+  var rng = random.new(seed), marks = List<Point>()
+  for i, point in wall.points {
+    aim = match habit {
+      :drift(way) => point.moved(way.times(60))
+      :twins => some(decoy_of(wall, i) else point)
+      :gaps =>
+        point.moved(Direction.all[i % 8].times(if wall.is_empty_at(point) { 130 } else { 0 }))
+    }
+
+    wobble = Offset { x: rng.between(-12, 12), y: rng.between(-12, 12) }
+    marks.push(aim?.moved(wobble) else panic("a mark is off the wall"))
+  }
+
+  expect review_marks(wall, marks, level).findings.map(weakness_of) == [habit]
+}
+
+test "on a twins drill, a learner who takes every twin and is lost in the open is told of both" (
+  seed: u32,
+  design: Design,
+  level: Level,
+) {
+  wall = build_wall(seed, design, level, :twins)
+  var marks = List<Point>()
+  for i, point in wall.points {
+    lost = point.moved(Offset { x: 250 }) else panic("a mark is off the wall")
+    marks.push(if wall.is_empty_at(point) { lost } else { decoy_of(wall, i) else point })
+  }
+
+  expect review_marks(wall, marks, level).findings.map(weakness_of) == [:twins, :gaps]
+}
+
+test "a mark that's measured from a twin is traced to that pair" (
+  seed: u32,
+  design: Design,
+  level: Level,
+  drill: Weakness?,
+) {
+  wall = build_wall(seed, design, level, drill)
+  marks = List.filled_by(18, i => decoy_of(wall, i) else wall.points[i])
+  for miss in review_marks(wall, marks, level).misses {
+    traced = match miss.cause {
+      :mixed_up(pair) => pair.meant.center.offset_to(pair.used.center)
+      else => Offset {}
+    }
+
+    expect traced == miss.offset
+  }
+}
+
+type Lean = Int where 40 <= it <= 200
+type Quarters = Int where 0 <= it <= 4
+
+test "a learner who has any mix of habits is told of just those, on any drill" (
+  seed: u32,
+  design: Design,
+  level: Level,
+  drill: Weakness?,
+  way: Direction,
+  lean: Lean?,
+  twins_taken: Quarters,
+  gets_lost: Bool,
+) {
+  wall = build_wall(seed, design, level, drill)
+  across = Direction.all[(Int(way) + 2) % 8]
+  var rng = random.new(seed), marks = List<Point>(), habits = Set<Weakness>()
+  for i, point in wall.points {
+    wobble = Offset { x: rng.between(-10, 10), y: rng.between(-10, 10) }
+    var slip = way.times(lean else 0).minus(wobble)
+    if gets_lost and wall.is_empty_at(point) {
+      slip = slip.minus(across.times(if rng.chance(0.5) { 130 } else { -130 }))
+      habits.add(:gaps)
+    }
+
+    if rng.below(4) < twins_taken and decoy_of(wall, i)?.moved(slip) is some(mark) {
+      marks.push(mark)
+
+      // A drift can carry it on to another point, where it's left out.
+      if point_taken_for(wall.points, i, mark, level) is none { habits.add(:twins) }
+    } else {
+      marks.push(point.moved(slip) else panic("a mark is off the wall"))
+    }
+  }
+
+  if lean is not none { habits.add(:drift(way)) }
+  expect Set.of(review_marks(wall, marks, level).findings.map(weakness_of)) == habits
+}
+
+// Puts the mark at `index` anywhere within the allowance of another point of its patch. Returns
+// none if it wouldn't be a stray there.
+fn on_other_point(wall: Wall, index: Int, level: Level, edit rng: random.Rng) -> Point? {
+  allowance = standard_at(level).tolerance
+  other = wall.points[index / 3 * 3 + (index + 1 + rng.below(2)) % 3]
+  mark = try other.moved(Direction.all[rng.below(8)].times(rng.between(0, allowance)))
+  is_near = other.distance_to(mark) <= allowance
+  if is_near and wall.points[index].distance_to(mark) > 3 * allowance { mark } else { none }
+}
+
+type MarkIndex = Int where 0 <= it < 18
+
+test "strays on other points show no weakness, and change no figure by where they are" (
+  seed: u32,
+  design: Design,
+  level: Level,
+  drill: Weakness?,
+  misplaced: List<MarkIndex>,
+  is_rest_exact: Bool,
+) {
+  wall = build_wall(seed, design, level, drill)
+  var rng = random.new(seed), marks = copy wall.points
+  if not is_rest_exact {
+    for i, point in wall.points {
+      aim = if rng.chance(0.5) { decoy_of(wall, i) else point } else { point }
+      slip = Offset { x: rng.between(30, 70), y: if wall.is_empty_at(point) { 150 } else { 0 } }
+      marks[i] = aim.moved(slip) else aim
+    }
+  }
+
+  var others = copy marks
+  for index in misplaced {
+    one = on_other_point(wall, index, level, edit rng) else continue
+    another = on_other_point(wall, index, level, edit rng) else continue
+    (marks[index], others[index]) = (one, another)
+  }
+
+  findings = review_marks(wall, marks, level).findings
+  expect findings == review_marks(wall, others, level).findings
+  if is_rest_exact { expect findings == [] }
 }
