@@ -37,7 +37,7 @@ class Browser:
         tab = self.call("Target.createTarget", url="about:blank")
         self.session = self.call("Target.attachToTarget", flatten=True, **tab)
         self.call("Page.enable")
-        self.call("Page.addScriptToEvaluateOnNewDocument", source=self.setup)
+        self.script = self.call("Page.addScriptToEvaluateOnNewDocument", source=self.setup)
         self.call("Page.navigate", url=self.url)
         self.wait_for("h1")
         self.type(*self.early_keys)
@@ -75,7 +75,11 @@ class Browser:
         while not self.texts(selector):
             time.sleep(0.1)
 
-    def reload(self):
+    def reload(self, setup=None):
+        """A new `setup` takes the place of the last, from this page on."""
+        if setup:
+            self.call("Page.removeScriptToEvaluateOnNewDocument", **self.script)
+            self.script = self.call("Page.addScriptToEvaluateOnNewDocument", source=setup)
         self.run("document.querySelector('h1').remove()")  # This tells the old page from the new.
         self.call("Page.reload")
         self.wait_for("h1")
@@ -101,12 +105,12 @@ class Browser:
                 self.call("Input.dispatchKeyEvent", type=kind, key=key)
         time.sleep(0.2)
 
-    def click_patch(self, x, y):
+    def click_patch(self, x, y, button="left"):
         spot = self.run(f"new DOMPoint({x}, {y})"
                         ".matrixTransform(document.querySelector('.patch').getScreenCTM()).toJSON()")
         for kind in ["mousePressed", "mouseReleased"]:
             self.call("Input.dispatchMouseEvent",
-                      type=kind, x=spot["x"], y=spot["y"], button="left", clickCount=1)
+                      type=kind, x=spot["x"], y=spot["y"], button=button, clickCount=1)
 
     def saved(self):
         return json.loads(self.run("localStorage.getItem('practice')"))

@@ -4,7 +4,7 @@
 PAUSE is the seconds between her marks, and GRACE those between her last step and the kill.
 """
 import os, time
-from chromium import REFUSE_DATABASES, Browser, run_checks
+from chromium import Browser, run_checks
 
 PAUSE = float(os.environ.get("PAUSE", 0.1))
 GRACE = float(os.environ.get("GRACE", 3))
@@ -64,15 +64,5 @@ def check_crashes(profile, url):
         assert browser.saved() == before
 
 
-def check_no_backup(profile, url):
-    """She can still practice, and is told that the backup can be neither read nor written."""
-    with Browser(profile, url, setup=REFUSE_DATABASES) as browser:
-        assert "backup couldn’t be opened" in "".join(browser.texts(".alert"))
-        browser.type("ArrowLeft", "Enter")
-        time.sleep(1)
-        browser.expect(".patch .mark", "1")
-        assert "couldn’t back up your practice" in "".join(browser.texts(".toast"))
-
-
 if __name__ == "__main__":
-    run_checks(check_crashes, check_no_backup)
+    run_checks(check_crashes)

@@ -1,4 +1,4 @@
-import test_tabs { BrowserTab, css }
+import test_tabs { BrowserTab, css, role }
 import ./page_helpers { open_sample, pause_and_click, step_back_with, words_in }
 
 with test_tabs
@@ -28,6 +28,14 @@ test "the target plots each miss to scale, with the wild ones on its rim" {
   expect tab.count(css(`.shot.beside[cx="-20"][cy="15"]`)) == 13
   expect tab.count(css(`.shot.in-gap[cx="-20"][cy="-60"]`)) == 3
   expect tab.count(css(`.shot.mixed-up[cx="100"][cy="0"]`)) == 2
+}
+
+test "the target's rim is the nearest that holds four misses in five" {
+  (count, miss, rim) = each((4, 100, 10), (3, 101, 10), (4, 101, 20), (4, 200, 20), (4, 201, 40))
+  tab = step_back_with(i => if i < count { (miss, 0) } else { (0, 0) })
+  expect words_in(tab, ".findings svg text") == ["{rim} cm or more"]
+  expect words_in(tab, ".findings figcaption span")
+    == ["By a scribble", "In the open", "Wrong twin", "Allowance"]
 }
 
 test "exact marks show no pattern" {
@@ -73,6 +81,16 @@ test "the manual opens at this wall's tip, and has the others too" {
   expect words_in(tab, "dialog h2") == ["Fix every point from two scribbles"]
   tab.press("escape")
   expect tab.count(css("dialog")) == 0
+}
+
+test "on a mixed wall, the manual opens at the basics, and its drift is to the right" {
+  tab = step_back_with(_ => (0, 0))
+  pause_and_click(tab, "Next wall")
+  expect tab.is_visible("Wall 2: the wren") and tab.has_text(css(".brief"), "A mixed wall")
+  pause_and_click(tab, "Manual")
+  expect words_in(tab, "dialog h2") == ["Fix every point from two scribbles"]
+  pause_and_click(tab, role(:tab, "Drift"))
+  expect tab.has_text(css("dialog .advice"), "A hand that lands to the right does")
 }
 
 test "the manual has a page on strays and touching up, and lists the key" {

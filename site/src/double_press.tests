@@ -2,8 +2,8 @@
 // page, scrolling it, or opening or closing a dialog. test/double_tap.py tries many more buttons.
 import test_tabs { BrowserTab, css, open_blank_tab, wait }
 import ./page_helpers {
-  click_at, drag_down, drag_to, on_screen, open_after, open_sample, saved_in, step_back_with,
-  words_in,
+  click_at, drag_down, drag_to, is_at_work, on_screen, open_after, open_sample, saved_in,
+  selected_in, step_back_with, words_in,
 }
 import ./rules/geometry { Point }
 import ./rules/sample { sample_wall }
@@ -118,6 +118,20 @@ test "a tap that makes a mark, and so removes a notice, doesn't also press what 
   spot = Spot { x: patch.x + 10.0, y: patch.y + patch.height - 35.0 }
   double_tap(tab, spot, each(150ms, 480ms))
   expect is_under(tab, "Undo", spot) and saved_in(tab).marks.size == 1
+}
+
+test "a quick click on a neighboring button does nothing, though both stay put" {
+  set_time_limit(3m)
+  tab = on_screen(open_sample(marks: sample_wall().points), 1280, 800, is_touch: false)
+  (pause, stamps) = each((200ms, 0), (1s, 1))
+  right_edge = spot_on(tab, "Next patch", across: 1.0)
+  left_edge = spot_on(tab, "Step Back", across: 0.0)
+  press_spot(tab, Spot { ..right_edge, x: right_edge.x - 3.0 }, is_touch: false)
+  expect selected_in(tab) == "B"
+
+  wait(pause)
+  press_spot(tab, Spot { ..left_edge, x: left_edge.x + 3.0 }, is_touch: false)
+  expect tab.count(css(".stamp")) == stamps and is_at_work(tab, "B", 18) == (stamps == 0)
 }
 
 test "a quick press counts if it's by a key, or far from the last, or just after a miss" {

@@ -1,6 +1,6 @@
 // Reads back what the figures draw, since a learner takes her measurements from them.
 import test_tabs { BrowserTab, css, wait }
-import ./page_helpers { open_sample, pause_and_click, step_back_with }
+import ./page_helpers { click_at, open_sample, pause_and_click, step_back_with }
 import ./rules/sample { marks_off_by, sample_wall }
 
 with test_tabs
@@ -58,6 +58,22 @@ test "a photo that's zoomed in goes back to the whole wall when she steps back" 
   pause_and_click(tab, "Zoom in")
   expect wall_pixels(tab) > 1.5 * whole
   pause_and_click(tab, "Step Back")
+  expect wall_pixels(tab) == whole
+}
+
+test "it stays zoomed in while she works on one patch, and not once she moves to the next" {
+  set_time_limit(3m)
+  tab = open_sample(marks: sample_wall().points[..3])
+  whole = wall_pixels(tab)
+  pause_and_click(tab, "Zoom in")
+  zoomed = wall_pixels(tab)
+  expect zoomed > 1.5 * whole
+
+  pause_and_click(tab, "Undo")
+  expect wall_pixels(tab) == zoomed and tab.count(css(".mark")) == 2
+  click_at(tab, 1500, 1400)
+  expect wall_pixels(tab) == zoomed and tab.count(css(".mark")) == 3
+  pause_and_click(tab, "Next patch")
   expect wall_pixels(tab) == whole
 }
 

@@ -1,5 +1,6 @@
-import test_tabs { BrowserTab, css }
+import test_tabs { BrowserTab, css, wait }
 import ./page_helpers { click_at, open_sample, pause_and_click, place_of, press_at, saved_in }
+import ./rules/geometry { Point }
 import ./rules/sample { sample_wall }
 
 with test_tabs
@@ -35,6 +36,15 @@ test "a second click on a mark leaves it alone, and a drag moves it" {
   tab.pointer_up()
   tab.reload()
   expect tab.count(css(".mark")) == 1 and place_of(tab, 1) == "translate(800 700)"
+}
+
+test "a click within 7.5 cm of a mark is a click on it, and one beyond that makes the next mark" {
+  (x, made) = each<(Int, List<Point>)>((1075, []), (1076, [Point { x: 1076, y: 1000 }]))
+  tab = open_sample()
+  click_at(tab, 1000, 1000)
+  wait(1s)
+  click_at(tab, x, 1000)
+  expect saved_in(tab).marks == [Point { x: 1000, y: 1000 }] + made
 }
 
 test "a mark that's dropped outside the patch goes back" {
@@ -96,6 +106,25 @@ test "a patch can be marked from the keyboard" {
 
   for key in ["ctrl+z", "p", "s"] { tab.press(key) }
   expect tab.texts(css(".mark")) == ["1", "2", "3"] and tab.has_text(css(".progress"), "3 of 18")
+}
+
+test "an arrow with Ctrl, Alt or Meta brings up no crosshairs" {
+  tab = open_sample()
+  tab.press_in(css("#patch"), each("ctrl+down", "alt+down", "meta+down"))
+  expect tab.count(css(".guides")) == 0
+  tab.press("down")
+  expect tab.count(css(".guides")) == 1
+}
+
+test "her first Enter aims at the patch's middle, the second marks it, and a third does nothing" {
+  tab = open_sample()
+  tab.press_in(css("#patch"), "enter")
+  expect tab.attribute(css(".guides"), "transform") == "translate(1000 1000)"
+  expect tab.count(css(".mark")) == 0
+  for _ in 0..2 {
+    tab.press("enter")
+    expect saved_in(tab).marks == [Point { x: 1000, y: 1000 }]
+  }
 }
 
 test "stepping back in the middle of a drag drops the mark where it was" {
