@@ -24,7 +24,7 @@ test "the report names each habit, with its evidence" {
 test "the target plots each miss to scale, with the wild ones on its rim" {
   tab = step_back_with_every_habit()
   expect tab.is_visible("20 cm or more")
-  expect tab.count(css(`circle.tolerance[r="45"]`)) == 1
+  expect tab.count(css(`circle.allowance[r="45"]`)) == 1
   expect tab.count(css(`.shot.beside[cx="-20"][cy="15"]`)) == 13
   expect tab.count(css(`.shot.in-gap[cx="-20"][cy="-60"]`)) == 3
   expect tab.count(css(`.shot.mixed-up[cx="100"][cy="0"]`)) == 2

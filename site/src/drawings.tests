@@ -49,7 +49,7 @@ test "the answer joins each true point to its mark" {
 test "a wall keeps its own allowance after it has raised her level" {
   tab = step_back_with(_ => (30, 40))
   expect tab.has_text(css(".level"), "Level 2") and tab.has_text(css(".brief"), "within 9.0")
-  expect tab.attribute(css("circle.tolerance"), "r") == "90"
+  expect tab.attribute(css("circle.allowance"), "r") == "90"
 }
 
 test "a photo that's zoomed in goes back to the whole wall when she steps back" {

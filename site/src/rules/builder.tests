@@ -1,4 +1,4 @@
-import ./levels { is_within_tolerance }
+import ./levels { is_within_allowance }
 import ./score { average_miss }
 
 test "every point is well within reach, and no scribbles overlap" (
@@ -43,7 +43,7 @@ fn miss_from_memory(revealed: Wall, wall: Wall) -> Int {
 test "one goldfish's answer doesn't pass the next" {
   (revealed, wall) = (build_wall(1, :goldfish, 1, none), build_wall(6, :goldfish, 1, none))
   expect revealed.motif == wall.motif
-  expect not is_within_tolerance(miss_from_memory(revealed, wall), 1)
+  expect not is_within_allowance(miss_from_memory(revealed, wall), 1)
 }
 
 test "a remembered answer seldom passes when its design comes round again, facing the same way" {
@@ -56,6 +56,6 @@ test "a remembered answer seldom passes when its design comes round again, facin
     for revealed in walls[..i] { misses.push(miss_from_memory(revealed, wall)) }
   }
 
-  expect 10 * misses.count(miss => is_within_tolerance(miss, 1)) < misses.size
-  expect 100 * misses.count(miss => is_within_tolerance(miss, 3)) < misses.size
+  expect 10 * misses.count(miss => is_within_allowance(miss, 1)) < misses.size
+  expect 100 * misses.count(miss => is_within_allowance(miss, 3)) < misses.size
 }

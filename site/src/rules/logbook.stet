@@ -1,6 +1,6 @@
 // The record of a learner's first tries, and the habits that show in it.
 import ./geometry { Point }
-import ./levels { Level, is_within_tolerance }
+import ./levels { Level, is_within_allowance }
 import ./mural { Motif }
 import ./review { Weakness }
 import ./wall { point_count }
@@ -20,7 +20,7 @@ pub data Entry {
 } where marks.size == point_count
 
 pub fn Entry.has_passed(self) -> Bool {
-  is_within_tolerance(@average_miss, @level) and (@allows_strays or @strays == 0)
+  is_within_allowance(@average_miss, @level) and (@allows_strays or @strays == 0)
 }
 
 // How many of the latest walls a habit is judged by.

@@ -398,7 +398,7 @@ spec fn Practice.is_open_to(self, index: Int, point: Point) -> Bool {
 
 spec fn Practice.is_good_enough(self) -> Bool {
   @marks.size == point_count
-    and average_miss(@wall.points, @marks) <= standard_at(@wall_level).tolerance
+    and average_miss(@wall.points, @marks) <= standard_at(@wall_level).allowance
     and every i, mark in @marks { not is_stray(@wall.points[i], mark, @wall_level) }
 }
 

@@ -2,7 +2,7 @@ import json
 import ./helpers { finish_wall }
 import ./sample { sample_wall }
 
-test "a first try passes at the tolerance, and not a millimeter over" {
+test "a first try passes at the allowance, and not a millimeter over" {
   var close = Practice(1), wide = Practice(1)
   finish_wall(edit close, 90)
   finish_wall(edit wide, 91)

@@ -256,7 +256,7 @@ test "a learner who has any mix of habits is told of just those, on any drill" (
 // Puts the mark at `index` anywhere within the allowance of another point of its patch. Returns
 // none if it wouldn't be a stray there.
 fn on_other_point(wall: Wall, index: Int, level: Level, edit rng: random.Rng) -> Point? {
-  allowance = standard_at(level).tolerance
+  allowance = standard_at(level).allowance
   other = wall.points[index / 3 * 3 + (index + 1 + rng.below(2)) % 3]
   mark = try other.moved(Direction.all[rng.below(8)].times(rng.between(0, allowance)))
   is_near = other.distance_to(mark) <= allowance

@@ -1,6 +1,6 @@
 // The marks that are so far off that they spoil a wall, however good its average is.
 import ./geometry { Point }
-import ./levels { Level, is_within_tolerance, standard_at, stray_limit }
+import ./levels { Level, is_within_allowance, standard_at, stray_limit }
 import ./wall { point_count, points_per_patch }
 
 // `miss` is in millimeters.
@@ -8,14 +8,14 @@ pub data Stray { key index: Int, miss: Int }
 
 // This doesn't call `stray_limit`, so that it can't share a mistake.
 pub spec fn is_stray(point: Point, mark: Point, level: Level) -> Bool {
-  point.distance_to(mark) > 3 * standard_at(level).tolerance
+  point.distance_to(mark) > 3 * standard_at(level).allowance
 }
 
 // A stray that found the spot of another point of its patch.
 pub spec fn is_on_other_point(points: [Point], index: Int, mark: Point, level: Level) -> Bool {
   is_stray(points[index], mark, level) and any other in 0..point_count {
     other / points_per_patch == index / points_per_patch
-      and points[other].distance_to(mark) <= standard_at(level).tolerance
+      and points[other].distance_to(mark) <= standard_at(level).allowance
   }
 }
 
@@ -57,6 +57,6 @@ pub fn point_taken_for(points: [Point], index: Int, mark: Point, level: Level) -
   first = index - index % points_per_patch
   List
     .filled_by(points_per_patch, i => first + i)
-    .filter(other => other != index and is_within_tolerance(points[other].distance_to(mark), level))
+    .filter(other => other != index and is_within_allowance(points[other].distance_to(mark), level))
     .min_by(other => points[other].distance_to(mark))
 }

@@ -68,7 +68,7 @@ pub view Figures(practice: Practice) {
 }
 
 view Limits(practice: Practice) {
-  average = centimeters(standard_at(practice.wall_level).tolerance)
+  average = centimeters(standard_at(practice.wall_level).allowance)
   worst = centimeters(stray_limit(practice.wall_level))
 
   if practice.stage is :first_try | :first_look {

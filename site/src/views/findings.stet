@@ -12,7 +12,7 @@ pub view Findings(practice: Practice) {
 
   <section class="findings">
     <h2>"What your marks show"</h2>
-    <Grouping misses={@review.misses} tolerance={standard_at(practice.wall_level).tolerance}/>
+    <Grouping misses={@review.misses} allowance={standard_at(practice.wall_level).allowance}/>
     <ul>
       for stray in worst_three(practice.shown_strays()) {
         <StrayItem stray={stray} practice={practice}/>

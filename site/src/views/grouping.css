@@ -6,7 +6,7 @@ text { fill: var(--muted-foreground); font-size: 11px; text-anchor: middle }
 circle { fill: var(--fill); stroke: var(--edge) }
 
 .rim { --fill: #fffdf7; --edge: var(--ink) }
-.tolerance { --fill: #dfe7f6; --edge: #9db2dd }
+.allowance { --fill: #dfe7f6; --edge: #9db2dd }
 .beside { --fill: var(--marked); --edge: white }
 .in-gap { --fill: white; --edge: var(--marked) }
 .mixed-up { --fill: #f2b632; --edge: var(--ink) }

@@ -24,7 +24,7 @@ fn range_for(misses: [Miss]) -> Int {
   ranges[ranges.size - 1]
 }
 
-pub view Grouping(misses: List<Miss>, tolerance: Int) {
+pub view Grouping(misses: List<Miss>, allowance: Int) {
   live range = range_for(misses)
 
   <figure>
@@ -34,7 +34,7 @@ pub view Grouping(misses: List<Miss>, tolerance: Int) {
       aria-label="Where your marks fell around their points"
     >
       <circle class="rim" r={rim}/>
-      <circle class="tolerance" r={F64(tolerance) * rim / F64(@range)}/>
+      <circle class="allowance" r={F64(allowance) * rim / F64(@range)}/>
       <path d="M-105 0H105M0-105V105"/>
       <text y="-109">"{@range / 10} cm or more"</text>
       for i, miss in misses key i {
@@ -54,7 +54,7 @@ pub view Grouping(misses: List<Miss>, tolerance: Int) {
       if misses.any(miss => miss.cause is :misplaced) {
         <span class="misplaced">"Wrong point"</span>
       }
-      <span class="tolerance">"Allowance"</span>
+      <span class="allowance">"Allowance"</span>
     </figcaption>
   </figure>
 }

@@ -1,6 +1,6 @@
 // What's under the figures once she has stepped back: the result, and what it means for her level.
 import icons { Icon }
-import ../rules/levels { is_within_tolerance, standard_at, top_level }
+import ../rules/levels { is_within_allowance, standard_at, top_level }
 import ../rules/practice { Practice, TouchUp }
 import ../rules/score { average_miss, patch_miss }
 import ../session
@@ -27,7 +27,7 @@ pub view Verdict(practice: Practice) {
     <div class="summary" tabindex="-1" autofocus>
       <p class="result">
         "Your marks were "<b>{centimeters(@miss)}</b>
-        " off on average. This wall allows {centimeters(standard_at(practice.wall_level).tolerance)}."
+        " off on average. This wall allows {centimeters(standard_at(practice.wall_level).allowance)}."
       </p>
       if practice.touch_up is some(touch_up) { <p class="change">{change(practice, touch_up)}</p> }
       <p>
@@ -71,7 +71,7 @@ fn stray_count(practice: Practice, average: Int, has_passed: Bool) -> Text {
   if count == 0 { return "No strays." }
 
   strays = if count == 1 { "One stray" } else { "{count} strays" }
-  if not is_within_tolerance(average, practice.wall_level) {
+  if not is_within_allowance(average, practice.wall_level) {
     "{strays} as well."
   } else if practice.stage == :later_look {
     "{strays} would have failed the wall, despite a good average."
