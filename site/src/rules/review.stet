@@ -28,6 +28,9 @@ pub table weakness_of(finding: Finding) -> Weakness {
   :gaps(_, _)  => :gaps
 }
 
+// A finding, and the distance that it cost her over the whole wall.
+data Costed { finding: Finding, cost: Int }
+
 // The scribble beside a point, and the look-alike that was taken for it.
 pub data MixUp { meant: Scribble, used: Scribble }
 
@@ -53,7 +56,8 @@ pub fn review_marks(wall: Wall, marks: [Point], level: Level) -> Review {
   require marks.size == wall.points.size
 
   // Each miss is the way from a point to its own mark. It's misplaced just if it's a stray on
-  // another point, and otherwise it's in the open just if its own point is.
+  // another point, and otherwise it's in the open just if its own point is. A miss has one cause,
+  // so such a stray is never a mix-up, and never the mark in the open that has her called lost.
   claim result.misses.size == marks.size
   claim every i, miss in result.misses { is_miss_of(miss, wall, i, marks[i], level) }
 
@@ -65,38 +69,23 @@ pub fn review_marks(wall: Wall, marks: [Point], level: Level) -> Review {
   // She's only called lost if a mark in the open really was 8 cm off, and as far off as she's told.
   claim every finding in result.findings { is_fair_about_gaps(finding, result.misses) }
 
-  // A stray on another point is never why she's called lost, or said to have used a look-alike.
-  claim every finding in result.findings {
-    if finding is :gaps(told, _) {
-      any i, miss in result.misses {
-        miss.cause is :in_gap
-          and miss.offset.length() >= told
-          and not is_on_other_point(wall.points, i, marks[i], level)
-      }
-    }
-  }
-
-  claim every i, miss in result.misses {
-    if miss.cause is :mixed_up(_) { not is_on_other_point(wall.points, i, marks[i], level) }
-  }
-
   // A drift can carry a mark to a twin or away from one, so the causes depend on the drift, just as
   // it depends on them. A guess at it breaks the circle.
   guess = guess_lean(wall, marks, level)
   drift = find_drift(List.filled_by(marks.size, i => miss_of(wall, i, marks[i], level, guess)))
   misses = List.filled_by(marks.size, i => miss_of(wall, i, marks[i], level, drift else Offset {}))
 
-  var costed = List<(Finding, Int)>()
+  var costed = List<Costed>()
   if drift is some(lean) {
     leaning = misses.count(miss => miss.cause is not :misplaced and agrees(miss.slip(), lean))
-    costed.push((:drift(lean), lean.length() * leaning))
+    costed.push(Costed { finding: :drift(lean), cost: lean.length() * leaning })
   }
 
   if find_twins(misses) is some(found) { costed.push(found) }
   if find_gaps(misses, drift else Offset {}) is some(found) { costed.push(found) }
 
-  costed.sort_by(found => -found.1)
-  Review { misses, findings: costed.map(found => found.0) }
+  costed.sort_by(found => -found.cost)
+  Review { misses, findings: costed.map(found => found.finding) }
 }
 
 spec fn is_miss_of(miss: Miss, wall: Wall, index: Int, mark: Point, level: Level) -> Bool {
@@ -209,14 +198,16 @@ fn find_drift(misses: [Miss]) -> Offset? {
 // Whether two offsets point within 60 degrees of each other.
 fn agrees(a: Offset, b: Offset) -> Bool { 2 * (a.x * b.x + a.y * b.y) > a.length() * b.length() }
 
-// This and the next return a finding, with the distance that it cost.
-fn find_twins(misses: [Miss]) -> (Finding, Int)? {
+fn find_twins(misses: [Miss]) -> Costed? {
   mixed = misses.filter(miss => miss.cause is :mixed_up(_))
   :mixed_up(first) = (try mixed.first()).cause else return none
-  (:twins(mixed.size, first.meant.glyph), mixed.sum(miss => miss.offset.length()))
+  Costed {
+    finding: :twins(mixed.size, first.meant.glyph),
+    cost: mixed.sum(miss => miss.offset.length()),
+  }
 }
 
-fn find_gaps(misses: [Miss], drift: Offset) -> (Finding, Int)? {
+fn find_gaps(misses: [Miss], drift: Offset) -> Costed? {
   // Getting lost is never overlooked in a hand that's steady elsewhere, whichever twins it took.
   spec is_lost_in_the_open = every miss in misses {
     match miss.cause {
@@ -229,8 +220,8 @@ fn find_gaps(misses: [Miss], drift: Offset) -> (Finding, Int)? {
 
   spec has_both_kinds = misses.any(miss => miss.cause is :in_gap)
     and misses.any(miss => miss.cause is :plain | :mixed_up(_))
-  claim if has_both_kinds and is_lost_in_the_open { result is some((:gaps(_, _), _)) }
-  claim if result is some((finding, _)) { is_fair_about_gaps(finding, misses) }
+  claim if has_both_kinds and is_lost_in_the_open { result?.finding is some(:gaps(_, _)) }
+  claim if result is some(found) { is_fair_about_gaps(found.finding, misses) }
 
   in_gaps = misses.filter(it => it.cause is :in_gap).map(it => length_without(drift, it.offset))
   usual = usual_slips(misses).map(slip => length_without(drift, slip))
@@ -245,7 +236,7 @@ fn find_gaps(misses: [Miss], drift: Offset) -> (Finding, Int)? {
 
   proof mean_keeps_bound(in_gaps, empty_miss - 1)  // So some miss is as long as their mean.
   prove in_gaps.any(it => it >= empty_miss)
-  (:gaps(empty_miss, usual_miss), (empty_miss - usual_miss) * in_gaps.size)
+  Costed { finding: :gaps(empty_miss, usual_miss), cost: (empty_miss - usual_miss) * in_gaps.size }
 }
 
 // A drift can excuse a miss, but a mark that didn't drift is no worse for that.
