@@ -16,12 +16,13 @@ import ./wall { PatchIndex, Wall, patch_count, point_count, points_per_patch }
 pub const logbook_limit = 24
 
 // A wall goes from `first_try` to `first_look`, and then back and forth between the other two. A
-// touch-up is a retry of one patch, and a Step Back that's taken back leads to a retry too.
-pub table Stage | is_stepped_back: Bool {
-  first_try     | false
-  first_look    | true
-  retry         | false
-  later_look    | true
+// touch-up is a retry of one patch, and a Step Back that's taken back leads to a retry too. A try
+// `counts` if it's the one that her level and logbook go by.
+pub table Stage | is_stepped_back: Bool | counts: Bool {
+  first_try     | false                 | true
+  first_look    | true                  | true
+  retry         | false                 | false
+  later_look    | true                  | false
 }
 
 pub type Step =

@@ -71,7 +71,7 @@ view Limits(practice: Practice) {
   average = centimeters(standard_at(practice.wall_level).allowance)
   worst = centimeters(stray_limit(practice.wall_level))
 
-  if practice.stage is :first_try | :first_look {
+  if practice.stage.counts {
     "To pass, average within {average}, with no mark over {worst} off."
   } else {
     <span class="uncounted">"This doesn’t count toward your level."</span>

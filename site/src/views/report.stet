@@ -33,7 +33,7 @@ pub view Report(practice: Practice) {
 
 // A drill needs explaining when it doesn't come from the marks that are on the screen.
 fn reason_for(drill: Weakness?, practice: Practice) -> Str {
-  if practice.stage == :later_look { return " That goes by your first try." }
+  if not practice.stage.counts { return " That goes by your first try." }
   weakness = drill else return ""
   latest = practice.logbook.last() else return ""
   if latest.weaknesses.has(weakness) {

@@ -3,26 +3,22 @@ import icons { Icon }
 import ../rules/levels { is_within_allowance, standard_at, top_level }
 import ../rules/practice { Practice, TouchUp }
 import ../rules/score { average_miss, patch_miss }
+import ../rules/wall_result { WallResult, result_of }
 import ../session
 import ./commands
 import ./words { centimeters, patch_letter }
 
 pub view Verdict(practice: Practice) {
   live miss = average_miss(practice.wall.points, practice.marks)
-  live has_passed = practice.logbook.last()?.has_passed() == true
-  live is_retry = practice.stage == :later_look
+  live kind = result_of(practice)
 
   <div class="verdict">
-    <p class="stamp" class.passed={@has_passed and not @is_retry} class.practice={@is_retry}>
-      if practice.touch_up is not none {
-        "Touched up"
-      } else if @is_retry {
-        "Retry"
-      } else if @has_passed {
-        "Passed"
-      } else {
-        "Not yet"
-      }
+    <p
+      class="stamp"
+      class.passed={@kind is :passed | :passed_with_strays}
+      class.practice={not practice.stage.counts}
+    >
+      {stamp_for(@kind)}
     </p>
     <div class="summary" tabindex="-1" autofocus>
       <p class="result">
@@ -31,8 +27,8 @@ pub view Verdict(practice: Practice) {
       </p>
       if practice.touch_up is some(touch_up) { <p class="change">{change(practice, touch_up)}</p> }
       <p>
-        <span class="stray-count">{stray_count(practice, @miss, @has_passed)}</span>
-        " "<span class="muted outcome">{outcome(practice, @has_passed)}</span>
+        <span class="stray-count">{stray_count(practice, @kind, @miss)}</span>
+        " "<span class="muted outcome">{outcome(practice, @kind)}</span>
       </p>
     </div>
     <div class="row">
@@ -66,33 +62,35 @@ fn change(practice: Practice, touch_up: TouchUp) -> Text {
   "Patch {patch_letter(touch_up.patch)} went from {before} to {after}."
 }
 
-fn stray_count(practice: Practice, average: Int, has_passed: Bool) -> Text {
+table stamp_for(kind: WallResult) -> Str {
+  :passed or :passed_with_strays => "Passed"
+  :failed                        => "Not yet"
+  :retried                       => "Retry"
+  :touched_up                    => "Touched up"
+}
+
+fn stray_count(practice: Practice, kind: WallResult, average: Int) -> Text {
   count = practice.shown_strays().size
   if count == 0 { return "No strays." }
 
   strays = if count == 1 { "One stray" } else { "{count} strays" }
-  if not is_within_allowance(average, practice.wall_level) {
-    "{strays} as well."
-  } else if practice.stage == :later_look {
-    "{strays} would have failed the wall, despite a good average."
-  } else if has_passed {
-    "{strays}, but this wall passed before strays counted."
-  } else {
-    "{strays} failed the wall, despite a good average."
+  if not is_within_allowance(average, practice.wall_level) { return "{strays} as well." }
+  match kind {
+    :passed | :passed_with_strays => "{strays}, but this wall passed before strays counted."
+    :failed => "{strays} failed the wall, despite a good average."
+    :retried | :touched_up => "{strays} would have failed the wall, despite a good average."
   }
 }
 
-fn outcome(practice: Practice, has_passed: Bool) -> Text {
-  if practice.stage == :later_look {
-    "You’d already seen the answer, so this doesn’t count toward your level."
-  } else if practice.level > practice.wall_level {
-    "You go up to level {practice.level}, {standard_at(practice.level).title}."
-  } else if practice.level < top_level {
-    "You stay at level {practice.level}. Pass a new wall at the first try to move on."
-  } else if has_passed and practice.shown_strays().is_empty() {
-    // The strays are checked too, since an older tab's save can make a failed wall read as passed.
-    "That’s the top level’s standard. Go and hire the lift."
-  } else {
-    "You stay at level {top_level}. It’s the top level."
+fn outcome(practice: Practice, kind: WallResult) -> Text {
+  level = practice.level
+  match kind {
+    :retried | :touched_up =>
+      "You’d already seen the answer, so this doesn’t count toward your level."
+    _ if level > practice.wall_level => "You go up to level {level}, {standard_at(level).title}."
+    _ if level < top_level =>
+      "You stay at level {level}. Pass a new wall at the first try to move on."
+    :passed => "That’s the top level’s standard. Go and hire the lift."
+    :passed_with_strays | :failed => "You stay at level {top_level}. It’s the top level."
   }
 }
