@@ -5,7 +5,7 @@ import storage
 import widgets/toasts
 import ./backup { Backup }
 import ./rules/practice { Practice, Step }
-import ./rules/wall { PatchIndex, Wall }
+import ./rules/wall { Wall }
 
 const storage_key = "practice"
 
@@ -122,10 +122,6 @@ fn is_stored_as_new(wall: Wall) -> Bool {
 
 fn stored_practice() -> Practice? {
   json.try_decode<Practice>(try Storage.get(:local, storage_key))
-}
-
-pub fn move_lift(patches: Int) {
-  apply(:go_to(PatchIndex.of(@current.patch + patches) else return))
 }
 
 pub fn next_wall() { apply(:next_wall(new_seed())) }

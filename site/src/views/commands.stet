@@ -1,6 +1,6 @@
 // The page's keyboard shortcuts.
 import widgets/shortcuts { Command }
-import ../session
+import ./actions
 
 pub type Action = undo | next_patch | previous_patch | step_back | touch_up
 
@@ -14,28 +14,10 @@ pub const all: List<Command<Action>> = [
 
 pub fn run(chosen: Action) {
   match chosen {
-    :undo => undo()
-    :next_patch => session.move_lift(1)
-    :previous_patch => session.move_lift(-1)
-    :step_back => session.apply(:step_back)
-    :touch_up => touch_up()
+    :undo => actions.undo()
+    :next_patch => actions.move_lift(1)
+    :previous_patch => actions.move_lift(-1)
+    :step_back => actions.step_back()
+    :touch_up => actions.touch_up()
   }
-}
-
-pub fn undo() {
-  was_stepped_back = session.current.stage.is_stepped_back
-  session.apply(:undo)
-  if was_stepped_back { return_to_work() }
-}
-
-pub fn touch_up() {
-  if not session.current.stage.is_stepped_back { return }
-
-  session.apply(:touch_up(session.current.patch))
-  return_to_work()
-}
-
-fn return_to_work() {
-  Window.focus("patch")
-  Window.scroll_to("top")
 }

@@ -2,7 +2,7 @@
 import icons { Icon }
 import ../rules/practice { Practice }
 import ../rules/wall { point_count }
-import ../session
+import ./actions
 
 pub view Controls(practice: Practice) {
   <div class="controls">
@@ -13,31 +13,25 @@ pub view Controls(practice: Practice) {
       </p>
     </div>
     <div class="row">
-      <button class="ghost" disabled={not practice.can_undo()} on.click={session.apply(:undo)}>
+      <button class="ghost" disabled={not practice.can_undo()} on.click={actions.undo()}>
         <Icon name={icons.undo_2}/>"Undo"
       </button>
       <button
         class.primary={practice.next_point() is none and not practice.can_step_back()}
         disabled={not practice.can_go_to(practice.patch + 1)}
-        on.click={go_to_next_patch()}
+        on.click={actions.next_patch()}
       >
         "Next patch"<Icon name={icons.arrow_right}/>
       </button>
       <button
         class.primary={practice.can_step_back()}
         disabled={not practice.can_step_back()}
-        on.click={session.apply(:step_back)}
+        on.click={actions.step_back()}
       >
         <Icon name={icons.footprints}/>"Step Back"
       </button>
     </div>
   </div>
-}
-
-// The button is about to be disabled, so the focus goes to where the work is.
-fn go_to_next_patch() {
-  session.move_lift(1)
-  Window.focus("patch")
 }
 
 fn prompt_for(practice: Practice) -> Text {

@@ -3,7 +3,7 @@ import icons { Icon }
 import ../rules/logbook { next_drill }
 import ../rules/practice { Practice }
 import ../rules/review { Weakness }
-import ../session
+import ./actions
 import ./findings { Findings }
 import ./manual { ManualPage }
 import ./progress { Habits }
@@ -23,7 +23,7 @@ pub view Report(practice: Practice) {
         <p class="up-next">
           <b>"Up next. "</b>{describe_drill(@drill)}{reason_for(@drill, practice)}
         </p>
-        <button class="primary" on.click={go_to_next_wall()}>
+        <button class="primary" on.click={actions.next_wall()}>
           "Next wall"<Icon name={icons.arrow_right}/>
         </button>
       </footer>
@@ -41,10 +41,4 @@ fn reason_for(drill: Weakness?, practice: Practice) -> Str {
   } else {
     " The habit didn’t show this time, so it’s one more to be sure."
   }
-}
-
-fn go_to_next_wall() {
-  session.next_wall()
-  Window.focus("wall-title")
-  Window.scroll_to("top")
 }

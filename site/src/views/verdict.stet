@@ -4,8 +4,7 @@ import ../rules/levels { is_within_allowance, standard_at, top_level }
 import ../rules/practice { Practice, TouchUp }
 import ../rules/score { average_miss, patch_miss }
 import ../rules/wall_result { WallResult, result_of }
-import ../session
-import ./commands
+import ./actions
 import ./words { centimeters, patch_letter }
 
 pub view Verdict(practice: Practice) {
@@ -32,28 +31,18 @@ pub view Verdict(practice: Practice) {
       </p>
     </div>
     <div class="row">
-      <button on.click={commands.undo()}><Icon name={icons.undo_2}/>"Undo"</button>
-      <button on.click={retry()}>
+      <button on.click={actions.undo()}><Icon name={icons.undo_2}/>"Undo"</button>
+      <button on.click={actions.retry()}>
         <Icon name={icons.rotate_ccw}/>"Retry this wall"
       </button>
-      <button on.click={commands.touch_up()}>
+      <button on.click={actions.touch_up()}>
         <Icon name={icons.paintbrush}/>"Touch up patch {patch_letter(practice.patch)}"
       </button>
-      <button class="primary" on.click={show_report()}>
+      <button class="primary" on.click={actions.show_report()}>
         "Your tip and next wall"<Icon name={icons.arrow_down}/>
       </button>
     </div>
   </div>
-}
-
-fn retry() {
-  session.apply(:retry)
-  Window.scroll_to("top")
-}
-
-fn show_report() {
-  Window.scroll_to("report")
-  Window.focus("report")
 }
 
 fn change(practice: Practice, touch_up: TouchUp) -> Text {
