@@ -9,13 +9,19 @@ import ./views/controls { Controls }
 import ./views/figures { Figures }
 import ./views/introduction { Introduction }
 import ./views/manual_dialog { ManualDialog }
+import ./views/patch_figure
 import ./views/presses
 import ./views/progress { LevelLadder, Logbook }
 import ./views/report { Report }
 import ./views/save_notices { SaveNotices, StetNotices }
 import ./views/verdict { Verdict }
+import ./views/wall_figure
 
 claim before session.start_over() { dialog.confirm returned true }
+
+task guard_presses {
+  await presses.guard([patch_figure.surface, wall_figure.surface])
+}
 
 view Page() {
   var listener = shortcuts.Listener()

@@ -6,6 +6,9 @@ import ./answer { AnswerOverlay }
 import ./presses
 import ./scribbles { Scribbles }
 
+// The part of this figure that takes presses.
+pub const surface = ".patch"
+
 // A press within this many millimeters of a mark picks it up.
 const grab_distance = 75
 
@@ -66,7 +69,7 @@ pub view PatchFigure(seen: CloseUp, on.mark: Mark) {
   }
 
   fn press(event: PointerEvent) {
-    if event.button != 0 or seen.answer is not none or presses.began_off_patch(event) { return }
+    if event.button != 0 or seen.answer is not none or presses.began_off(surface, event) { return }
     if @drag is some(drag) and drag.pointer != event.id { return }
     point = point_under(event) else return
     @keyed_point = none

@@ -1,107 +1,135 @@
-// Keeps a double click or tap from pressing two different things. Its first half can change the
+// Keeps a double click or tap from pressing two different controls. Its first half can change the
 // page, scroll it or open a dialog, and so leave something else under the pointer.
 //
 // Stet's own guard ends half a second after the first click, which is too soon for a slow tap. This
-// one goes by when she made each press, however long the page took to hear of it.
+// one goes by when she made each press, however long the page took to hear of it. So it has to hear
+// of every press, by `note_press` and `note_release`.
 import browser
 
 // The two halves are within this many milliseconds, and this many pixels.
 const longest_pause = 500.0
 const farthest_move = 24.0
 
-// For this long, Erase ignores a press where Start over was.
-const longest_pause_before_erasing = 1000.0
-
-// What can be pressed. A dialog's backdrop counts as the dialog.
-const pressable = "button:enabled, .patch, .zoomable-frame, dialog"
-
+// A press has its times on two clocks, which are never compared with each other. They agree for a
+// person, but in a page test the page's clock is simulated, and the browser's may be real.
 data Press {
+  // Their `time_stamp`s are on the page's clock, which measures the pause between two presses.
   down: PointerEvent,
   up: PointerEvent? = none,
-  thing: Element?,
-  is_ignored: Bool,
 
-  // The browser's own stamps on `down` and on its latest event, by which a click finds its press.
-  first_stamp: F64,
-  last_stamp: F64,
+  // When it went down, and when it was last heard of, on the browser's clock. A click has only that
+  // clock, so it finds its press by these.
+  browser_start: F64,
+  browser_end: F64,
+
+  // This is none if she missed every control.
+  control: Element?,
+  is_ignored: Bool,
 }
 
-// Oldest first. A busy page can hear of later presses before it gets an earlier one's click.
+// Oldest first. The latest press isn't enough, since a busy page can hear of later ones before it
+// gets an earlier one's click.
 var recent: List<Press> = []
 
+// This only keeps the list from growing. A click is judged by its own press and those of the half
+// second before, and 16 leaves room for those and for a dozen or so that overtake it.
 const most_recent = 16
 
-// Her latest release of Start over, as that button heard it.
-var start_over_release: PointerEvent? = none
+// A selector for all that can be pressed. A dialog's backdrop counts as the dialog.
+var controls: Text = "button:enabled, dialog"
+
+// Stops the clicks that she didn't mean, for as long as it runs. `surfaces` are selectors for
+// anything else that takes presses, besides buttons and dialogs.
+pub fn guard(surfaces: [Str]) {
+  for surface in surfaces { @controls.add(", {surface}") }
+
+  // These come before any button's handler, including those of Stet's widgets.
+  window.on_mousedown(event => stop_unless_meant(event), capture: true)
+  window.on_click(event => stop_unless_meant(event), capture: true)
+  window.on_dblclick(event => stop_unless_meant(event), capture: true)
+  await until false
+}
 
 pub fn note_press(down: PointerEvent) {
   event = browser_event_of(down)
-  (thing, stamp) = (thing_of(event), event.time_stamp)
-  is_ignored = spills_over(@recent, down, thing)
+  (control, stamp) = (control_under(event), event.time_stamp)
+  is_ignored = should_ignore(down, control, @recent)
   if @recent.size >= most_recent { @recent.remove(0) }
-  @recent.push(Press { down, thing, is_ignored, first_stamp: stamp, last_stamp: stamp })
+  @recent.push(Press { down, browser_start: stamp, browser_end: stamp, control, is_ignored })
 }
 
 pub fn note_release(up: PointerEvent) {
   index = @recent.find_last_where(press => press.down.id == up.id and press.up is none) else return
   @recent[index].up = up
-  @recent[index].last_stamp = browser_event_of(up).time_stamp
-}
-
-pub fn note_start_over(up: PointerEvent) { @start_over_release = up }
-
-// These come before any button's handler, including those of Stet's widgets.
-task screen_clicks {
-  window.on_mousedown(event => screen(event), capture: true)
-  window.on_click(event => screen(event), capture: true)
-  window.on_dblclick(event => screen(event), capture: true)
-  await until false
-}
-
-// A tap's click goes to whatever is there by then, which may not be what her finger came down on.
-fn screen(event: MouseEvent) {
-  (thing, stamp) = (thing_of(event), event.time_stamp)
-  index = @recent.find_last_where(press => press.first_stamp <= stamp) else return
-  press = copy @recent[index]
-
-  // A click that comes from a key or a screen reader has no press.
-  if event.detail == 0 or stamp - press.last_stamp > longest_pause { return }
-
-  if press.is_ignored
-      or is_other(press.thing, thing)
-      or spills_over(@recent[..index], press.down, thing) {
-    event.prevent_default()
-    event.stop_immediate_propagation()
-  } else {
-    @recent[index].thing = thing  // A browser may give a near miss to a button.
-  }
+  @recent[index].browser_end = browser_event_of(up).time_stamp
 }
 
 fn browser_event_of(event: PointerEvent) -> Event {
   browser.event_of(event.handle) else panic("its handler has ended")
 }
 
-fn thing_of(event: Event) -> Element? { event.target_element?.closest(pressable) }
+fn control_under(event: Event) -> Element? { event.target_element?.closest(@controls) }
 
-fn is_other(pressed: Element?, thing: Element?) -> Bool {
-  pressed is some(element) and thing != element
+// A tap's click goes to whatever is there by then, which may not be what her finger came down on.
+fn stop_unless_meant(click: MouseEvent) {
+  index = press_behind(click) else return
+  (press, clicked) = (copy @recent[index], control_under(click))
+
+  // A browser may give a near miss to a button, so the press is judged again as one on that.
+  is_meant = not press.is_ignored
+    and not press.was_on_other_than(clicked)
+    and not should_ignore(press.down, clicked, @recent[..index])
+  if is_meant {
+    @recent[index].control = clicked
+  } else {
+    click.prevent_default()
+    click.stop_immediate_propagation()
+  }
 }
 
-// Whether a press on `thing` is the second half of an earlier one that pressed something else.
-fn spills_over(earlier: [Press], down: PointerEvent, thing: Element?) -> Bool {
-  if thing?.matches(".confirm .danger") == true and is_where_start_over_was(down) { return true }
-  earlier.any(it => not it.is_ignored and is_other(it.thing, thing) and follows(it, down))
+// Where the press that made this click is in `recent`. A key or a screen reader clicks without one.
+fn press_behind(click: MouseEvent) -> Int? {
+  if click.detail == 0 { return none }
+
+  stamp = click.time_stamp
+  index = try @recent.find_last_where(press => press.browser_start <= stamp)
+  if stamp - @recent[index].browser_end > longest_pause { none } else { index }
 }
 
-fn follows(first: Press, down: PointerEvent) -> Bool {
-  up = first.up else return false
+// A press does nothing if it's held off, or if it's the second half of one that pressed another
+// control. A first half that was itself ignored pressed nothing.
+fn should_ignore(down: PointerEvent, control: Element?, earlier: [Press]) -> Bool {
+  is_held_off(down, control) or earlier.any(first => {
+    not first.is_ignored and first.was_on_other_than(control) and first.is_first_half_of(down)
+  })
+}
+
+// This is false if it missed every control, so that she can try again at once.
+fn Press.was_on_other_than(self, other: Element?) -> Bool {
+  @control is some(control) and other != control
+}
+
+fn Press.is_first_half_of(self, down: PointerEvent) -> Bool {
+  up = @up else return false
   down.time_stamp - up.time_stamp <= longest_pause
     and (down.client_x - up.client_x).hypot(down.client_y - up.client_y) <= farthest_move
 }
 
-fn is_where_start_over_was(down: PointerEvent) -> Bool {
-  up = @start_over_release else return false
-  if down.time_stamp - up.time_stamp > longest_pause_before_erasing { return false }
+// For `pause` milliseconds after a button has heard `release`, the controls that match `selector`
+// ignore a press on or near where that button was.
+pub data HoldOff { selector: Text, release: PointerEvent, pause: F64 }
+
+var latest_hold_off: HoldOff? = none
+
+// This is for a button that brings up a control which is too costly to press by mistake.
+pub fn hold_off(hold: HoldOff) { @latest_hold_off = hold }
+
+fn is_held_off(down: PointerEvent, control: Element?) -> Bool {
+  hold = @latest_hold_off else return false
+  up = hold.release
+  if control?.matches(hold.selector) != true or down.time_stamp - up.time_stamp > hold.pause {
+    return false
+  }
 
   // This is measured from the button's top left corner.
   (x, y) = (up.x + down.client_x - up.client_x, up.y + down.client_y - up.client_y)
@@ -109,15 +137,16 @@ fn is_where_start_over_was(down: PointerEvent) -> Bool {
     and -farthest_move <= y <= up.height + farthest_move
 }
 
-// The patch acts on a press before there's any click, so it asks these two for itself.
+// A surface that acts on a press before there's any click has to ask these two for itself.
 pub fn is_second_half(down: PointerEvent) -> Bool { first_half_of(down) is not none }
 
-pub fn began_off_patch(down: PointerEvent) -> Bool {
+// Whether this is a second half, whose first half was off the surface or was ignored.
+pub fn began_off(surface: Str, down: PointerEvent) -> Bool {
   first = first_half_of(down) else return false
-  first.thing?.matches(".patch") != true or first.is_ignored
+  first.control?.matches(surface) != true or first.is_ignored
 }
 
 fn first_half_of(down: PointerEvent) -> Press? {
   latest = try @recent.last_where(press => press.up is not none)
-  if follows(latest, down) { latest } else { none }
+  if latest.is_first_half_of(down) { latest } else { none }
 }

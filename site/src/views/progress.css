@@ -17,7 +17,6 @@ li { margin: 0 }
 
 .logbook { padding-top: 1rem; border-top: 1px solid var(--ink) }
 header { display: flex; align-items: center; justify-content: space-between; gap: 1rem }
-header button { flex: none }
 
 ol { display: grid; grid-template-columns: repeat(auto-fill, minmax(min(13rem, 40vw), 1fr)); gap: 1rem }
 svg { display: block; width: 100%; margin-bottom: 0.3rem; border: 1px solid var(--ink) }

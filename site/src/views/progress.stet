@@ -1,12 +1,10 @@
 // What lasts from wall to wall: the learner's level, her habits and her murals.
-import widgets/dialog
 import ../rules/geometry { wall_height, wall_width }
 import ../rules/levels { Level, standard_at, top_level }
 import ../rules/logbook { Entry, Habit, habit_of, recent, times_seen }
 import ../rules/practice { logbook_limit }
-import ../session
 import ./painting { Painting }
-import ./presses
+import ./start_over { StartOver }
 import ./words { centimeters }
 
 table name_of(habit: Habit) -> Str {
@@ -49,13 +47,7 @@ pub view Logbook(logbook: List<Entry>) {
   <section class="logbook">
     <header>
       <h2>"Your walls, as you first painted them"</h2>
-      <button
-        class="ghost small"
-        on.pointerup={presses.note_start_over(event)}
-        on.click={ask_to_start_over()}
-      >
-        "Start over"
-      </button>
+      <StartOver/>
     </header>
     if logbook.size >= logbook_limit {
       <p class="muted">"The logbook keeps your latest {logbook_limit} walls."</p>
@@ -87,13 +79,4 @@ view LogEntry(entry: Entry) {
       if @habits.is_empty() { "No pattern" } else { {@habits.join(" · ")} }
     </small>
   </li>
-}
-
-action ask_to_start_over() {
-  skip if running
-
-  detail = "This erases your level, your habits and your walls."
-  if await dialog.confirm("Start over?", detail: detail, accept: "Erase", is_destructive: true) {
-    session.start_over()
-  }
 }

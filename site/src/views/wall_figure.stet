@@ -9,6 +9,9 @@ import ./painting { Painting }
 import ./scribbles { Scribbles }
 import ./stray_ring { StrayRing }
 
+// The part of this figure that takes presses, apart from its buttons.
+pub const surface = ".zoomable-frame"
+
 const sidewalk_height = 400
 
 pub view WallFigure(practice: Practice) {
