@@ -2,7 +2,9 @@ import icons { Icon }
 import widgets/dialog
 import widgets/shortcuts
 import widgets/toasts
+import ./recovery
 import ./rules/practice { Practice }
+import ./save
 import ./session
 import ./views/commands
 import ./views/controls { Controls }
@@ -18,6 +20,16 @@ import ./views/verdict { Verdict }
 import ./views/wall_figure
 
 claim before session.start_over() { dialog.confirm returned true }
+
+// Apart from that, only a step or the recovery replaces her practice.
+claim never uses save.replace except [
+  session.start_over,
+  session.apply,
+  recovery.settle,
+  recovery.dismiss,
+]
+
+claim never uses save.replace_text except [recovery.settle]
 
 task guard_presses {
   await presses.guard([patch_figure.surface, wall_figure.surface])
@@ -37,11 +49,11 @@ view Page() {
     <header>
       <h1>"Doodle Grid Practice"</h1>
       <StetNotices/>
-      if session.is_ready { <LevelLadder level={session.current.level}/> }
+      if recovery.is_ready { <LevelLadder level={session.current.level}/> }
       <button on.click={@is_reading_manual = true}><Icon name={icons.book_open}/>"Manual"</button>
     </header>
     <main>
-      if session.is_ready {
+      if recovery.is_ready {
         <SaveNotices/>
         <Workspace practice={session.current}/>
       } else {

@@ -1,11 +1,12 @@
 // The notices that stay until she dismisses them. They take up room in the page, where one that
 // floated over it could cover the buttons.
 import notices { Notices }
-import ../session { BackupNews }
+import ../recovery { Notice }
 
-table words_for(news: BackupNews) -> Str {
-  :used        => "Your saved practice couldn’t be read, so its backup was used."
-  :unavailable =>
+table words_for(notice: Notice) -> Str {
+  :fresh_start        => "Your saved practice couldn’t be read, so this is a fresh start."
+  :backup_used        => "Your saved practice couldn’t be read, so its backup was used."
+  :backup_unavailable =>
     "Your backup couldn’t be opened. If your latest steps are missing, reload before you go on."
 }
 
@@ -23,13 +24,8 @@ pub view StetNotices() {
 }
 
 pub view SaveNotices() {
-  if session.has_unread_save {
-    <LastingNotice on.dismiss={session.accept_fresh_start()}>
-      "Your saved practice couldn’t be read, so this is a fresh start."
-    </LastingNotice>
-  }
-  if session.backup_news is some(news) {
-    <LastingNotice on.dismiss={session.dismiss_backup_news()}>{words_for(news)}</LastingNotice>
+  for notice in recovery.notices {
+    <LastingNotice on.dismiss={recovery.dismiss(notice)}>{words_for(notice)}</LastingNotice>
   }
 }
 
