@@ -4,7 +4,7 @@ import ./geometry { Patch, Point }
 import ./practice { Practice, Step }
 import ./review { Miss, review_marks }
 import ./strays { Stray }
-import ./wall { PatchIndex, Scribble, points_per_patch }
+import ./wall { PatchIndex, Scribble, end_index_of, first_index_of, points_per_patch }
 
 // `marks` are this patch's, and `first_index` is the place of the first among the whole wall's.
 pub data CloseUp {
@@ -51,8 +51,8 @@ pub fn close_up_of(practice: Practice) -> CloseUp {
   }
 
   patch = practice.wall.patches[practice.patch]
-  from = practice.patch * points_per_patch
-  to = min(from + points_per_patch, practice.marks.size)
+  from = first_index_of(practice.patch)
+  to = min(end_index_of(practice.patch), practice.marks.size)
   CloseUp {
     patch,
     scribbles: practice.wall.scribbles.filter(it => patch.has(it.center, margin: -it.radius)),

@@ -3,7 +3,7 @@ import math { tau }
 import ./geometry { Direction, Offset, Patch, Point }
 import ./review { Weakness }
 import ./sprayer { Sprayer }
-import ./wall { Radius, Scribble, patch_count, points_per_patch }
+import ./wall { Radius, Scribble, patch_count, patch_of }
 
 const landmark_radius: Radius = 125
 const landmark_spacing = 15
@@ -54,17 +54,15 @@ fn arrange(edit sprayer: Sprayer, drill: Weakness?, points: [Point], patches: [P
     is_set = match settings[i] {
       :single => false
       :empty => true
-      :twinned => spray_twins(edit sprayer, point, patches[i / points_per_patch], points)
-      :bracketed(way) => spray_bracket(edit sprayer, point, patches[i / points_per_patch], way)
+      :twinned => spray_twins(edit sprayer, point, patches[patch_of(i)], points)
+      :bracketed(way) => spray_bracket(edit sprayer, point, patches[patch_of(i)], way)
     }
 
     if not is_set { plain.push(i) }
   }
 
   // These come last, since one scribble fits where a pair wouldn't.
-  for i in plain {
-    spray_single(edit sprayer, points[i], patches[i / points_per_patch])
-  }
+  for i in plain { spray_single(edit sprayer, points[i], patches[patch_of(i)]) }
 
   plain.count(i => settings[i] is not :single)
 }

@@ -10,7 +10,10 @@ import ./promises { is_as_promised }
 import ./review { Weakness, review_marks, weakness_of }
 import ./score { average_miss, patch_miss, worst_mark }
 import ./strays { Stray, find_strays, is_stray }
-import ./wall { PatchIndex, Wall, patch_count, point_count, points_per_patch }
+import ./wall {
+  PatchIndex, Wall, end_index_of, first_index_of, patch_count, patch_of, point_count,
+  points_per_patch,
+}
 
 // The logbook drops its oldest walls beyond this, so that it stays quick to save.
 pub const logbook_limit = 24
@@ -112,7 +115,7 @@ spec fn Practice.is_built_from(self, seed: Int) -> Bool {
 }
 
 pub fn Practice.is_in_patch(self, index: Int) -> Bool {
-  @patch * points_per_patch <= index < (@patch + 1) * points_per_patch
+  first_index_of(@patch) <= index < end_index_of(@patch)
 }
 
 pub fn Practice.is_touching_up(self) -> Bool {
@@ -134,13 +137,13 @@ pub fn Practice.can_mark(self, index: Int, point: Point) -> Bool {
 }
 
 pub fn Practice.can_undo(self) -> Bool {
-  kept = if @is_touching_up() { @patch * points_per_patch } else { 0 }
+  kept = if @is_touching_up() { first_index_of(@patch) } else { 0 }
   @stage.is_stepped_back or @marks.size > kept
 }
 
 pub fn Practice.can_go_to(self, patch: Int) -> Bool {
   if @is_touching_up() { return patch == @patch }
-  0 <= patch < patch_count and patch * points_per_patch <= @marks.size
+  0 <= patch < patch_count and first_index_of(patch) <= @marks.size
 }
 
 pub fn Practice.can_step_back(self) -> Bool {
@@ -448,11 +451,11 @@ fn Practice.undo(edit self) {
 
   if @latest_move() is some(move) {
     @marks[move.index] = move.from
-    @patch = move.index / points_per_patch
+    @patch = patch_of(move.index)
     @moves.pop()
   } else {
     @marks.pop()
-    @patch = @marks.size / points_per_patch
+    @patch = patch_of(@marks.size)
   }
 
   @settled_moves = @moves.size
@@ -465,7 +468,7 @@ fn Practice.step_back(edit self) {
   @stage = if @stage == :first_try { :first_look } else { :later_look }
   (@marks, @later_marks) = (@marks + @later_marks, [])
   @stepped_back_from = @patch
-  if @touch_up is none { @patch = worst_mark(@wall.points, @marks) / points_per_patch }
+  if @touch_up is none { @patch = patch_of(worst_mark(@wall.points, @marks)) }
 }
 
 // She has seen the answer, so even a first try goes on as a retry, and its result stands.
@@ -474,8 +477,8 @@ fn Practice.undo_step_back(edit self) {
 
   if @touch_up is some(touch_up) {
     @patch = touch_up.patch
-    @later_marks = @marks[(@patch + 1) * points_per_patch..]
-    @marks.truncate((@patch + 1) * points_per_patch)
+    @later_marks = @marks[end_index_of(@patch)..]
+    @marks.truncate(end_index_of(@patch))
   } else if @stepped_back_from is some(patch) {
     @patch = patch
   }
@@ -494,8 +497,8 @@ fn Practice.begin_touch_up(edit self, patch: PatchIndex) {
   require @stage.is_stepped_back
 
   @touch_up = TouchUp { patch, miss_before: patch_miss(@wall.points, @marks, patch) }
-  @later_marks = @marks[(patch + 1) * points_per_patch..]
-  @marks.truncate(patch * points_per_patch)
+  @later_marks = @marks[end_index_of(patch)..]
+  @marks.truncate(first_index_of(patch))
   (@stage, @patch, @moves, @settled_moves, @stepped_back_from) = (:retry, patch, [], 0, none)
 }
 

@@ -3,7 +3,7 @@ import ./geometry { Direction, Offset, Point }
 import ./glyphs { Glyph }
 import ./levels { Level }
 import ./strays { is_misplaced, is_on_other_point }
-import ./wall { Scribble, Wall, empty_distance, point_count, points_per_patch }
+import ./wall { Scribble, Wall, empty_distance, patch_of, point_count, points_per_patch }
 
 // A mark was measured from a twin if it's this close to where the twin would have put it.
 const twin_slack = 130
@@ -136,7 +136,7 @@ fn possible_mix_ups(wall: Wall, index: Int) -> List<MixUp> {
   require 0 <= index < point_count
   claim every mix_up in result { could_happen(mix_up, wall, index) }
 
-  (point, patch) = (wall.points[index], wall.patches[index / points_per_patch])
+  (point, patch) = (wall.points[index], wall.patches[patch_of(index)])
   var mix_ups = List<MixUp>()
   for meant in wall.scribbles {
     if meant.distance_to(point) >= empty_distance { continue }

@@ -1,6 +1,6 @@
 // A wall's result. It depends on nothing but places on the wall.
 import ./geometry { Point }
-import ./wall { PatchIndex, point_count, points_per_patch }
+import ./wall { PatchIndex, first_index_of, point_count, points_per_patch }
 
 // The average distance from each mark to its own point, to the nearest millimeter.
 pub fn average_miss(points: [Point], marks: [Point]) -> Int {
@@ -22,7 +22,7 @@ pub fn patch_miss(points: [Point], marks: [Point], patch: PatchIndex) -> Int {
     + points[3 * patch + 2].distance_to(marks[3 * patch + 2])
   claim -1 <= 3 * result - distances <= 1
 
-  first = patch * points_per_patch
+  first = first_index_of(patch)
   var total = 0
   for i in 0..points_per_patch { total += points[first + i].distance_to(marks[first + i]) }
 

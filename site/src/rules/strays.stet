@@ -1,7 +1,7 @@
 // The marks that are so far off that they spoil a wall, however good its average is.
 import ./geometry { Point }
 import ./levels { Level, is_within_allowance, standard_at, stray_limit }
-import ./wall { point_count, points_per_patch }
+import ./wall { first_index_of, patch_of, point_count, points_per_patch }
 
 // `miss` is in millimeters.
 pub data Stray { key index: Int, miss: Int }
@@ -54,7 +54,7 @@ pub fn is_misplaced(points: [Point], index: Int, mark: Point, level: Level) -> B
 
 // The nearest other point of its patch, if the mark at `index` is within the allowance of one.
 pub fn point_taken_for(points: [Point], index: Int, mark: Point, level: Level) -> Int? {
-  first = index - index % points_per_patch
+  first = first_index_of(patch_of(index))
   List
     .filled_by(points_per_patch, i => first + i)
     .filter(other => other != index and is_within_allowance(points[other].distance_to(mark), level))

@@ -4,7 +4,7 @@ import widgets/tabs
 import ../rules/close_up { close_up_of }
 import ../rules/levels { standard_at, stray_limit }
 import ../rules/practice { Practice }
-import ../rules/wall { patch_count, points_per_patch }
+import ../rules/wall { patch_count, patch_of }
 import ../session
 import ./patch_figure { PatchFigure }
 import ./wall_figure { WallFigure }
@@ -13,7 +13,7 @@ import ./words { centimeters, describe_drill, patch_letter }
 const patches = List.filled_by(patch_count, patch => Int(patch))
 
 pub view Figures(practice: Practice) {
-  live flagged = practice.shown_strays().map(stray => stray.index / points_per_patch)
+  live flagged = practice.shown_strays().map(stray => patch_of(stray.index))
 
   <div class="heading">
     <hgroup>

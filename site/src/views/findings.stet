@@ -3,7 +3,7 @@ import ../rules/levels { standard_at }
 import ../rules/practice { Practice }
 import ../rules/review { Finding, review_marks }
 import ../rules/strays { Stray, point_taken_for, worst_three }
-import ../rules/wall { points_per_patch }
+import ../rules/wall { patch_of }
 import ./grouping { Grouping }
 import ./words { centimeters, patch_letter }
 
@@ -29,7 +29,7 @@ pub view Findings(practice: Practice) {
 }
 
 view StrayItem(stray: Stray, practice: Practice) {
-  live letter = patch_letter(stray.index / points_per_patch)
+  live letter = patch_letter(patch_of(stray.index))
   live mark = practice.marks[stray.index]
 
   <li class="stray">
