@@ -103,8 +103,6 @@ pub fn Practice.new(seed: Int) -> Practice {
   Practice { wall: build_wall(seed, Design.all[0], 1, none) }
 }
 
-fn design_after(design: Design) -> Design { Design.all[(Int(design) + 1) % Design.all.size] }
-
 spec fn Practice.is_untouched(self) -> Bool {
   @stage == :first_try and @patch == 0 and @marks.is_empty() and @moves.is_empty()
 }
@@ -127,27 +125,6 @@ pub fn Practice.mark_count(self) -> Int { @marks.size + @later_marks.size }
 // The index of the point to place now, or none if this patch has all its marks.
 pub fn Practice.next_point(self) -> Int? {
   if @is_in_patch(@marks.size) { @marks.size } else { none }
-}
-
-pub fn Practice.can_mark(self, index: Int, point: Point) -> Bool {
-  not @stage.is_stepped_back
-    and @is_in_patch(index)
-    and index <= @marks.size
-    and @wall.patches[@patch].has(point)
-}
-
-pub fn Practice.can_undo(self) -> Bool {
-  kept = if @is_touching_up() { first_index_of(@patch) } else { 0 }
-  @stage.is_stepped_back or @marks.size > kept
-}
-
-pub fn Practice.can_go_to(self, patch: Int) -> Bool {
-  if @is_touching_up() { return patch == @patch }
-  0 <= patch < patch_count and first_index_of(patch) <= @marks.size
-}
-
-pub fn Practice.can_step_back(self) -> Bool {
-  not @stage.is_stepped_back and @mark_count() == point_count
 }
 
 // Strays are part of the answer, so there are none to show while that's hidden.
@@ -198,196 +175,77 @@ pub fn Practice.taken_as_revealed(self) -> Practice {
 
 // A step that isn't possible now does nothing.
 pub fn Practice.apply(edit self, step: Step) {
-  spec is_first_reveal =
-    step is :step_back and old @stage == :first_try and old @marks.size == point_count
-  spec was_full = old @marks.size + old @later_marks.size == point_count
-  spec was_touching_up = old @stage == :retry and old @touch_up is not none
-  spec is_taking_back = step is :undo and old @stage.is_stepped_back
+  // Each step's own rules are in its section below, just ahead of its code.
+  claim if step is :mark(index, point) { obeys_mark(old self, self, index, point) }
+  claim if step is :undo { obeys_undo(old self, self) }
+  claim if step is :go_to(patch) { obeys_go_to(old self, self, patch) }
+  claim if step is :step_back { obeys_step_back(old self, self) }
+  claim if step is :retry { obeys_retry(old self, self) }
+  claim if step is :touch_up(patch) { obeys_touch_up(old self, self, patch) }
+  claim if step is :next_wall(seed) { obeys_next_wall(old self, self, seed) }
 
-  // The level goes up by one for a first try that passes, and nothing else changes it.
-  spec has_earned_level = is_first_reveal and (old self).is_good_enough()
-  claim @level == if has_earned_level { min(old @level + 1, top_level) } else { old @level }
-
-  // She never goes up with a mark that's over 27 cm off, whatever the level and the other marks.
-  claim if @level > old @level {
-    every i, mark in @marks { @wall.points[i].distance_to(mark) <= 270 }
-  }
-
-  // A first Step Back adds this wall to the logbook. Next wall keeps that just as she was shown it,
-  // and nothing else changes it.
-  claim if is_first_reveal {
-    @logbook.last() is some(entry)
-      and @is_recorded_by(entry)
-      and @logbook[..@logbook.size - 1] == with_room_for_one(old @logbook)
-  } else if step is :next_wall(_) and old @stage.is_stepped_back {
-    @logbook == (old self).shown_logbook()
-  } else {
-    @logbook == old @logbook
-  }
-
-  // Having seen the answer never helps: her level and her record of habits stay as they were.
-  claim if old @stage != :first_try {
-    @level == old @level and @shown_logbook() == (old self).shown_logbook()
-  }
-
-  // A wall that has been revealed stays so, until it's replaced by a first try at another design.
-  claim if step is :next_wall(_) and old @stage.is_stepped_back {
-    @wall_number == old @wall_number + 1
-      and @wall.motif.design != old @wall.motif.design
-      and @is_untouched()
-  } else {
-    @wall == old @wall
-      and @wall_number == old @wall_number
-      and @wall_level == old @wall_level
-      and @drill == old @drill
-      and (old @stage == :first_try or @stage != :first_try)
-  }
-
-  // The next wall is labeled with her level and the logbook's drill, and is built from those.
-  claim if step is :next_wall(seed) and old @stage.is_stepped_back {
-    @wall_level == @level and @drill == next_drill(@logbook) and @is_built_from(seed)
-  }
-
-  // She's never told of a drill that the wall doesn't have.
-  claim if @wall != old @wall { is_as_promised(@wall, @drill) }
+  // The rest are about harm that no step may do.
 
   // Only Step Back shows the true line, and no mark can move while it shows.
   claim if @stage.is_stepped_back {
     (old @stage.is_stepped_back or step is :step_back) and @marks == old @marks + old @later_marks
   }
 
-  claim if step is :step_back and was_full { @stage.is_stepped_back }
-
-  // The verdict goes by the stage to say whether this try counted.
-  claim if step is :step_back and was_full {
-    (@stage == :first_look) == (old @stage is :first_try | :first_look)
+  // Having seen the answer never helps: her level and her record of habits stay as they were, and
+  // her next first try is at another design.
+  claim if old @stage != :first_try {
+    @level == old @level
+      and @shown_logbook() == (old self).shown_logbook()
+      and (@stage != :first_try or @wall.motif.design != old @wall.motif.design)
   }
 
-  // Step Back selects the patch with the largest miss, or keeps the one that she touched up.
-  claim if step is :step_back and @stage != old @stage {
-    @patch
-      == if was_touching_up {
-        old @patch
-      } else {
-        worst_mark(@wall.points, @marks) / points_per_patch
-      }
+  // She never goes up with a mark that's over 27 cm off, whatever the level and the other marks.
+  claim if @level > old @level {
+    every i, mark in @marks { @wall.points[i].distance_to(mark) <= 270 }
   }
 
-  // A mark goes exactly where she puts it, anywhere within reach, and the others stay put.
-  claim if step is :mark(index, point) {
-    if (old self).is_open_to(index, point) {
-      @marks.size == max(old @marks.size, index + 1)
-        and @marks[index] == point
-        and every i, mark in old @marks { i == index or @marks[i] == mark }
-    } else {
-      @marks == old @marks
-    }
-  }
-
-  // Undo puts back the latest move, unless she has placed a mark since, which it takes off instead.
-  // The lift goes to that mark. It goes back no further than the start of a try or a touch-up.
-  spec marks_at_start = if old @touch_up is none { 0 } else { old @patch * points_per_patch }
-  claim if step is :undo and not is_taking_back {
-    if old @marks.size == marks_at_start {
-      identical(self, old self)
-    } else if (old @moves).last() is some(move) and move.mark_count == old @marks.size {
-      @marks.size == old @marks.size
-        and every i, mark in old @marks {
-          @marks[i] == if i == move.index { move.from } else { mark }
-        }
-        and @moves == (old @moves)[..old @moves.size - 1]
-        and @patch == move.index / points_per_patch
-    } else {
-      @marks == (old @marks)[..old @marks.size - 1]
-        and @moves == old @moves
-        and @patch == @marks.size / points_per_patch
-    }
-  }
-
-  // While the answer shows, Undo hides it, and moves and loses no mark. The lift goes back to the
-  // patch that she touched up or stepped back from, and stays put if the save doesn't say.
-  claim if is_taking_back {
-    @stage == :retry
-      and @marks + @later_marks == old @marks
-      and @moves == old @moves
-      and @settled_moves == old @settled_moves
-      and @patch == (@touch_up?.patch else old @stepped_back_from else old @patch)
-  }
-
-  // A move is over once she undoes a placing or a move, places a mark or starts on another.
-  claim if not is_taking_back and (step is :undo or @marks.size != old @marks.size) {
-    every index: Int { @move_under_way(index) is none }
-  }
-
-  claim if step is :mark(moved, _)
-      and @marks != old @marks
-      and (old self).move_under_way(moved) is none {
-    every index: Int { index == moved or @move_under_way(index) is none }
-  }
-
-  // The lift goes to any patch once the earlier ones are done, however well, and moves no mark.
-  // In a touch-up, it stays where it is.
-  claim if step is :go_to(patch) {
-    @marks == old @marks
-      and @patch
-        == if @marks.size >= patch * points_per_patch and not was_touching_up {
-          patch
-        } else {
-          old @patch
-        }
-  }
-
-  // A retry keeps none of her marks, so it can't tell her which were good.
-  claim if step is :retry and old @stage.is_stepped_back {
-    @stage == :retry
-      and @patch == 0
-      and @marks.is_empty()
-      and @moves.is_empty()
-      and @touch_up is none
-  }
-
-  // A touch-up hides the answer, and wipes just its own patch's marks.
-  claim if step is :touch_up(patch) and old @stage.is_stepped_back {
-    @stage == :retry
-      and @patch == patch
-      and @marks == (old @marks)[..patch * points_per_patch]
-      and @later_marks == (old @marks)[(patch + 1) * points_per_patch..]
-      and @moves.is_empty()
-      and @touch_up?.miss_before == patch_miss(@wall.points, old @marks, patch)
-  }
-
-  // The steps have no other effects.
-  claim if step is :mark(_, _) | :undo | :go_to(_) and not is_taking_back {
-    @stage == old @stage
-      and @later_marks == old @later_marks
-      and @stepped_back_from == old @stepped_back_from
-  }
-
-  claim if step is :mark(_, _) | :undo | :go_to(_) | :step_back { @touch_up == old @touch_up }
-  claim if step is :mark(_, _) { @patch == old @patch }
-  claim if step is :go_to(_) {
-    @moves == old @moves and @settled_moves == old @settled_moves
-  }
-
-  claim if step is :step_back and (old @stage.is_stepped_back or not was_full) {
-    identical(self, old self)
-  }
-
-  claim if step is :retry | :touch_up(_) | :next_wall(_) and not old @stage.is_stepped_back {
-    identical(self, old self)
-  }
+  // She's never told of a drill that the wall doesn't have.
+  claim if @wall != old @wall { is_as_promised(@wall, @drill) }
 
   match step {
-    :mark(index, point) => if @can_mark(index, point) {
-      if index == @marks.size { @marks.push(point) } else { @move_mark(index, point) }
-    }
-    :undo => if @stage.is_stepped_back { @undo_step_back() } else if @can_undo() { @undo() }
-    :go_to(patch) => if @can_go_to(patch) { @patch = patch }
-    :step_back => if @can_step_back() { @step_back() }
-    :retry => if @stage.is_stepped_back { @begin_try(:retry) }
-    :touch_up(patch) => if @stage.is_stepped_back { @begin_touch_up(patch) }
-    :next_wall(seed) => if @stage.is_stepped_back { @replace_wall(seed) }
+    :mark(index, point) => @mark(index, point)
+    :undo => @undo()
+    :go_to(patch) => @go_to(patch)
+    :step_back => @step_back()
+    :retry => @retry()
+    :touch_up(patch) => @begin_touch_up(patch)
+    :next_wall(seed) => @next_wall(seed)
   }
+}
+
+// The rules count marks with these, and the code with those in wall.stet, so that the two can't
+// share a mistake.
+spec fn marks_before(patch: Int) -> Int { patch * points_per_patch }
+spec fn marks_through(patch: Int) -> Int { (patch + 1) * points_per_patch }
+spec fn patch_holding(index: Int) -> Int { index / points_per_patch }
+
+// ---- Making or moving a mark ----
+
+spec fn obeys_mark(before: Practice, after: Practice, index: Int, point: Point) -> Bool {
+  if not before.is_open_to(index, point) { return identical(after, before) }
+
+  // It goes exactly where she puts it, and the others stay put.
+  is_in_place = after.marks.size == max(before.marks.size, index + 1)
+    and after.marks[index] == point
+    and every i, mark in before.marks { i == index or after.marks[i] == mark }
+
+  // A move is over once she places a mark, or starts on another.
+  has_ended_moves = if index == before.marks.size {
+    after.has_no_move_under_way()
+  } else if after.marks != before.marks and before.move_under_way(index) is none {
+    every other: Int { other == index or after.move_under_way(other) is none }
+  } else {
+    true
+  }
+
+  is_in_place
+    and has_ended_moves
+    and identical(after, Practice { ..before, marks: after.marks, moves: after.moves })
 }
 
 // When a mark has to be taken. This doesn't call `can_mark`, so that it can't share a mistake.
@@ -398,6 +256,194 @@ spec fn Practice.is_open_to(self, index: Int, point: Point) -> Bool {
     and index / points_per_patch == @patch
     and patch.left <= point.x <= patch.left + reach
     and patch.top <= point.y <= patch.top + reach
+}
+
+spec fn Practice.has_no_move_under_way(self) -> Bool {
+  every index: Int { @move_under_way(index) is none }
+}
+
+pub fn Practice.can_mark(self, index: Int, point: Point) -> Bool {
+  not @stage.is_stepped_back
+    and @is_in_patch(index)
+    and index <= @marks.size
+    and @wall.patches[@patch].has(point)
+}
+
+fn Practice.mark(edit self, index: Int, point: Point) {
+  if not @can_mark(index, point) { return }
+
+  if index == @marks.size { @marks.push(point) } else { @move_mark(index, point) }
+}
+
+fn Practice.move_mark(edit self, index: Int, point: Point) {
+  require not @stage.is_stepped_back and 0 <= index < @marks.size and @is_in_patch(index)
+
+  if @move_under_way(index) is some(move) {
+    if point == move.from { @moves.pop() }
+  } else if point != @marks[index] {
+    @moves.push(Move { index, from: @marks[index], mark_count: @marks.size })
+  }
+
+  @marks[index] = point
+}
+
+// Her latest change, if that was a move.
+fn Practice.latest_move(self) -> Move? {
+  move = try @moves.last()
+  if move.mark_count == @marks.size { move } else { none }
+}
+
+// The move that she would be carrying on, if she moved this mark now.
+pub fn Practice.move_under_way(self, index: Int) -> Move? {
+  move = try @latest_move()
+  if move.index == index and @moves.size > @settled_moves { move } else { none }
+}
+
+// ---- Undo ----
+
+spec fn obeys_undo(before: Practice, after: Practice) -> Bool {
+  if before.stage.is_stepped_back { return takes_back_step_back(before, after) }
+
+  // It goes back no further than the start of a try or a touch-up.
+  marks_at_start = if before.touch_up is none { 0 } else { marks_before(before.patch) }
+  if before.marks.size == marks_at_start { return identical(after, before) }
+
+  takes_back_change(before, after) and after.has_no_move_under_way() and identical(after, Practice {
+    ..before,
+    patch: after.patch,
+    marks: after.marks,
+    moves: after.moves,
+    settled_moves: after.settled_moves,
+  })
+}
+
+// Her latest move is put back, unless she has placed a mark since, which is taken off instead. The
+// lift goes to that mark.
+spec fn takes_back_change(before: Practice, after: Practice) -> Bool {
+  if before.moves.last() is some(move) and move.mark_count == before.marks.size {
+    after.marks.size == before.marks.size
+      and every i, mark in before.marks {
+        after.marks[i] == if i == move.index { move.from } else { mark }
+      }
+      and after.moves == before.moves[..before.moves.size - 1]
+      and after.patch == patch_holding(move.index)
+  } else {
+    after.marks == before.marks[..before.marks.size - 1]
+      and after.moves == before.moves
+      and after.patch == patch_holding(after.marks.size)
+  }
+}
+
+// The answer is hidden, and no mark is moved or lost. The lift goes back to the patch that she
+// touched up or stepped back from, and stays put if the save doesn't say.
+spec fn takes_back_step_back(before: Practice, after: Practice) -> Bool {
+  after.marks + after.later_marks == before.marks and identical(after, Practice {
+    ..before,
+    stage: :retry,
+    patch: before.touch_up?.patch else before.stepped_back_from else before.patch,
+    marks: after.marks,
+    later_marks: after.later_marks,
+    stepped_back_from: none,
+  })
+}
+
+pub fn Practice.can_undo(self) -> Bool {
+  kept = if @is_touching_up() { first_index_of(@patch) } else { 0 }
+  @stage.is_stepped_back or @marks.size > kept
+}
+
+fn Practice.undo(edit self) {
+  if @stage.is_stepped_back { @undo_step_back() } else if @can_undo() { @undo_change() }
+}
+
+fn Practice.undo_change(edit self) {
+  require not @stage.is_stepped_back and @can_undo()
+
+  if @latest_move() is some(move) {
+    @marks[move.index] = move.from
+    @patch = patch_of(move.index)
+    @moves.pop()
+  } else {
+    @marks.pop()
+    @patch = patch_of(@marks.size)
+  }
+
+  @settled_moves = @moves.size
+}
+
+// She has seen the answer, so even a first try goes on as a retry, and its result stands.
+fn Practice.undo_step_back(edit self) {
+  require @stage.is_stepped_back
+
+  if @touch_up is some(touch_up) {
+    @patch = touch_up.patch
+    @later_marks = @marks[end_index_of(@patch)..]
+    @marks.truncate(end_index_of(@patch))
+  } else if @stepped_back_from is some(patch) {
+    @patch = patch
+  }
+
+  (@stage, @stepped_back_from) = (:retry, none)
+}
+
+// ---- Moving the lift ----
+
+// It goes to any patch once the earlier ones are done, however well. In a touch-up, it stays where
+// it is.
+spec fn obeys_go_to(before: Practice, after: Practice, patch: PatchIndex) -> Bool {
+  is_held = before.stage == :retry and before.touch_up is not none
+  if is_held or before.marks.size < marks_before(patch) { return identical(after, before) }
+
+  identical(after, Practice { ..before, patch })
+}
+
+pub fn Practice.can_go_to(self, patch: Int) -> Bool {
+  if @is_touching_up() { return patch == @patch }
+  0 <= patch < patch_count and first_index_of(patch) <= @marks.size
+}
+
+fn Practice.go_to(edit self, patch: PatchIndex) {
+  if @can_go_to(patch) { @patch = patch }
+}
+
+// ---- Step Back ----
+
+spec fn obeys_step_back(before: Practice, after: Practice) -> Bool {
+  is_full = before.marks.size + before.later_marks.size == point_count
+  if before.stage.is_stepped_back or not is_full { return identical(after, before) }
+
+  // Only a first try counts, and the verdict goes by the stage to say so.
+  is_judged = if before.stage == :first_try {
+    after.stage == :first_look and records_first_try(before, after)
+  } else {
+    after.stage == :later_look and after.level == before.level and after.logbook == before.logbook
+  }
+
+  // It selects the patch with the largest miss, or keeps the one that she touched up.
+  selected = before.touch_up?.patch else patch_holding(worst_mark(after.wall.points, after.marks))
+
+  after.marks == before.marks + before.later_marks
+    and is_judged
+    and after.patch == selected
+    and identical(after, Practice {
+      ..before,
+      level: after.level,
+      logbook: after.logbook,
+      stage: after.stage,
+      patch: after.patch,
+      marks: after.marks,
+      later_marks: [],
+      stepped_back_from: before.patch,
+    })
+}
+
+// The wall is added to the logbook, and her level goes up by one if it passes.
+spec fn records_first_try(before: Practice, after: Practice) -> Bool {
+  level = if before.is_good_enough() { min(before.level + 1, top_level) } else { before.level }
+  after.level == level
+    and after.logbook.last() is some(entry)
+    and after.is_recorded_by(entry)
+    and after.logbook[..after.logbook.size - 1] == with_room_for_one(before.logbook)
 }
 
 spec fn Practice.is_good_enough(self) -> Bool {
@@ -422,84 +468,18 @@ spec fn with_room_for_one(logbook: [Entry]) -> [Entry] {
   if logbook.size < logbook_limit { logbook } else { logbook[1..] }
 }
 
-// Her latest change, if that was a move.
-fn Practice.latest_move(self) -> Move? {
-  move = try @moves.last()
-  if move.mark_count == @marks.size { move } else { none }
-}
-
-// The move that she would be carrying on, if she moved this mark now.
-pub fn Practice.move_under_way(self, index: Int) -> Move? {
-  move = try @latest_move()
-  if move.index == index and @moves.size > @settled_moves { move } else { none }
-}
-
-fn Practice.move_mark(edit self, index: Int, point: Point) {
-  require not @stage.is_stepped_back and 0 <= index < @marks.size and @is_in_patch(index)
-
-  if @move_under_way(index) is some(move) {
-    if point == move.from { @moves.pop() }
-  } else if point != @marks[index] {
-    @moves.push(Move { index, from: @marks[index], mark_count: @marks.size })
-  }
-
-  @marks[index] = point
-}
-
-fn Practice.undo(edit self) {
-  require not @stage.is_stepped_back and @can_undo()
-
-  if @latest_move() is some(move) {
-    @marks[move.index] = move.from
-    @patch = patch_of(move.index)
-    @moves.pop()
-  } else {
-    @marks.pop()
-    @patch = patch_of(@marks.size)
-  }
-
-  @settled_moves = @moves.size
+pub fn Practice.can_step_back(self) -> Bool {
+  not @stage.is_stepped_back and @mark_count() == point_count
 }
 
 fn Practice.step_back(edit self) {
-  require @can_step_back()
+  if not @can_step_back() { return }
 
   if @stage == :first_try { @record_first_try() }
   @stage = if @stage == :first_try { :first_look } else { :later_look }
   (@marks, @later_marks) = (@marks + @later_marks, [])
   @stepped_back_from = @patch
   if @touch_up is none { @patch = patch_of(worst_mark(@wall.points, @marks)) }
-}
-
-// She has seen the answer, so even a first try goes on as a retry, and its result stands.
-fn Practice.undo_step_back(edit self) {
-  require @stage.is_stepped_back
-
-  if @touch_up is some(touch_up) {
-    @patch = touch_up.patch
-    @later_marks = @marks[end_index_of(@patch)..]
-    @marks.truncate(end_index_of(@patch))
-  } else if @stepped_back_from is some(patch) {
-    @patch = patch
-  }
-
-  (@stage, @stepped_back_from) = (:retry, none)
-}
-
-fn Practice.begin_try(edit self, stage: Stage) {
-  require not stage.is_stepped_back
-
-  (@stage, @patch, @marks, @moves, @settled_moves) = (stage, 0, [], [], 0)
-  (@touch_up, @later_marks, @stepped_back_from) = (none, [], none)
-}
-
-fn Practice.begin_touch_up(edit self, patch: PatchIndex) {
-  require @stage.is_stepped_back
-
-  @touch_up = TouchUp { patch, miss_before: patch_miss(@wall.points, @marks, patch) }
-  @later_marks = @marks[end_index_of(patch)..]
-  @marks.truncate(first_index_of(patch))
-  (@stage, @patch, @moves, @settled_moves, @stepped_back_from) = (:retry, patch, [], 0, none)
 }
 
 fn Practice.record_first_try(edit self) {
@@ -522,7 +502,84 @@ fn Practice.record_first_try(edit self) {
   @logbook.push(entry)
 }
 
-fn Practice.replace_wall(edit self, seed: Int) {
+// ---- Retry ----
+
+// It keeps none of her marks, so it can't tell her which were good.
+spec fn obeys_retry(before: Practice, after: Practice) -> Bool {
+  if not before.stage.is_stepped_back { return identical(after, before) }
+
+  after.stage == :retry
+    and after.patch == 0
+    and after.marks.is_empty()
+    and after.moves.is_empty()
+    and after.touch_up is none
+    and has_same_wall_and_record(before, after)
+}
+
+spec fn has_same_wall_and_record(before: Practice, after: Practice) -> Bool {
+  after.wall == before.wall
+    and after.wall_number == before.wall_number
+    and after.wall_level == before.wall_level
+    and after.drill == before.drill
+    and after.level == before.level
+    and after.logbook == before.logbook
+}
+
+fn Practice.retry(edit self) {
+  if @stage.is_stepped_back { @begin_try(:retry) }
+}
+
+fn Practice.begin_try(edit self, stage: Stage) {
+  require not stage.is_stepped_back
+
+  (@stage, @patch, @marks, @moves, @settled_moves) = (stage, 0, [], [], 0)
+  (@touch_up, @later_marks, @stepped_back_from) = (none, [], none)
+}
+
+// ---- Touch up ----
+
+// It hides the answer, and wipes just its own patch's marks.
+spec fn obeys_touch_up(before: Practice, after: Practice, patch: PatchIndex) -> Bool {
+  if not before.stage.is_stepped_back { return identical(after, before) }
+
+  after.stage == :retry
+    and after.patch == patch
+    and after.marks == before.marks[..marks_before(patch)]
+    and after.later_marks == before.marks[marks_through(patch)..]
+    and after.moves.is_empty()
+    and after.touch_up?.miss_before == patch_miss(before.wall.points, before.marks, patch)
+    and has_same_wall_and_record(before, after)
+}
+
+fn Practice.begin_touch_up(edit self, patch: PatchIndex) {
+  if not @stage.is_stepped_back { return }
+
+  @touch_up = TouchUp { patch, miss_before: patch_miss(@wall.points, @marks, patch) }
+  @later_marks = @marks[end_index_of(patch)..]
+  @marks.truncate(first_index_of(patch))
+  (@stage, @patch, @moves, @settled_moves, @stepped_back_from) = (:retry, patch, [], 0, none)
+}
+
+// ---- Next wall ----
+
+// It's a first try at another design, which is labeled with her level and the logbook's drill, and
+// is built from those. Her logbook is kept just as she was shown it.
+spec fn obeys_next_wall(before: Practice, after: Practice, seed: Int) -> Bool {
+  if not before.stage.is_stepped_back { return identical(after, before) }
+
+  after.is_untouched()
+    and after.wall_number == before.wall_number + 1
+    and after.wall.motif.design != before.wall.motif.design
+    and after.wall_level == after.level
+    and after.drill == next_drill(after.logbook)
+    and after.is_built_from(seed)
+    and after.level == before.level
+    and after.logbook == before.shown_logbook()
+}
+
+fn Practice.next_wall(edit self, seed: Int) {
+  if not @stage.is_stepped_back { return }
+
   @logbook = @shown_logbook()
   @wall_number += 1
   @wall_level = @level
@@ -530,3 +587,5 @@ fn Practice.replace_wall(edit self, seed: Int) {
   @wall = build_wall(seed, design_after(@wall.motif.design), @level, @drill)
   @begin_try(:first_try)
 }
+
+fn design_after(design: Design) -> Design { Design.all[(Int(design) + 1) % Design.all.size] }
