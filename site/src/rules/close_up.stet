@@ -43,7 +43,8 @@ pub fn close_up_of(practice: Practice) -> CloseUp {
     answer.points == practice.wall.points[first..first + points_per_patch]
       and answer.true_line == practice.wall.motif.through(practice.wall.points).outline
       and answer.marked_line == practice.wall.motif.through(practice.marks).outline
-      and answer.strays == practice.shown_strays().filter(it => practice.is_in_patch(it.index))
+      and answer.strays
+        == practice.shown_strays().filter(it => first <= it.index < first + points_per_patch)
       and answer.misses.size == points_per_patch
       and every i, miss in answer.misses {
         miss.offset == answer.points[i].offset_to(result.marks[i])

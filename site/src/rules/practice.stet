@@ -74,21 +74,21 @@ pub type Practice {
 }
   claim @marks.size <= point_count
   claim if @stage.is_stepped_back { @marks.size == point_count }
-  claim @patch * points_per_patch <= @marks.size
+  claim marks_before(@patch) <= @marks.size
   claim 0 <= @settled_moves <= @moves.size
   claim every i in 1..@moves.size { @moves[i - 1].mark_count <= @moves[i].mark_count }
   claim if @moves.last() is some(move) { move.mark_count <= @marks.size }
   claim if @touch_up is not none { @stage is :retry | :later_look }
   claim if @touch_up is some(touch_up) {
     every move in @moves {
-      move.index >= touch_up.patch * points_per_patch
-        and move.mark_count <= (touch_up.patch + 1) * points_per_patch
+      move.index >= marks_before(touch_up.patch)
+        and move.mark_count <= marks_through(touch_up.patch)
     }
   }
   claim if @touch_up is some(touch_up) and not @stage.is_stepped_back {
     @patch == touch_up.patch
-      and @marks.size <= (@patch + 1) * points_per_patch
-      and @later_marks.size == point_count - (@patch + 1) * points_per_patch
+      and @marks.size <= marks_through(@patch)
+      and @later_marks.size == point_count - marks_through(@patch)
   } else {
     @later_marks.is_empty()
   }
@@ -218,8 +218,8 @@ pub fn Practice.apply(edit self, step: Step) {
   }
 }
 
-// The rules count marks with these, and the code with those in wall.stet, so that the two can't
-// share a mistake.
+// This file's claims count marks with these, and its code with those in wall.stet, so that the two
+// can't share a mistake.
 spec fn marks_before(patch: Int) -> Int { patch * points_per_patch }
 spec fn marks_through(patch: Int) -> Int { (patch + 1) * points_per_patch }
 spec fn patch_holding(index: Int) -> Int { index / points_per_patch }
@@ -308,13 +308,15 @@ spec fn obeys_undo(before: Practice, after: Practice) -> Bool {
   marks_at_start = if before.touch_up is none { 0 } else { marks_before(before.patch) }
   if before.marks.size == marks_at_start { return identical(after, before) }
 
-  takes_back_change(before, after) and after.has_no_move_under_way() and identical(after, Practice {
+  keeps_the_rest = identical(after, Practice {
     ..before,
     patch: after.patch,
     marks: after.marks,
     moves: after.moves,
     settled_moves: after.settled_moves,
   })
+
+  takes_back_change(before, after) and after.has_no_move_under_way() and keeps_the_rest
 }
 
 // Her latest move is put back, unless she has placed a mark since, which is taken off instead. The

@@ -205,3 +205,19 @@ test "each touch-up agrees with the model, as a wall of three marks" (visits: Li
     expect practice.level == first.level and practice.logbook == first.logbook
   }
 }
+
+test "a save can't be read if its lift or its touch-up doesn't fit its marks" {
+  var practice = Practice { wall: sample_wall() }
+  unmarked = json.encode(practice)
+  expect json.try_decode<Practice>(unmarked.replace(`"patch":0`, `"patch":1`)) is none
+
+  finish_wall(edit practice, 0)
+  practice.apply(:touch_up(2))
+  practice.put(6, 0)
+  practice.put(6, 1)
+  wiped = json.encode(practice)
+  expect json.try_decode<Practice>(wiped) == practice
+  (field, unfit) =
+    each((`"index":6`, `"index":5`), (`"later_marks":[`, `"later_marks":[{"x":0,"y":0},`))
+  expect json.try_decode<Practice>(wiped.replace(field, unfit)) is none
+}
