@@ -1,5 +1,5 @@
 import test_tabs { css, open_tab, wait }
-import ./page_helpers { open_sample }
+import ./page_helpers { click_at, open_sample, pause_and_click, words_in }
 import ./rules/sample { sample_wall }
 
 with test_tabs
@@ -8,6 +8,24 @@ test "a first visit has a scribbled wall with a sketch, and a patch with only sc
   tab = open_tab("/")
   expect tab.count(css(".wall .scribble")) > 80 and tab.count(css(".wall .sketch")) == 1
   expect tab.count(css(".patch path")) == tab.count(css(".patch .scribble path"))
+}
+
+test "README.md's example runs as shown" {
+  set_time_limit(3m)
+  tab = open_tab("/")
+  expect tab.is_visible("Wall 1: the whale")
+  for patch in 0..6 {
+    if patch > 0 { pause_and_click(tab, "Next patch") }
+    corner = (tab.attribute(css(".patch"), "viewBox") else "").split(' ')
+      .list()
+      .filter_map(it => it.to_int())
+    for (x, y) in [(50, 50), (1550, 50), (50, 1550)] { click_at(tab, corner[0] + x, corner[1] + y) }
+  }
+
+  pause_and_click(tab, "Step Back")
+  expect words_in(tab, ".result")[0].ends_with("This wall allows 9.0 cm.")
+  expect words_in(tab, ".stamp, .outcome")
+    == ["Not yet", "You stay at level 1. Pass a new wall at the first try to move on."]
 }
 
 test "both figures and the buttons fit a laptop's window, and nothing spills off a phone's" {
